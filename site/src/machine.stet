@@ -1,0 +1,84 @@
+// The sorting machine: which gates fit in it, and the routes that they give the invitations.
+import ./gate { Gate, Height, Row, chute_count, every_gate, height_count, is_obeyed }
+
+// The gates are in the order that they were bolted on.
+pub type Machine { pub readonly gates: List<Gate> }
+  // Gates at the same height never share a chute.
+  claim every later in 0..@gates.size {
+    every earlier in 0..later { not @gates[earlier].clashes_with(@gates[later]) }
+  }
+
+pub fn Machine.new() -> Machine { Machine { gates: [] } }
+
+pub fn Machine.has_room_for(self, gate: Gate) -> Bool {
+  claim result == every other in @gates { not other.clashes_with(gate) }
+
+  @gates.all(other => not other.clashes_with(gate))
+}
+
+// Every gate that could be bolted on next, from the top left to the bottom right.
+pub fn Machine.placements(self) -> List<Gate> {
+  claim every gate in result { @has_room_for(gate) }
+
+  every_gate.filter(gate => @has_room_for(gate))
+}
+
+pub fn Machine.bolt(edit self, gate: Gate) {
+  require @has_room_for(gate)
+  claim @gates == old @gates + [gate]
+
+  @gates.push(gate)
+}
+
+// The rule for one height: each of its gates is obeyed, and any other invitation falls straight.
+pub spec fn is_step(gates: [Gate], height: Int, above: Row, below: Row) -> Bool {
+  are_obeyed = every gate in gates { gate.height != height or is_obeyed(gate, above, below) }
+  are_obeyed and every chute in 0..chute_count {
+    below[chute] == above[chute]
+      or any gate in gates { gate.height == height and gate.touches(chute) }
+  }
+}
+
+fn Machine.pass(self, height: Height, edit row: Row) {
+  claim is_step(@gates, height, old row, row)
+  claim is_permutation(row, old row)
+
+  for gate in @gates {
+    if gate.height == height { gate.sort(edit row) }
+  }
+}
+
+// The row that arrives at each height, and last of all the row that reaches the slots.
+pub fn Machine.rows(self, top: Row) -> List<Row> {
+  claim result.size == height_count + 1 and result[0] == top
+  claim every height in 0..height_count {
+    is_step(@gates, height, result[height], result[height + 1])
+  }
+
+  claim every row in result { is_permutation(row, top) }
+
+  var rows: List<Row> = [top], row = top
+  for height in 0..height_count {
+    invariant rows.size == height + 1 and rows[height] == row
+    invariant every done in 0..height { is_step(@gates, done, rows[done], rows[done + 1]) }
+
+    @pass(height, edit row)
+    rows.push(row)
+  }
+
+  rows
+}
+
+// The last of `rows`, for a search that has no use for the others.
+pub fn Machine.deliver(self, top: Row) -> Row {
+  claim result == @rows(top)[height_count]
+
+  var row = top
+  for height in 0..height_count {
+    invariant row == @rows(top)[height]
+
+    @pass(height, edit row)
+  }
+
+  row
+}
