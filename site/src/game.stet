@@ -1,0 +1,76 @@
+// One game: the deal, the turns and the winner.
+import random
+import ./ballroom { Clerk }
+import ./gate { Gate, Row, chute_count }
+import ./machine { Machine }
+
+pub const gates_each = 6
+pub const turn_count = 2 * gates_each
+
+// The invitations as they wait above the chutes.
+pub type Deal = Row where has_each_once(it)
+
+fn has_each_once(row: Row) -> Bool {
+  every number in 1..=chute_count { row.count(invitation => invitation == number) == 1 }
+}
+
+// Azure has the last word, so a fair deal starts Rose one point ahead.
+pub fn fair_deal(seed: Int) -> Deal {
+  claim Clerk.rose.lead(result) == 1
+
+  var rng = random.new(seed)
+  var row: Row = [1, 2, 3, 4, 5, 6, 7, 8]
+  loop {
+    rng.shuffle(edit row)
+    if Clerk.rose.lead(row) == 1 { return row }
+  }
+}
+
+pub type Game { pub readonly deal: Deal, pub readonly machine: Machine }
+  claim @machine.gates.size <= turn_count
+
+pub fn Game.new(deal: Deal) -> Game { Game { deal, machine: Machine() } }
+
+// Turns are counted from 0.
+pub fn clerk_at(turn: Int) -> Clerk {
+  if turn % 2 == 0 { :rose } else { :azure }
+}
+
+pub fn Game.turn(self) -> Int { @machine.gates.size }
+pub fn Game.mover(self) -> Clerk { clerk_at(@turn()) }
+pub fn Game.is_over(self) -> Bool { @turn() == turn_count }
+
+pub fn Game.gates_left(self, clerk: Clerk) -> Int {
+  gates_each - (if clerk == :rose { @turn().ceil_div(2) } else { @turn() / 2 })
+}
+
+pub fn Game.allows(self, gate: Gate) -> Bool { not @is_over() and @machine.has_room_for(gate) }
+
+// The game as it would be after the mover bolts on this gate.
+pub fn Game.after(self, gate: Gate) -> Game {
+  require @allows(gate)
+  claim result.deal == @deal and result.machine.gates == @machine.gates + [gate]
+  claim result.mover() == @mover().other()
+
+  var machine = @machine
+  machine.bolt(gate)
+  Game { deal: @deal, machine }
+}
+
+pub fn Game.rows(self) -> List<Row> { @machine.rows(@deal) }
+
+// The invitation that's headed for each slot.
+pub fn Game.bottom(self) -> Row {
+  // Every invitation reaches exactly one slot.
+  claim has_each_once(result)
+
+  @machine.deliver(@deal)
+}
+
+pub fn Game.points(self, clerk: Clerk) -> Int { clerk.points(@bottom()) }
+
+pub fn Game.leader(self) -> Clerk {
+  claim @points(result) > @points(result.other())
+
+  if Clerk.rose.lead(@bottom()) > 0 { :rose } else { :azure }
+}

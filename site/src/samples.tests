@@ -1,0 +1,24 @@
+// Games that several files' tests share.
+import random
+import ./game { Deal, Game, fair_deal }
+import ./gate { Gate }
+
+// Rose starts with the cloakroom, the banquet, the dance floor and the orchestra: 21 points.
+pub const deal: Deal = [5, 2, 7, 4, 1, 3, 8, 6]
+
+pub fn game_of(gates: [Gate]) -> Game {
+  var played = Game(deal)
+  for gate in gates { played = played.after(gate) }
+
+  played
+}
+
+pub fn random_game(seed: Int, turns: Int) -> Game {
+  var rng = random.new(seed)
+  var played = Game(fair_deal(seed))
+  for _ in 0..turns {
+    played = played.after(rng.choice(played.machine.placements()) else panic("no gate fits"))
+  }
+
+  played
+}
