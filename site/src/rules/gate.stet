@@ -73,3 +73,13 @@ pub fn Gate.sort(self, edit row: Row) {
 
   if @crosses(row) { row.swap(@left, @right()) }
 }
+
+pub fn chute_letter(chute: Chute) -> Text { "{Char('A' + u8(chute))}" }
+
+// The players call a gate by its height and its chutes, with an arrow to the marked one.
+pub fn Gate.name(self) -> Text {
+  arrow = if @mark == :left { "←" } else { "→" }
+  "{@height + 1} {chute_letter(@left)}{arrow}{chute_letter(@right())}"
+}
+
+expect Gate(0, 0, :left).name() == "1 A←B" and Gate(5, 6, :right).name() == "6 G→H"

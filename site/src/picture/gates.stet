@@ -1,0 +1,42 @@
+// The gates. Each is a window that the threads cross in, over an arrow to the marked side.
+import ../rules/gate { Gate }
+import ../rules/routes { Comparison }
+import ./invitations { Seal }
+import ./layout { band_y, chute_spacing, chute_x }
+
+const arrow_y = 60
+
+// Puts the origin at the top of the gate's band, halfway between its chutes.
+pub fn placement(gate: Gate) -> Text {
+  "translate({chute_x(gate.left) + chute_spacing / 2} {band_y(gate.height)})"
+}
+
+// The part of a gate that's behind the threads.
+pub view Housing(gate: Gate) {
+  <g class="housing" transform={placement(gate)}>
+    <rect x="-76" y="5" width="152" height="78" rx="13"/>
+    <circle cx="-66" cy="15" r="3"/>
+    <circle cx="66" cy="15" r="3"/>
+  </g>
+}
+
+// The part that's in front, with the two numbers as they leave.
+pub view Face(comparison: Comparison) {
+  live toward_mark = if comparison.gate.mark == :left { -1 } else { 1 }
+  live mark_x = @toward_mark * chute_spacing / 2
+
+  <g class="gate" data-gate={comparison.gate.name()} transform={placement(comparison.gate)}>
+    <path
+      class="arrow"
+      transform="translate(0 {arrow_y}) scale({@toward_mark} 1)"
+      d="M 29 0 L 8 -13 L 11 -4 H -18 L -27 -9 L -23 0 L -27 9 L -18 4 H 11 L 8 13 Z"
+    />
+    <g class="lower" transform="translate({@mark_x} {arrow_y})">
+      <circle class="mark" r="20"/>
+      <Seal invitation={comparison.lower}/>
+    </g>
+    <g class="higher" transform="translate({-@mark_x} {arrow_y})">
+      <Seal invitation={comparison.higher}/>
+    </g>
+  </g>
+}

@@ -1,0 +1,44 @@
+// The invitations, and the threads that show where they're going.
+import ../rules/ballroom { owner_of }
+import ../rules/game { Game }
+import ../rules/gate { Invitation }
+import ../rules/routes { route }
+import ./layout { chute_x, thread_path, waiting_y }
+
+pub view Threads(game: Game) {
+  for invitation in game.deal {
+    path = thread_path(route(game, invitation))
+    <g class="thread {owner_of(invitation).name}" data-invitation={invitation}>
+      <path class="casing" d={path}/>
+      <path class="silk" d={path}/>
+    </g>
+  }
+}
+
+pub view Envelopes(game: Game) {
+  for chute, invitation in game.deal key invitation {
+    <g
+      class="invitation"
+      data-invitation={invitation}
+      transform="translate({chute_x(chute)} {waiting_y})"
+    >
+      <Envelope invitation={invitation}/>
+    </g>
+  }
+}
+
+view Envelope(invitation: Invitation) {
+  <g class={owner_of(invitation).name}>
+    <rect class="paper" x="-36" y="-25" width="72" height="50" rx="4"/>
+    <path class="fold" d="M -35 -23 L 0 5 L 35 -23 M -35 23 L -10 -3 M 35 23 L 10 -3"/>
+    <Seal invitation={invitation}/>
+  </g>
+}
+
+// An invitation's number on its owner's wax, drawn at the origin.
+pub view Seal(invitation: Invitation) {
+  <g class="seal {owner_of(invitation).name}">
+    <circle r="16"/>
+    <text>"{invitation}"</text>
+  </g>
+}
