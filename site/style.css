@@ -26,5 +26,38 @@ body {
 .rose { --clerk: #ff8aa5; --wax: #b82350; }
 .azure { --clerk: #66ccff; --wax: #1563ab; }
 
-#machine { display: block; width: min(100%, 96dvh); }
+main {
+  display: grid;
+  grid-template:
+    "stage header" auto
+    "stage score" auto
+    "stage desk" auto
+    "stage notes" 1fr
+    / minmax(0, max(34rem, 100dvh - 2.75rem)) 24rem;
+  justify-content: center;
+  gap: 0.8rem 2rem;
+  padding: 1rem 1.25rem;
+}
+
+main > header { grid-area: header; }
+h1 { margin: 0; color: var(--brass-light); font-size: 2.1rem; line-height: 1.2; }
+h1 em { font-size: 0.7em; font-weight: 400; }
+.stage { grid-area: stage; position: sticky; top: 1rem; align-self: start; }
+
+@media (width < 56rem) {
+  main {
+    grid-template: "header" "score" "stage" "desk" "notes" / minmax(0, 40rem);
+    gap: 0.6rem;
+    padding: 0.6rem 0.5rem;
+  }
+
+  h1 { font-size: 1.6rem; }
+  .stage { position: relative; top: 0; }
+}
+
+@media (prefers-reduced-motion: reduce) {
+  * { animation: none !important; transition: none !important; }
+}
+
+#machine { display: block; width: 100%; user-select: none; }
 :where(#machine text) { font-family: var(--font-heading); font-weight: 700; text-anchor: middle; dominant-baseline: central; }

@@ -1,2 +1,8 @@
 .housing rect { fill: #3a2c2c; stroke: var(--brass); stroke-width: 2.5; }
 .housing circle, .arrow, .mark { fill: var(--brass-light); }
+.held rect { fill: #f3d88f1f; stroke: var(--brass-light); stroke-dasharray: 8 6; }
+.newest rect { fill: #54402e; stroke: var(--brass-light); stroke-width: 4; animation: bolt 0.6s ease-out; }
+
+@keyframes bolt {
+  from { fill: var(--brass-light); stroke-width: 16; }
+}

@@ -6,14 +6,16 @@ import ./layout { band_y, chute_spacing, chute_x }
 
 const arrow_y = 60
 
+pub type Look = plain | newest | held
+
 // Puts the origin at the top of the gate's band, halfway between its chutes.
 pub fn placement(gate: Gate) -> Text {
   "translate({chute_x(gate.left) + chute_spacing / 2} {band_y(gate.height)})"
 }
 
 // The part of a gate that's behind the threads.
-pub view Housing(gate: Gate) {
-  <g class="housing" transform={placement(gate)}>
+pub view Housing(gate: Gate, look: Look) {
+  <g class="housing {look.name}" data-housing={gate.name()} transform={placement(gate)}>
     <rect x="-76" y="5" width="152" height="78" rx="13"/>
     <circle cx="-66" cy="15" r="3"/>
     <circle cx="66" cy="15" r="3"/>

@@ -5,10 +5,16 @@ import ../rules/gate { Invitation }
 import ../rules/routes { route }
 import ./layout { chute_x, thread_path, waiting_y }
 
-pub view Threads(game: Game) {
+// A thread follows the preview, and is dashed if that isn't its route in the game yet.
+pub view Threads(game: Game, preview: Game) {
   for invitation in game.deal {
-    path = thread_path(route(game, invitation))
-    <g class="thread {owner_of(invitation).name}" data-invitation={invitation}>
+    shown = route(preview, invitation)
+    path = thread_path(shown)
+    <g
+      class="thread {owner_of(invitation).name}"
+      class.rerouted={shown != route(game, invitation)}
+      data-invitation={invitation}
+    >
       <path class="casing" d={path}/>
       <path class="silk" d={path}/>
     </g>

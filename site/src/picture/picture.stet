@@ -1,26 +1,38 @@
-// The whole machine, from back to front.
-import ../rules/game { Game }
+// The whole machine, from back to front, as it would be with the held gate bolted on.
 import ../rules/routes { comparisons }
+import ../state/hand
 import ./cabinet { Cabinet, Funnels }
-import ./gates { Face, Housing }
+import ./gates { Face, Housing, Look }
 import ./invitations { Envelopes, Threads }
 import ./layout
 import ./slots { Arrivals, Ballroom }
+import ./sockets { Holes, Targets }
+import ../rules/gate { Gate }
+import ../state/session
 
-pub view Picture(game: Game) {
+fn look_of(gate: Gate) -> Look {
+  if hand.held == gate { return :held }
+  if session.game.machine.gates.last() == gate { :newest } else { :plain }
+}
+
+pub view Picture() {
   <svg
     id="machine"
     viewBox="0 0 {layout.width} {layout.height}"
     role="img"
     aria-label="The sorting machine"
   >
-    <Ballroom bottom={game.bottom()}/>
+    <Ballroom bottom={hand.preview.bottom()}/>
     <Cabinet/>
-    for turn, gate in game.machine.gates key turn { <Housing gate={gate}/> }
-    <Threads game={game}/>
+    <Holes machine={session.game.machine}/>
+    for gate in hand.preview.machine.gates key gate.name() {
+      <Housing gate={gate} look={look_of(gate)}/>
+    }
+    <Threads game={session.game} preview={hand.preview}/>
     <Funnels/>
-    for turn, comparison in comparisons(game) key turn { <Face comparison={comparison}/> }
-    <Arrivals bottom={game.bottom()}/>
-    <Envelopes game={game}/>
+    for turn, comparison in comparisons(hand.preview) key turn { <Face comparison={comparison}/> }
+    <Arrivals bottom={hand.preview.bottom()}/>
+    <Envelopes game={session.game}/>
+    <Targets/>
   </svg>
 }

@@ -1,4 +1,5 @@
 // One game: the deal, the turns and the winner.
+import json { Json }
 import random
 import ./ballroom { Clerk }
 import ./gate { Gate, Row, chute_count }
@@ -28,6 +29,8 @@ pub fn fair_deal(seed: Int) -> Deal {
 
 pub type Game { pub readonly deal: Deal, pub readonly machine: Machine }
   claim @machine.gates.size <= turn_count
+
+pub Game is Json
 
 pub fn Game.new(deal: Deal) -> Game { Game { deal, machine: Machine() } }
 

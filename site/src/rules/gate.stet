@@ -1,4 +1,5 @@
 // One comparing gate, and what it does to the invitations that fall past its height.
+import json { Json }
 
 pub const chute_count = 8
 pub const height_count = 6
@@ -17,7 +18,7 @@ pub type LeftChute = Int where 0 <= it < chute_count - 1
 pub type Side = left | right
 
 // A gate joins the chute `left` to the next one, and sends the lower number to its `mark`.
-pub data Gate { height: Height, left: LeftChute, mark: Side }
+pub data Gate is Json { height: Height, left: LeftChute, mark: Side }
 
 pub const every_gate: List<Gate> = list_gates()
 

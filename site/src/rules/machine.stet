@@ -1,4 +1,5 @@
 // The sorting machine: which gates fit in it, and the routes that they give the invitations.
+import json { Json }
 import ./gate { Gate, Height, Row, chute_count, every_gate, height_count, is_obeyed }
 
 // The gates are in the order that they were bolted on.
@@ -7,6 +8,8 @@ pub type Machine { pub readonly gates: List<Gate> }
   claim every later in 0..@gates.size {
     every earlier in 0..later { not @gates[earlier].clashes_with(@gates[later]) }
   }
+
+pub Machine is Json
 
 pub fn Machine.new() -> Machine { Machine { gates: [] } }
 

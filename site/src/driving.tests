@@ -1,0 +1,20 @@
+// Steps and questions that the page tests share.
+import json
+import test_tabs { BrowserTab, css, open_tab }
+import ./rules/game { Game }
+import ./state/session { Sitting }
+
+pub fn open_game(game: Game) -> BrowserTab {
+  tab = open_tab("/")
+  tab.store(:local, "sitting", json.encode(Sitting { game }))
+  tab
+}
+
+pub fn socket(name: Str) -> Text { css("[data-target='{name}']") }
+
+pub fn scores(tab: BrowserTab) -> List<Text> { tab.texts(css(".score strong")) }
+
+// The numbers at the ends of the threads, from left to right.
+pub fn arrivals(tab: BrowserTab) -> Text { tab.texts(css(".arrival")).join("") }
+
+pub fn bolted_count(tab: BrowserTab) -> Int { tab.count(css(".housing:not(.held)")) }

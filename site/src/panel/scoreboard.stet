@@ -1,0 +1,34 @@
+// Each clerk's points and unused gates.
+import ../rules/ballroom { Clerk, total_points }
+import ../rules/game { gates_each }
+import ../state/hand
+import ../state/session
+
+pub view Scoreboard() {
+  <section class="scoreboard" aria-label="Score">
+    for clerk in Clerk.all { <Score clerk={clerk}/> }
+    <div class="balance azure">
+      <div class="rose" style.width="{hand.preview.points(:rose) * 100 / total_points}%"></div>
+    </div>
+  </section>
+}
+
+view Score(clerk: Clerk) {
+  live points = session.game.points(clerk)
+  live promised = hand.preview.points(clerk)
+  live gates_left = session.game.gates_left(clerk)
+
+  <div
+    class="score {clerk.name}"
+    class.to-move={not session.game.is_over() and session.game.mover() == clerk}
+  >
+    <h2>{clerk.label}</h2>
+    <p>
+      <strong>"{@points}"</strong>
+      if @promised != @points { <span class="promised">"→ {@promised}"</span> }
+    </p>
+    <div class="stock" role="img" aria-label="{@gates_left.with_noun("gate", "gates")} left">
+      for i in 0..gates_each { <i class.used={i >= @gates_left}></i> }
+    </div>
+  </div>
+}
