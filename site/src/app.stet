@@ -1,3 +1,5 @@
+import ./panel/desk { Desk }
+import ./panel/notes { Notes }
 import ./panel/scoreboard { Scoreboard }
 import ./picture/picture { Picture }
 
@@ -6,5 +8,7 @@ view Page() {
     <header><h1>"Chutes " <em>"to the"</em> " Ballroom"</h1></header>
     <Scoreboard/>
     <div class="stage"><Picture/></div>
+    <Desk/>
+    <Notes/>
   </main>
 }

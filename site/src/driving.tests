@@ -18,3 +18,6 @@ pub fn scores(tab: BrowserTab) -> List<Text> { tab.texts(css(".score strong")) }
 pub fn arrivals(tab: BrowserTab) -> Text { tab.texts(css(".arrival")).join("") }
 
 pub fn bolted_count(tab: BrowserTab) -> Int { tab.count(css(".housing:not(.held)")) }
+
+// The desk's headline, and the sentences under it.
+pub fn desk(tab: BrowserTab) -> List<Text> { tab.texts(css(".desk h2, .desk p")) }

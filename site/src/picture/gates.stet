@@ -6,7 +6,7 @@ import ./layout { band_y, chute_spacing, chute_x }
 
 const arrow_y = 60
 
-pub type Look = plain | newest | held
+pub type Look = plain | newest | held | changed
 
 // Puts the origin at the top of the gate's band, halfway between its chutes.
 pub fn placement(gate: Gate) -> Text {

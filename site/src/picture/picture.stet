@@ -6,12 +6,13 @@ import ./gates { Face, Housing, Look }
 import ./invitations { Envelopes, Threads }
 import ./layout
 import ./slots { Arrivals, Ballroom }
-import ./sockets { Holes, Targets }
+import ./sockets { Holes, Stars, Targets }
 import ../rules/gate { Gate }
 import ../state/session
 
 fn look_of(gate: Gate) -> Look {
   if hand.held == gate { return :held }
+  if hand.effect is some(effect) and effect.changed.has(gate) { return :changed }
   if session.game.machine.gates.last() == gate { :newest } else { :plain }
 }
 
@@ -24,7 +25,8 @@ pub view Picture() {
   >
     <Ballroom bottom={hand.preview.bottom()}/>
     <Cabinet/>
-    <Holes machine={session.game.machine}/>
+    <Holes machine={hand.preview.machine}/>
+    <Stars machine={hand.preview.machine}/>
     for gate in hand.preview.machine.gates key gate.name() {
       <Housing gate={gate} look={look_of(gate)}/>
     }

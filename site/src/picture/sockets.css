@@ -1,3 +1,6 @@
 .hole { fill: #0c0918; stroke: var(--brass-dark); stroke-width: 2.5; }
 .target { fill: transparent; }
 .target.free { cursor: pointer; }
+.star { filter: drop-shadow(0 0 8px #f3d88f80); }
+.star rect { fill: var(--brass-light); }
+.star text { fill: #2c1d06; font-size: 22px; }

@@ -2,6 +2,7 @@
 import ../rules/gate { Gate, every_gate }
 import ../rules/machine { Machine }
 import ../state/hand
+import ../state/hints
 import ./gates { placement }
 import ./layout { band_height, chute_spacing }
 
@@ -10,6 +11,22 @@ pub view Holes(machine: Machine) {
   for gate in machine.placements() key gate.name() {
     if gate.mark == :left {
       <circle class="hole" transform={placement(gate)} cy={band_height / 2} r="6"/>
+    }
+  }
+}
+
+// A star on the hole of each upset, with the points that it would win.
+pub view Stars(machine: Machine) {
+  for upset in hints.upsets key upset.gate.name() {
+    if machine.has_room_for(upset.gate) {
+      <g class="star" transform={placement(upset.gate)}>
+        <g transform="translate(0 {band_height / 2})">
+          for angle in [0, 30, 60] {
+            <rect x="-19" y="-19" width="38" height="38" transform="rotate({angle})"/>
+          }
+          <text>"+{upset.gain}"</text>
+        </g>
+      </g>
     }
   }
 }

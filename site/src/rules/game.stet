@@ -60,6 +60,12 @@ pub fn Game.after(self, gate: Gate) -> Game {
   Game { deal: @deal, machine }
 }
 
+pub fn Game.rewound_to(self, turn: Int) -> Game {
+  require 0 <= turn <= @turn()
+
+  Game { deal: @deal, machine: @machine.with_first(turn) }
+}
+
 pub fn Game.rows(self) -> List<Row> { @machine.rows(@deal) }
 
 // The invitation that's headed for each slot.

@@ -33,6 +33,14 @@ pub fn Machine.bolt(edit self, gate: Gate) {
   @gates.push(gate)
 }
 
+// The machine as it was when it had only its first gates.
+pub fn Machine.with_first(self, count: Int) -> Machine {
+  require 0 <= count <= @gates.size
+  claim result.gates == @gates[..count]
+
+  Machine { gates: @gates[..count] }
+}
+
 // The rule for one height: each of its gates is obeyed, and any other invitation falls straight.
 pub spec fn is_step(gates: [Gate], height: Int, above: Row, below: Row) -> Bool {
   are_obeyed = every gate in gates { gate.height != height or is_obeyed(gate, above, below) }

@@ -22,3 +22,6 @@ pub fn random_game(seed: Int, turns: Int) -> Game {
 
   played
 }
+
+// These compare 1 with 3, 3 with 4, and 4 with 7, and deliver 5 2 4 7 3 1 8 6. Azure moves next.
+pub const staircase: List<Gate> = [Gate(1, 4, :right), Gate(2, 3, :right), Gate(3, 2, :left)]

@@ -1,12 +1,18 @@
 // The gate that a person is trying out, before they bolt it on.
+import ../rules/effects { Effect, effect_of }
 import ../rules/gate { Gate }
 import ./session
 
 // This follows the mouse even when the gate can't be played, so that it's right when the turn
 // comes.
-pub var pointed: Gate? = none
+var pointed: Gate? = none
 
-pub live held: Gate? = if @pointed is some(gate) and can_play(gate) { gate } else { none }
+// A gate that was chosen some other way, which stays chosen until it's put down.
+var picked: Gate? = none
+
+pub live place: Gate? = if @pointed is none { @picked } else { @pointed }
+pub live held: Gate? = if @place is some(gate) and can_play(gate) { gate } else { none }
+pub live effect: Effect? = @held.map(gate => effect_of(session.game, gate))
 
 // The game as it would be with the held gate bolted on.
 pub live preview = if @held is some(gate) { session.game.after(gate) } else { session.game }
@@ -15,4 +21,12 @@ pub fn can_play(gate: Gate) -> Bool { session.is_persons_turn and session.game.a
 
 pub fn point_at(gate: Gate?) { @pointed = gate }
 
-pub fn bolt() { session.play(@held else return) }
+pub fn pick(gate: Gate?) {
+  @pointed = none
+  @picked = gate
+}
+
+pub fn bolt() {
+  session.play(@held else return)
+  pick(none)
+}

@@ -1,0 +1,15 @@
+/* The desk is a card of the same paper as the invitations. */
+.desk {
+  grid-area: desk;
+  padding: 0.9rem 1.1rem;
+  border-radius: 0.4rem;
+  outline: 1px solid var(--brass);
+  outline-offset: -5px;
+  background: #f8efd9;
+  color: #33261a;
+}
+
+h2 { margin: 0 0 0.2rem; color: var(--wax); font-size: 1.3rem; }
+
+/* There's room for the longest message, so that nothing jumps as the pointer moves. */
+p { min-height: 3lh; margin: 0; font-size: 0.95rem; line-height: 1.35; }

@@ -1,0 +1,26 @@
+.notes { grid-area: notes; display: flex; flex-direction: column; gap: 0.7rem; }
+header { display: flex; align-items: center; justify-content: space-between; margin-bottom: 0.3rem; }
+h2 { margin: 0; color: var(--brass-light); font-size: 1.15rem; }
+p { margin: 0; color: var(--muted-foreground); font-size: 0.9rem; }
+ol { margin: 0; padding: 0; }
+
+.entry { display: grid; grid-template-columns: 4.6rem 1fr auto; align-items: baseline; width: 100%; text-align: start; }
+.entry small { color: var(--muted-foreground); }
+.entry :is(b, strong) { color: var(--clerk, var(--brass-light)); }
+li.entry { margin: 0; padding: 0.2rem 0.75rem; border-top: 1px solid var(--border); }
+
+button.entry {
+  margin-top: 0.3rem;
+  padding: 0.4rem 0.7rem;
+  border: 1px solid var(--border);
+  border-radius: 0.5rem;
+  background: var(--card);
+}
+
+button.entry:is(:hover, [aria-pressed="true"]) { border-color: var(--brass); }
+
+/* Beside the machine, the ledger scrolls in whatever height is left. */
+@media (width >= 56rem) {
+  .ledger { flex: 1; display: flex; flex-direction: column; }
+  ol { flex: 1; min-height: 3.6rem; contain: size; overflow-y: auto; scrollbar-width: thin; }
+}

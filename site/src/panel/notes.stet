@@ -1,0 +1,66 @@
+// The upsets that the page has found, and the ledger of the gates so far.
+import ../rules/effects { Effect, history }
+import ../state/hand
+import ../state/hints
+import ../state/session
+import ./wording { changes_text, signed }
+
+pub view Notes() {
+  <div class="notes">
+    if not session.game.is_over() { <Upsets/> }
+    if session.game.turn() > 0 { <Ledger/> }
+  </div>
+}
+
+fn why_no_upsets() -> Str {
+  if not hints.are_on { return "Switched off, so you’re on your own." }
+  if not session.is_persons_turn { return "The search starts again on your turn." }
+  "None just now. An upset wins points and changes what the gates below it compare."
+}
+
+view Upsets() {
+  <section class="upsets">
+    <header>
+      <h2>"Upsets"</h2>
+      <input
+        type="checkbox"
+        role="switch"
+        aria-label="Search for upsets"
+        checked={hints.are_on}
+        on.change={hints.switch(checked)}
+      />
+    </header>
+    for upset in hints.upsets key upset.gate.name() {
+      <button
+        class="plain entry"
+        aria-label="Try {upset.gate.name()}"
+        aria-pressed={hand.held == upset.gate}
+        on.click={hand.pick(upset.gate)}
+      >
+        <Summary effect={upset}/>
+      </button>
+    }
+    if hints.upsets.is_empty() { <p>{why_no_upsets()}</p> }
+  </section>
+}
+
+view Ledger() {
+  <section class="ledger">
+    <header><h2>"Ledger"</h2></header>
+    <ol reversed>
+      for effect in history(session.game).reversed() key effect.gate.name() {
+        <li class="entry {effect.clerk.name}" title={effect.clerk.label}>
+          <Summary effect={effect}/>
+        </li>
+      }
+    </ol>
+  </section>
+}
+
+view Summary(effect: Effect) {
+  <b>{effect.gate.name()}</b>
+  <small>
+    if not effect.changed.is_empty() { {changes_text(effect)} }
+  </small>
+  <strong>{signed(effect.gain)}</strong>
+}

@@ -1,0 +1,55 @@
+import test_tabs { css }
+import ./driving { arrivals, desk, open_game, scores, socket }
+import ./rules/gate { Gate }
+import ./rules/samples { game_of, staircase }
+
+with test_tabs
+
+test "an upset is listed and starred, and trying it lights the gates that it changes" {
+  tab = open_game(game_of(staircase))
+
+  // The first sends the 8 down the whole staircase. The second has 2 meet 4 at its foot.
+  expect tab.texts(css(".upsets b")) == ["1 F→G", "1 B→C"]
+  expect tab.texts(css(".upsets strong")) == ["+13", "+9"]
+  expect tab.texts(css(".upsets small")) == ["changes 3 comparisons", "changes 1 comparison"]
+  expect tab.texts(css(".star")) == ["+13", "+9"]
+  expect tab.attribute(css(".star", text: "+13"), "transform") == "translate(630 112)"
+
+  tab.click("Try 1 F→G")
+  expect desk(tab) == [
+    "Gate 1 F→G is an upset!",
+    "3 meets 8 here, and 3 takes chute G. It wins 13 points, and changes 3 comparisons below.",
+  ]
+  expect tab.count(css(".housing.changed")) == 3 and arrivals(tab) == "52784136"
+  expect scores(tab) == ["28", "13"]
+  tab.click(socket("1 F→G"))
+  expect scores(tab) == ["15", "26"]
+}
+
+test "the search can be switched off, and stays off" {
+  tab = open_game(game_of(staircase))
+  tab.click("Search for upsets")
+  tab.reload()
+  expect tab.count(css(".star, .upsets button")) == 0
+  expect tab.is_visible("Switched off, so you’re on your own.")
+}
+
+test "the desk explains a poor gate, an idle one, a bolted one and a blocked place" {
+  tab = open_game(game_of([Gate(2, 3, :left)]))
+  (name, text) = each(
+    ("6 E→F", "3 meets 4 here, and 3 takes chute F. It leaves the score as it is."),
+    ("6 E←F", "3 meets 4 here, and 3 takes chute E. It gives away 4 points."),
+    ("3 D→E", "1 meets 4 here, and 1 takes chute D."),
+    ("3 C←D", "Chute D already has a gate at height 3."),
+    ("3 E←F", "Chute E already has a gate at height 3."),
+  )
+  tab.hover(socket(name))
+  expect desk(tab)[1] == text
+}
+
+test "the ledger has what each gate did at the time, newest first" {
+  tab = open_game(game_of(staircase + [Gate(0, 5, :right), Gate(5, 1, :right)]))
+  expect tab.texts(css(".ledger b")) == ["6 B→C", "1 F→G", "4 C←D", "3 D→E", "2 E→F"]
+  expect tab.texts(css(".ledger strong")) == ["−2", "+13", "+7", "0", "0"]
+  expect tab.texts(css(".ledger .azure b")) == ["1 F→G", "3 D→E"]
+}
