@@ -37,10 +37,12 @@ main {
   justify-content: center;
   gap: 0.8rem 2rem;
   padding: 1rem 1.25rem;
+  background: none;
 }
 
 main > header { grid-area: header; }
 h1 { margin: 0; color: var(--brass-light); font-size: 2.1rem; line-height: 1.2; }
+h2 { font-family: var(--font-heading); }
 h1 em { font-size: 0.7em; font-weight: 400; }
 .stage { grid-area: stage; position: sticky; top: 1rem; align-self: start; }
 
@@ -59,5 +61,6 @@ h1 em { font-size: 0.7em; font-weight: 400; }
   * { animation: none !important; transition: none !important; }
 }
 
-#machine { display: block; width: 100%; user-select: none; }
+#machine { display: block; width: 100%; border-radius: 1rem; user-select: none; touch-action: manipulation; -webkit-tap-highlight-color: transparent; }
+#machine:focus:not(:focus-visible) { outline: none; }
 :where(#machine text) { font-family: var(--font-heading); font-weight: 700; text-anchor: middle; dominant-baseline: central; }

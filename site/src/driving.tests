@@ -1,11 +1,13 @@
 // Steps and questions that the page tests share.
 import json
-import test_tabs { BrowserTab, css, open_tab }
+import test_tabs { BrowserTab, css, open_blank_tab }
 import ./rules/game { Game }
 import ./state/session { Sitting }
 
-pub fn open_game(game: Game) -> BrowserTab {
-  tab = open_tab("/")
+pub fn open_game(game: Game, has_touch: Bool = false) -> BrowserTab {
+  tab = open_blank_tab()
+  if has_touch { tab.add_touch_screen() }
+  tab.visit("/")
   tab.store(:local, "sitting", json.encode(Sitting { game }))
   tab
 }

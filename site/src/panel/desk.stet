@@ -1,4 +1,5 @@
 // Says whose turn it is, and what the held gate would do.
+import icons { Icon }
 import ../state/hand
 import ../state/session
 import ./wording { effect_text, place_text }
@@ -26,5 +27,13 @@ pub view Desk() {
       <h2>{headline()}</h2>
       <p>{detail()}</p>
     </div>
+    <footer>
+      <button disabled={hand.held is none} on.click={hand.flip()}>
+        <Icon name={icons.arrow_left_right}/>"Flip"
+      </button>
+      <button class="main" disabled={hand.held is none} on.click={hand.bolt()}>
+        <Icon name={icons.wrench}/>"Bolt it on"
+      </button>
+    </footer>
   </section>
 }

@@ -1,4 +1,6 @@
 // The whole machine, from back to front, as it would be with the held gate bolted on.
+import widgets/shortcuts
+import ../state/commands
 import ../rules/routes { comparisons }
 import ../state/hand
 import ./cabinet { Cabinet, Funnels }
@@ -17,11 +19,15 @@ fn look_of(gate: Gate) -> Look {
 }
 
 pub view Picture() {
+  var listener = shortcuts.Listener()
+
   <svg
     id="machine"
     viewBox="0 0 {layout.width} {layout.height}"
-    role="img"
-    aria-label="The sorting machine"
+    role="application"
+    aria-label="The sorting machine. The arrow keys move a gate, Space flips it and Enter bolts it."
+    tabindex="0"
+    on.keydown={if @listener.press(event, commands.on_machine) is some(id) { commands.run(id) }}
   >
     <Ballroom bottom={hand.preview.bottom()}/>
     <Cabinet/>

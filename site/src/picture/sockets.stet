@@ -34,23 +34,40 @@ pub view Stars(machine: Machine) {
 // These can't be seen, and lie over the rest of the machine to hear the pointer.
 pub view Targets() {
   <g on.pointerleave={hand.point_at(none)}>
-    for gate in every_gate key gate.name() { <Target gate={gate}/> }
+    for gate in every_gate key gate.name() {
+      x = if gate.mark == :left { -chute_spacing / 2 } else { 0 }
+      <Target gate={gate}>
+        <rect data-target={gate.name()} x={x} width={chute_spacing / 2} height={band_height}/>
+      </Target>
+    }
+
+    // A star covers both halves of its place, but stands for just one gate.
+    for upset in hints.upsets key upset.gate.name() {
+      <Target gate={upset.gate}><circle cy={band_height / 2} r="25"/></Target>
+    }
   </g>
 }
 
-view Target(gate: Gate) {
-  <rect
+fn is_mouse(event: PointerEvent) -> Bool { not event.touch and not event.pen }
+
+view Target(gate: Gate, children: view()) {
+  // Some browsers say that every click came from a mouse, so this goes by the press before it.
+  var was_mouse = false
+
+  fn click() {
+    if not @was_mouse { return hand.tap(gate) }
+    hand.point_at(gate)
+    hand.bolt()
+  }
+
+  <g
     class="target"
     class.free={hand.can_play(gate)}
-    data-target={gate.name()}
     transform={placement(gate)}
-    x={if gate.mark == :left { -chute_spacing / 2 } else { 0 }}
-    width={chute_spacing / 2}
-    height={band_height}
-    on.pointermove={hand.point_at(gate)}
-    on.click={
-      hand.point_at(gate)
-      hand.bolt()
-    }
-  />
+    on.pointermove={if is_mouse(event) { hand.point_at(gate) }}
+  >
+    // An element that heard both presses and moves would capture the pointer, and a press couldn't
+    // be called off by dragging away.
+    <g on.pointerdown={@was_mouse = is_mouse(event)} on.click={click()}>children()</g>
+  </g>
 }

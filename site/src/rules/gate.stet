@@ -37,6 +37,10 @@ pub fn Gate.new(height: Height, left: LeftChute, mark: Side) -> Gate { Gate { he
 
 pub fn Gate.right(self) -> Chute { @left + 1 }
 
+pub fn Gate.flipped(self) -> Gate {
+  Gate { ..self, mark: if @mark == :left { :right } else { :left } }
+}
+
 pub fn Gate.marked_chute(self) -> Chute {
   if @mark == :left { @left } else { @right() }
 }

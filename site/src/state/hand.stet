@@ -26,6 +26,22 @@ pub fn pick(gate: Gate?) {
   @picked = gate
 }
 
+// Picks the gate for this place that makes its two invitations change chutes, since that one has
+// something to show.
+pub fn pick_crossing(gate: Gate) {
+  arriving = session.game.rows()[gate.height]
+  pick(if gate.crosses(arriving) { gate } else { gate.flipped() })
+}
+
+// A finger can't hover, so a tap only tries a gate, and another in the same place flips it.
+pub fn tap(gate: Gate) {
+  if @held == gate or @held == gate.flipped() { flip() } else { pick_crossing(gate) }
+}
+
+pub fn flip() {
+  if @held is some(gate) { pick(gate.flipped()) }
+}
+
 pub fn bolt() {
   session.play(@held else return)
   pick(none)

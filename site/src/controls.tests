@@ -1,0 +1,71 @@
+import test_tabs { BrowserTab, css }
+import ./driving { arrivals, bolted_count, desk, open_game, scores, socket }
+import ./rules/samples { game_of, staircase }
+
+with test_tabs
+
+fn open_on_phone() -> BrowserTab {
+  tab = open_game(game_of([]), has_touch: true)
+  tab.resize(390, 800)
+  tab
+}
+
+test "a finger tries a gate, flips it with a second tap, and bolts it with the button" {
+  tab = open_on_phone()
+  expect tab.is_disabled("Bolt it on") and tab.is_disabled("Flip")
+  tab.tap(socket("6 D→E"))
+  expect desk(tab)[0] == "Gate 6 D←E"
+  tab.tap(socket("6 D→E"))
+  expect desk(tab)[0] == "Gate 6 D→E" and bolted_count(tab) == 0
+  tab.tap("Flip")
+  tab.tap("Bolt it on")
+  expect scores(tab) == ["25", "16"] and tab.is_disabled("Bolt it on")
+  expect not tab.overflows_horizontally(css("html"))
+}
+
+test "a touch that's interrupted picks nothing up" {
+  tab = open_on_phone()
+  tab.finger_down(socket("2 A←B"), 5, 5)
+  tab.finger_move(socket("3 A←B"), 5, 5)
+  tab.cancel_touch()
+  expect tab.count(css(".housing")) == 0
+}
+
+test "the keys move a gate as far as the edges, flip it and bolt it" {
+  tab = open_game(game_of([]))
+  tab.focus(css("#machine"))
+  for key in ["up", "up", "left", "left", "left", "left"] { tab.press(key) }
+  expect desk(tab)[0] == "Gate 1 A←B"
+  tab.press("escape")
+  tab.press("enter")
+  expect desk(tab)[0] == "Rose’s turn" and bolted_count(tab) == 0
+
+  for _ in 0..8 {
+    tab.press("right")
+    tab.press("down")
+  }
+
+  tab.press("space")
+  tab.press("enter")
+  tab.press("enter")
+  expect tab.texts(css(".ledger b")) == ["6 G→H"] and arrivals(tab) == "52741386"
+}
+
+test "either half of a star plays the star's own gate" {
+  tab = open_game(game_of(staircase))
+
+  // The star's middle is at 630.
+  tab.point_at(css("#machine"), each(618.0, 642.0), 156)
+  tab.pointer_down()
+  tab.pointer_up()
+  expect scores(tab) == ["15", "26"]
+}
+
+test "a press that's dragged away bolts nothing" {
+  tab = open_game(game_of([]))
+  tab.point_at(socket("2 A←B"), 5, 5)
+  tab.pointer_down()
+  tab.point_at(socket("4 E←F"), 5, 5)
+  tab.pointer_up()
+  expect bolted_count(tab) == 0 and desk(tab)[0] == "Gate 4 E←F"
+}

@@ -1,0 +1,33 @@
+// What the keys do.
+import widgets/shortcuts { Command }
+import ../rules/gate { Gate, Height, LeftChute }
+import ./hand
+
+pub type Action = move(across: Int, down: Int) | flip | bolt | put_down
+
+// These need the machine to have the focus, so that they still scroll and press buttons elsewhere.
+pub const on_machine: List<Command<Action>> = [
+  Command { id: :move(-1, 0), label: "Move the gate left", keys: "left" },
+  Command { id: :move(1, 0), label: "Move it right", keys: "right" },
+  Command { id: :move(0, -1), label: "Move it up", keys: "up" },
+  Command { id: :move(0, 1), label: "Move it down", keys: "down" },
+  Command { id: :flip, label: "Flip it", keys: "space" },
+  Command { id: :bolt, label: "Bolt it on", keys: "enter" },
+  Command { id: :put_down, label: "Put it down", keys: "escape" },
+]
+
+pub fn run(action: Action) {
+  match action {
+    :move(across, down) => move(across, down)
+    :flip => hand.flip()
+    :bolt => hand.bolt()
+    :put_down => hand.pick(none)
+  }
+}
+
+fn move(across: Int, down: Int) {
+  from = hand.place else return hand.pick_crossing(Gate(0, 3, :left))
+  height = Height.of(from.height + down) else return
+  left = LeftChute.of(from.left + across) else return
+  hand.pick_crossing(Gate { ..from, height, left })
+}
