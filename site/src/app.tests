@@ -84,7 +84,11 @@ test "a saved game that breaks a rule is set aside" {
   tab.store(
     :local,
     "sitting",
-    `{"game":{"deal":[` + deal + `],"machine":{"gates":[` + gates + `]}}}`,
+    `{"game":{"deal":[`
+      + deal
+      + `],"machine":{"gates":[`
+      + gates
+      + `]}},"seating":{"person":"rose"}}`,
   )
   tab.reload()
   expect bolted_count(tab) == expected

@@ -2,13 +2,19 @@
 import json
 import test_tabs { BrowserTab, css, open_blank_tab }
 import ./rules/game { Game }
+import ./rules/opponent { Opponent }
+import ./rules/seating { Seating }
 import ./state/session { Sitting }
 
-pub fn open_game(game: Game, has_touch: Bool = false) -> BrowserTab {
+const friends = Seating { person: :rose, opponent: none }
+
+pub fn against(opponent: Opponent) -> Seating { Seating { person: :rose, opponent } }
+
+pub fn open_game(game: Game, seating: Seating = friends, has_touch: Bool = false) -> BrowserTab {
   tab = open_blank_tab()
   if has_touch { tab.add_touch_screen() }
   tab.visit("/")
-  tab.store(:local, "sitting", json.encode(Sitting { game }))
+  tab.store(:local, "sitting", json.encode(Sitting { game, seating }))
   tab
 }
 

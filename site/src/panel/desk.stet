@@ -1,11 +1,23 @@
 // Says whose turn it is, and what the held gate would do.
 import icons { Icon }
+import ../rules/effects { history }
 import ../state/hand
 import ../state/session
 import ./wording { effect_text, place_text }
 
+const instructions = "Steer your odd numbers into the best slots. Pick any hole to add a gate, "
+  + "which sends the lower number the way its arrow points."
+
+const searching = "Each gate that fits is run through the whole machine. "
+  + "The brighter a hole, the better it looks."
+
+fn whose_turn() -> Text {
+  if session.opponent_to_move is some(opponent) { return "{opponent.label} is thinking…" }
+  if session.seating.opponent is none { "{session.game.mover().label}’s turn" } else { "Your turn" }
+}
+
 fn headline() -> Text {
-  effect = hand.effect else return "{session.game.mover().label}’s turn"
+  effect = hand.effect else return whose_turn()
   if effect.is_upset() {
     "Gate {effect.gate.name()} is an upset!"
   } else {
@@ -18,7 +30,9 @@ fn detail() -> Text {
     return if hand.effect is some(effect) { "{text} {effect_text(effect)}" } else { text }
   }
 
-  "Pick a hole between two chutes. A gate sends the lower number the way its arrow points."
+  if session.opponent_to_move is not none { return searching }
+  latest = history(session.game).last() else return instructions
+  "{session.seating.name_of(latest.clerk)} bolted on {latest.gate.name()}. {effect_text(latest)}"
 }
 
 pub view Desk() {

@@ -10,6 +10,8 @@
 }
 
 .to-move { border-color: var(--clerk); box-shadow: 0 0 1.2rem -0.4rem var(--clerk); }
+header { display: flex; align-items: baseline; justify-content: space-between; }
+small { color: var(--clerk); white-space: nowrap; }
 h2 { margin: 0; color: var(--clerk); font-size: 1.1rem; white-space: nowrap; }
 p { display: flex; align-items: baseline; gap: 0.5rem; margin: 0; font-family: var(--font-heading); }
 strong { font-size: 2.6rem; line-height: 1.15; }

@@ -22,7 +22,10 @@ view Score(clerk: Clerk) {
     class="score {clerk.name}"
     class.to-move={not session.game.is_over() and session.game.mover() == clerk}
   >
-    <h2>{clerk.label}</h2>
+    <header>
+      <h2>{session.seating.name_of(clerk)}</h2>
+      <small>{clerk.numbers}</small>
+    </header>
     <p>
       <strong>"{@points}"</strong>
       if @promised != @points { <span class="promised">"→ {@promised}"</span> }

@@ -6,6 +6,8 @@ import ../state/hand
 import ./cabinet { Cabinet, Funnels }
 import ./gates { Face, Housing, Look }
 import ./invitations { Envelopes, Threads }
+import ./lamps { Lamps }
+import ../state/thinking
 import ./layout
 import ./slots { Arrivals, Ballroom }
 import ./sockets { Holes, Stars, Targets }
@@ -32,6 +34,7 @@ pub view Picture() {
     <Ballroom bottom={hand.preview.bottom()}/>
     <Cabinet/>
     <Holes machine={hand.preview.machine}/>
+    if session.opponent_to_move is not none { <Lamps ratings={thinking.ratings}/> }
     <Stars machine={hand.preview.machine}/>
     for gate in hand.preview.machine.gates key gate.name() {
       <Housing gate={gate} look={look_of(gate)}/>

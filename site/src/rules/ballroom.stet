@@ -1,9 +1,9 @@
 // The slots under the chutes, and the points that they earn each clerk.
 import ./gate { Invitation, Row, chute_count }
 
-pub table Clerk | label: Str {
-  rose          | "Rose"
-  azure         | "Azure"
+pub table Clerk | label: Str | numbers: Str {
+  rose          | "Rose"     | "1 3 5 7"
+  azure         | "Azure"    | "2 4 6 8"
 }
 
 pub fn Clerk.other(self) -> Clerk {

@@ -3,8 +3,7 @@ import ../rules/effects { Effect, effect_of }
 import ../rules/gate { Gate }
 import ./session
 
-// This follows the mouse even when the gate can't be played, so that it's right when the turn
-// comes.
+// This follows the mouse even when the gate can't be played, so that the desk can say why.
 var pointed: Gate? = none
 
 // A gate that was chosen some other way, which stays chosen until it's put down.

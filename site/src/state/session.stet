@@ -3,16 +3,28 @@ import json { Json }
 import storage
 import ../rules/game { Game, fair_deal }
 import ../rules/gate { Gate }
+import ../rules/opponent { Opponent }
+import ../rules/seating { Seating }
 
-pub data Sitting is Json { game: Game }
+pub data Sitting is Json { game: Game, seating: Seating }
+
+const first_seating = Seating { person: :rose, opponent: :apprentice }
 
 // This stands in until something has been saved.
 var first_game = Game(fair_deal(Random.below(1_000_000_000)))
 
-live saved = storage.slot("sitting", Sitting { game: @first_game })
+live saved = storage.slot("sitting", Sitting { game: @first_game, seating: first_seating })
 
 pub live game = @saved.value.game
-pub live is_persons_turn = not @game.is_over()
+pub live seating = @saved.value.seating
+
+pub live opponent_to_move: Opponent? = if @game.is_over() {
+  none
+} else {
+  @seating.opponent_as(@game.mover())
+}
+
+pub live is_persons_turn = not @game.is_over() and @opponent_to_move is none
 
 pub fn play(gate: Gate) {
   @saved.set(Sitting { ..@saved.value, game: @game.after(gate) })

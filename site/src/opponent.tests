@@ -1,0 +1,55 @@
+import test_tabs { css, open_tab, wait }
+import ./driving { against, bolted_count, desk, open_game, scores, socket }
+import ./rules/samples { game_of, staircase }
+
+with test_tabs
+
+test "a first visit is a game against the apprentice" {
+  tab = open_tab("/")
+  expect tab.texts(css(".score h2")) == ["You", "Pip"] and desk(tab)[0] == "Your turn"
+}
+
+test "the opponent shows its search, plays the best upset, and says what it did" {
+  tab = open_game(game_of(staircase), seating: against(:apprentice))
+  wait(1s)
+  expect desk(tab) == [
+    "Pip is thinking…",
+    "Each gate that fits is run through the whole machine. The brighter a hole, the better it looks.",
+  ]
+
+  // Three gates block nine of the 42 holes, and the best is between F and G at the top.
+  expect tab.count(css(".lamp")) == 33
+  expect tab.attribute(css(".lamp[r='17']"), "transform") == "translate(630 112)"
+
+  wait(1s)
+  expect scores(tab) == ["15", "26"] and tab.count(css(".lamp")) == 0
+  expect desk(tab)
+    == ["Your turn", "Pip bolted on 1 F→G. It wins 13 points, and changes 3 comparisons below."]
+  expect tab.attribute(css(".housing.newest"), "data-housing") == "1 F→G"
+}
+
+test "a person can't play on the opponent's turn" {
+  tab = open_game(game_of([]), seating: against(:senior))
+  tab.click(socket("6 D←E"))
+  tab.click(socket("1 A←B"))
+  expect tab.count(css(".housing")) == 1 and tab.count(css(".star")) == 0
+  wait(10s)
+  expect bolted_count(tab) == 2
+}
+
+test "the opponent moves just once, across a reload and with a second tab open" {
+  tab = open_game(game_of(staircase), seating: against(:apprentice))
+  wait(500ms)
+  tab.reload()
+  other = open_tab("/")
+  wait(10s)
+  expect bolted_count(tab) == 4 and bolted_count(other) == 4
+}
+
+test "the postmaster answers an opening gate" {
+  set_time_limit(120s)
+  tab = open_game(game_of([]), seating: against(:postmaster))
+  tab.click(socket("6 D←E"))
+  wait(2s)
+  expect bolted_count(tab) == 2
+}
