@@ -6,12 +6,12 @@
 :root {
   color-scheme: dark;
   --font-heading: "Iowan Old Style", "Palatino Linotype", Palatino, "Liberation Serif", serif;
-  --background: #100c1f;
-  --card: #1a1530;
-  --popover: #1f1938;
+  --background: light-dark(white, #100c1f);
+  --card: light-dark(white, #1a1530);
+  --popover: light-dark(white, #1f1938);
   --border: #372e55;
-  --foreground: #f6efe0;
-  --muted-foreground: #b5abc9;
+  --foreground: light-dark(black, #f6efe0);
+  --muted-foreground: light-dark(#555, #b5abc9);
   --brass: #d0a650;
   --brass-light: #f3d88f;
   --brass-dark: #7d5f2b;

@@ -1,1 +1,1 @@
-.lamp { fill: #fff3cf; stroke: #f3d88f55; stroke-width: 9; transition: r 0.2s, opacity 0.2s; }
+.lamp { fill: #ffd766; stroke: #f3d88f55; stroke-width: 9; transition: r 0.2s, opacity 0.2s; }

@@ -68,6 +68,8 @@ view Target(gate: Gate, children: view()) {
   >
     // An element that heard both presses and moves would capture the pointer, and a press couldn't
     // be called off by dragging away.
-    <g on.pointerdown={@was_mouse = is_mouse(event)} on.click={click()}>children()</g>
+    <g role="presentation" on.pointerdown={@was_mouse = is_mouse(event)} on.click={click()}>
+      children()
+    </g>
   </g>
 }

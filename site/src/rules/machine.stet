@@ -5,6 +5,7 @@ import ./gate { Gate, Height, Row, chute_count, every_gate, height_count, is_obe
 // The gates are in the order that they were bolted on.
 pub type Machine { pub readonly gates: List<Gate> }
   // Gates at the same height never share a chute.
+  // allow(slow-guard): At most 24 gates fit, so a longer list fails by its 25th.
   claim every later in 0..@gates.size {
     every earlier in 0..later { not @gates[earlier].clashes_with(@gates[later]) }
   }
