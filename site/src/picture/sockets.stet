@@ -34,7 +34,7 @@ pub view Stars(machine: Machine) {
 // These can't be seen, and lie over the rest of the machine to hear the pointer.
 pub view Targets() {
   <g on.pointerleave={hand.point_at(none)}>
-    for gate in every_gate key gate.name() {
+    for gate in every_gate() key gate.name() {
       x = if gate.mark == :left { -chute_spacing / 2 } else { 0 }
       <Target gate={gate}>
         <rect data-target={gate.name()} x={x} width={chute_spacing / 2} height={band_height}/>

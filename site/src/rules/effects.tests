@@ -42,7 +42,7 @@ test "the search finds just the upsets that a model does, best first" (seed: u16
   gates = game.machine.gates
   before = run_model(game.deal, gates)
   var expected = Map<Row, (Int, Int)>()
-  for gate in every_gate.filter(it => game.allows(it)) {
+  for gate in every_gate().filter(it => game.allows(it)) {
     after = run_model(game.deal, gates + [gate])
     gain = (after.odd_points - before.odd_points) * (if gates.size % 2 == 0 { 1 } else { -1 })
     changed = gates.filter(it => before.pairs.get(it) != after.pairs.get(it))

@@ -3,7 +3,7 @@ import json { Json }
 import random
 import ./ballroom { Clerk }
 import ./gate { Gate, Row, chute_count }
-import ./machine { Machine }
+import ./machine { Machine, never_jams }
 
 pub const gates_each = 6
 pub const turn_count = 2 * gates_each
@@ -48,6 +48,12 @@ pub fn Game.gates_left(self, clerk: Clerk) -> Int {
 }
 
 pub fn Game.allows(self, gate: Gate) -> Bool { not @is_over() and @machine.has_room_for(gate) }
+
+pub proof fn always_has_a_move(game: Game) {
+  claim game.is_over() or not game.machine.placements().is_empty()
+
+  if not game.is_over() { never_jams(game.machine) }
+}
 
 // The game as it would be after the mover bolts on this gate.
 pub fn Game.after(self, gate: Gate) -> Game {

@@ -20,19 +20,6 @@ pub type Side = left | right
 // A gate joins the chute `left` to the next one, and sends the lower number to its `mark`.
 pub data Gate is Json { height: Height, left: LeftChute, mark: Side }
 
-pub const every_gate: List<Gate> = list_gates()
-
-fn list_gates() -> List<Gate> {
-  var gates = List<Gate>()
-  for height in 0..height_count {
-    for left in 0..chute_count - 1 {
-      for mark in Side.all { gates.push(Gate { height, left, mark }) }
-    }
-  }
-
-  gates
-}
-
 pub fn Gate.new(height: Height, left: LeftChute, mark: Side) -> Gate { Gate { height, left, mark } }
 
 pub fn Gate.right(self) -> Chute { @left + 1 }
@@ -88,3 +75,18 @@ pub fn Gate.name(self) -> Text {
 }
 
 expect Gate(0, 0, :left).name() == "1 A←B" and Gate(5, 6, :right).name() == "6 G→H"
+
+const gates_per_height = 2 * (chute_count - 1)
+
+// These go from the top left to the bottom right, with the two for each place together.
+pub fn every_gate() -> List<Gate> {
+  List.filled_by(height_count * gates_per_height, i => {
+    Gate(i / gates_per_height, i % gates_per_height / 2, if i % 2 == 0 { :left } else { :right })
+  })
+}
+
+pub proof fn every_gate_is_listed(gate: Gate) {
+  claim every_gate().has(gate)
+
+  prove every_gate()[gate.height * gates_per_height + gate.left * 2 + Int(gate.mark)] == gate
+}

@@ -1,6 +1,9 @@
 // The sorting machine: which gates fit in it, and the routes that they give the invitations.
 import json { Json }
-import ./gate { Gate, Height, Row, chute_count, every_gate, height_count, is_obeyed }
+import ./gate {
+  Gate, Height, LeftChute, Row, chute_count, every_gate, every_gate_is_listed, height_count,
+  is_obeyed,
+}
 
 // The gates are in the order that they were bolted on.
 pub type Machine { pub readonly gates: List<Gate> }
@@ -22,9 +25,38 @@ pub fn Machine.has_room_for(self, gate: Gate) -> Bool {
 
 // Every gate that could be bolted on next, from the top left to the bottom right.
 pub fn Machine.placements(self) -> List<Gate> {
-  claim every gate in result { @has_room_for(gate) }
+  claim every gate: Gate { result.has(gate) == @has_room_for(gate) }
 
-  every_gate.filter(gate => @has_room_for(gate))
+  prove every gate: Gate { every_gate().has(gate) } by { every_gate_is_listed(gate) }
+  every_gate().filter(gate => @has_room_for(gate))
+}
+
+// The clerks can't jam the machine. A gate blocks at most one of the twelve places along its edges.
+pub proof fn never_jams(machine: Machine) {
+  require machine.gates.size < 2 * height_count
+  claim not machine.placements().is_empty()
+
+  count_blocked(machine.gates)
+  prove any height in 0..height_count { blocked_at(machine.gates, height) < 2 }
+  prove any height in 0..height_count {
+    machine.has_room_for(Gate(height, 0, :left)) or machine.has_room_for(Gate(height, 6, :left))
+  }
+
+  prove any gate: Gate { machine.has_room_for(gate) }
+}
+
+spec fn blocked(gates: [Gate], height: Height, left: LeftChute) -> Int {
+  if gates.any(it => it.clashes_with(Gate(height, left, :left))) { 1 } else { 0 }
+}
+
+spec fn blocked_at(gates: [Gate], height: Height) -> Int {
+  blocked(gates, height, 0) + blocked(gates, height, 6)
+}
+
+proof fn count_blocked(gates: [Gate]) {
+  claim range_list(0, height_count).sum(height => blocked_at(gates, height)) <= gates.size
+
+  if gates.size > 0 { count_blocked(gates[1..]) }
 }
 
 pub fn Machine.bolt(edit self, gate: Gate) {

@@ -26,7 +26,7 @@ test "a gate that's bolted on later, but higher up, changes what arrives below i
 
 test "a gate blocks its own place and those beside it, at its own height only" {
   machine = machine_of([Gate(2, 3, :left)])
-  blocked = every_gate.filter(gate => not machine.placements().has(gate))
+  blocked = every_gate().filter(gate => not machine.placements().has(gate))
   expect Set.of(Machine().placements()).size == 84
   expect blocked.map(gate => (gate.height, gate.left))
     == [(2, 2), (2, 2), (2, 3), (2, 3), (2, 4), (2, 4)]
