@@ -1,4 +1,6 @@
-import ./panel/desk { Desk }
+import ./panel/ending { Ending }
+import ./panel/turn { Turn }
+import ./state/session
 import ./panel/notes { Notes }
 import ./panel/scoreboard { Scoreboard }
 import ./picture/picture { Picture }
@@ -8,7 +10,7 @@ view Page() {
     <header><h1>"Chutes " <em>"to the"</em> " Ballroom"</h1></header>
     <Scoreboard/>
     <div class="stage"><Picture/></div>
-    <Desk/>
+    if session.game.is_over() { <Ending/> } else { <Turn/> }
     <Notes/>
   </main>
 }

@@ -14,7 +14,7 @@ h2 { margin: 0 0 0.2rem; color: var(--wax); font-size: 1.3rem; }
 /* There's room for the longest message, so that nothing jumps as the pointer moves. */
 p { min-height: 3lh; margin: 0; font-size: 0.95rem; line-height: 1.35; }
 
-footer { display: flex; gap: 0.5rem; margin-top: 0.4rem; }
-button { flex: 1; border: 1px solid var(--wax); background: none; color: var(--wax); }
-button:enabled:hover { box-shadow: 0 0 0 2px var(--clerk); }
-button.main { background: var(--wax); color: white; }
+footer { display: grid; grid-template-columns: 1fr 1fr; gap: 0.5rem; margin-top: 0.4rem; }
+footer :global(button) { border: 1px solid var(--wax); background: none; color: var(--wax); }
+footer :global(button:enabled:hover) { box-shadow: 0 0 0 2px var(--clerk); }
+footer :global(button.main) { background: var(--wax); color: white; }

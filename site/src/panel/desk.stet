@@ -1,53 +1,12 @@
-// Says whose turn it is, and what the held gate would do.
-import icons { Icon }
-import ../rules/effects { history }
-import ../state/hand
-import ../state/session
-import ./wording { effect_text, place_text }
+// A card with a headline, a sentence or two, and the buttons that go with them.
+import ../rules/ballroom { Clerk }
 
-const instructions = "Steer your odd numbers into the best slots. Pick any hole to add a gate, "
-  + "which sends the lower number the way its arrow points."
-
-const searching = "Each gate that fits is run through the whole machine. "
-  + "The brighter a hole, the better it looks."
-
-fn whose_turn() -> Text {
-  if session.opponent_to_move is some(opponent) { return "{opponent.label} is thinking…" }
-  if session.seating.opponent is none { "{session.game.mover().label}’s turn" } else { "Your turn" }
-}
-
-fn headline() -> Text {
-  effect = hand.effect else return whose_turn()
-  if effect.is_upset() {
-    "Gate {effect.gate.name()} is an upset!"
-  } else {
-    "Gate {effect.gate.name()}"
-  }
-}
-
-fn detail() -> Text {
-  if hand.place is some(gate) and place_text(hand.preview, gate) is some(text) {
-    return if hand.effect is some(effect) { "{text} {effect_text(effect)}" } else { text }
-  }
-
-  if session.opponent_to_move is not none { return searching }
-  latest = history(session.game).last() else return instructions
-  "{session.seating.name_of(latest.clerk)} bolted on {latest.gate.name()}. {effect_text(latest)}"
-}
-
-pub view Desk() {
-  <section class="desk {session.game.mover().name}" aria-label="This turn">
+pub view Desk(clerk: Clerk, headline: Str, detail: Str, children: view()) {
+  <section class="desk {clerk.name}" aria-label="Desk" tabindex="-1">
     <div role="status">
-      <h2>{headline()}</h2>
-      <p>{detail()}</p>
+      <h2>{headline}</h2>
+      <p>{detail}</p>
     </div>
-    <footer>
-      <button disabled={hand.held is none} on.click={hand.flip()}>
-        <Icon name={icons.arrow_left_right}/>"Flip"
-      </button>
-      <button class="main" disabled={hand.held is none} on.click={hand.bolt()}>
-        <Icon name={icons.wrench}/>"Bolt it on"
-      </button>
-    </footer>
+    <footer>children()</footer>
   </section>
 }

@@ -1,6 +1,8 @@
 // Each clerk's points and unused gates.
 import ../rules/ballroom { Clerk, total_points }
 import ../rules/game { gates_each }
+import ../rules/timetable { points_landed }
+import ../state/delivery
 import ../state/hand
 import ../state/session
 
@@ -13,8 +15,13 @@ pub view Scoreboard() {
   </section>
 }
 
+// At the end, the points are counted again as the invitations land.
+fn counted(clerk: Clerk) -> Int {
+  if not session.game.is_over() { return session.game.points(clerk) }
+  points_landed(clerk, session.game.bottom(), delivery.elapsed)
+}
+
 view Score(clerk: Clerk) {
-  live points = session.game.points(clerk)
   live promised = hand.preview.points(clerk)
   live gates_left = session.game.gates_left(clerk)
 
@@ -27,8 +34,8 @@ view Score(clerk: Clerk) {
       <small>{clerk.numbers}</small>
     </header>
     <p>
-      <strong>"{@points}"</strong>
-      if @promised != @points { <span class="promised">"→ {@promised}"</span> }
+      <strong>"{counted(clerk)}"</strong>
+      if @promised != session.game.points(clerk) { <span class="promised">"→ {@promised}"</span> }
     </p>
     <div class="stock" role="img" aria-label="{@gates_left.with_noun("gate", "gates")} left">
       for i in 0..gates_each { <i class.used={i >= @gates_left}></i> }

@@ -1,8 +1,10 @@
 // The sentences that describe gates and their effects.
-import ../rules/effects { Effect }
+import ../rules/ballroom { Slot, owner_of }
+import ../rules/effects { Effect, history }
 import ../rules/game { Game }
 import ../rules/gate { Gate, chute_letter }
 import ../rules/routes { comparisons }
+import ../rules/seating { Seating }
 
 pub fn signed(gain: Int) -> Text {
   if gain > 0 { "+{gain}" } else if gain < 0 { "−{-gain}" } else { "0" }
@@ -40,4 +42,23 @@ pub fn place_text(game: Game, place: Gate) -> Text? {
 
   shared = chute_letter(max(found.gate.left, place.left))
   "Chute {shared} already has a gate at height {place.height + 1}."
+}
+
+pub fn latest_text(game: Game, seating: Seating) -> Text {
+  require game.turn() > 0
+
+  latest = history(game)[game.turn() - 1]
+  "{seating.name_of(latest.clerk)} bolted on {latest.gate.name()}. {effect_text(latest)}"
+}
+
+pub fn verdict(game: Game, seating: Seating) -> Text {
+  winner = game.leader()
+  verb = if seating.opponent is not none and winner == seating.person { "win" } else { "wins" }
+  "{seating.name_of(winner)} {verb}, {game.points(winner)} to {game.points(winner.other())}"
+}
+
+pub fn winnings_text(game: Game) -> Text {
+  won = Slot.all.filter(slot => owner_of(game.bottom()[Int(slot)]) == game.leader())
+  listed = won.sorted_by(slot => -slot.points).map(slot => "{slot.label} {slot.points}")
+  "The winning invitations reached: {listed.join(", ")}."
 }

@@ -1,9 +1,11 @@
 // The invitations, and the threads that show where they're going.
-import ../rules/ballroom { owner_of }
+import ../rules/ballroom { Slot, owner_of }
 import ../rules/game { Game }
 import ../rules/gate { Invitation }
 import ../rules/routes { route }
 import ./layout { chute_x, thread_path, waiting_y }
+import ./tumble { pose_on }
+import ../rules/timetable { progress }
 
 // A thread follows the preview, and is dashed if that isn't its route in the game yet.
 pub view Threads(game: Game, preview: Game) {
@@ -21,13 +23,15 @@ pub view Threads(game: Game, preview: Game) {
   }
 }
 
-pub view Envelopes(game: Game) {
+pub view Envelopes(game: Game, elapsed: F64) {
+  // These stay behind when the envelopes fall, to show where each thread began.
   for chute, invitation in game.deal key invitation {
-    <g
-      class="invitation"
-      data-invitation={invitation}
-      transform="translate({chute_x(chute)} {waiting_y})"
-    >
+    <g transform="translate({chute_x(chute)} {waiting_y})"><Seal invitation={invitation}/></g>
+  }
+
+  for chute, invitation in game.bottom() key invitation {
+    pose = pose_on(route(game, invitation), progress(Slot.all[chute], elapsed))
+    <g class="invitation" data-invitation={invitation} transform={pose.transform()}>
       <Envelope invitation={invitation}/>
     </g>
   }

@@ -4,6 +4,8 @@ import ../state/commands
 import ../rules/routes { comparisons }
 import ../state/hand
 import ./cabinet { Cabinet, Funnels }
+import ./confetti { Confetti }
+import ../state/delivery
 import ./gates { Face, Housing, Look }
 import ./invitations { Envelopes, Threads }
 import ./lamps { Lamps }
@@ -31,9 +33,9 @@ pub view Picture() {
     tabindex="0"
     on.keydown={if @listener.press(event, commands.on_machine) is some(id) { commands.run(id) }}
   >
-    <Ballroom bottom={hand.preview.bottom()}/>
+    <Ballroom bottom={hand.preview.bottom()} elapsed={delivery.elapsed}/>
     <Cabinet/>
-    <Holes machine={hand.preview.machine}/>
+    if not session.game.is_over() { <Holes machine={hand.preview.machine}/> }
     if session.opponent_to_move is not none { <Lamps ratings={thinking.ratings}/> }
     <Stars machine={hand.preview.machine}/>
     for gate in hand.preview.machine.gates key gate.name() {
@@ -43,7 +45,8 @@ pub view Picture() {
     <Funnels/>
     for turn, comparison in comparisons(hand.preview) key turn { <Face comparison={comparison}/> }
     <Arrivals bottom={hand.preview.bottom()}/>
-    <Envelopes game={session.game}/>
+    <Envelopes game={session.game} elapsed={delivery.elapsed}/>
+    if delivery.is_done { <Confetti winner={session.game.leader()}/> }
     <Targets/>
   </svg>
 }

@@ -4,3 +4,6 @@
 .emblem { width: 34px; height: 34px; color: var(--brass-light); stroke-width: 1.5; }
 .points { fill: #2c1d06; font-size: 29px; }
 .name { fill: var(--brass-light); font-size: 17px; font-style: italic; font-weight: 400; }
+.filled .arch { fill: #ffe9ae; filter: drop-shadow(0 0 12px var(--clerk)); }
+.filled .curtain { opacity: 1; }
+.filled .emblem { color: var(--wax); }

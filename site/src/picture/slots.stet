@@ -2,6 +2,7 @@
 import icons { Icon }
 import ../rules/ballroom { Slot, owner_of }
 import ../rules/gate { Invitation, Row }
+import ../rules/timetable { is_filled }
 import ./invitations { Seal }
 import ./layout { ballroom_y, chute_x, landing_y }
 
@@ -16,7 +17,7 @@ table emblem(slot: Slot) -> icons.Drawing {
   :scullery    => icons.cooking_pot
 }
 
-pub view Ballroom(bottom: Row) {
+pub view Ballroom(bottom: Row, elapsed: F64) {
   <rect
     class="wall"
     x="4"
@@ -25,12 +26,15 @@ pub view Ballroom(bottom: Row) {
     height={layout.height - ballroom_y - 4}
     rx="18"
   />
-  for slot in Slot.all { <Arch slot={slot} invitation={bottom[Int(slot)]}/> }
+  for slot in Slot.all {
+    <Arch slot={slot} invitation={bottom[Int(slot)]} is_lit={is_filled(slot, elapsed)}/>
+  }
 }
 
-view Arch(slot: Slot, invitation: Invitation) {
+view Arch(slot: Slot, invitation: Invitation, is_lit: Bool) {
   <g
     class="slot {owner_of(invitation).name}"
+    class.filled={is_lit}
     transform="translate({chute_x(Int(slot))} {ballroom_y})"
   >
     <path class="arch" d="M -45 140 V 58 A 45 45 0 0 1 45 58 V 140 Z"/>

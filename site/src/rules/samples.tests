@@ -25,3 +25,9 @@ pub fn random_game(seed: Int, turns: Int) -> Game {
 
 // These compare 1 with 3, 3 with 4, and 4 with 7, and deliver 5 2 4 7 3 1 8 6. Azure moves next.
 pub const staircase: List<Gate> = [Gate(1, 4, :right), Gate(2, 3, :right), Gate(3, 2, :left)]
+
+// The gates after the staircase let everything through, so Azure's last gate decides the game.
+pub const all_but_one: List<Gate> = staircase + [
+  Gate(0, 0, :right), Gate(2, 0, :right), Gate(3, 0, :right), Gate(4, 0, :right),
+  Gate(5, 0, :right), Gate(4, 2, :left), Gate(5, 2, :left), Gate(5, 4, :right),
+]

@@ -11,7 +11,7 @@ pub data Sitting is Json { game: Game, seating: Seating }
 const first_seating = Seating { person: :rose, opponent: :apprentice }
 
 // This stands in until something has been saved.
-var first_game = Game(fair_deal(Random.below(1_000_000_000)))
+var first_game = new_game()
 
 live saved = storage.slot("sitting", Sitting { game: @first_game, seating: first_seating })
 
@@ -29,3 +29,7 @@ pub live is_persons_turn = not @game.is_over() and @opponent_to_move is none
 pub fn play(gate: Gate) {
   @saved.set(Sitting { ..@saved.value, game: @game.after(gate) })
 }
+
+pub fn deal_again() { @saved.set(Sitting { ..@saved.value, game: new_game() }) }
+
+fn new_game() -> Game { Game(fair_deal(Random.below(1_000_000_000))) }

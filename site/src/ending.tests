@@ -1,0 +1,57 @@
+import test_tabs { BrowserTab, css, wait }
+import ./driving { against, bolted_count, desk, open_game, scores, socket }
+import ./rules/gate { Gate }
+import ./rules/samples { all_but_one, game_of }
+
+with test_tabs
+
+fn place_of(tab: BrowserTab, invitation: Int) -> Text {
+  transform = tab.attribute(css(".invitation[data-invitation='{invitation}']"), "transform") else ""
+  transform.cut_text(" rotate").0
+}
+
+test "the last gate lets the invitations go, and their points are counted as they land" {
+  tab = open_game(game_of(all_but_one))
+  tab.set_frame_rate(20)
+  tab.click(socket("1 F→G"))
+  expect scores(tab) == ["0", "0"] and place_of(tab, 8) == "translate(680.0 42.0)"
+
+  // The scullery, the cloakroom, the card room and the terrace come first.
+  wait(5300ms)
+  expect scores(tab) == ["4", "4"] and tab.count(css(".slot.filled")) == 4
+  expect tab.count(css(".confetti")) == 0
+
+  wait(2s)
+  expect scores(tab) == ["15", "26"] and tab.count(css(".confetti.azure")) == 1
+  for chute, invitation in [5, 2, 7, 8, 4, 1, 3, 6] {
+    expect place_of(tab, invitation) == "translate({80 + 100 * chute}.0 722.0)"
+  }
+
+  expect desk(tab) == [
+    "Azure wins, 26 to 15",
+    "The winning invitations reached: Royal box 13, Dance floor 9, Terrace 4, Scullery 0.",
+  ]
+  tab.click(socket("2 A←B"))
+  expect bolted_count(tab) == 12
+}
+
+test "the ending can be skipped, watched again, and followed by a new deal" {
+  tab = open_game(game_of(all_but_one + [Gate(0, 5, :left)]), seating: against(:senior))
+  tab.click("Skip to the result")
+  expect desk(tab)[0] == "You win, 28 to 13"
+  tab.click("Watch again")
+  expect scores(tab) == ["0", "0"]
+  tab.click("Skip to the result")
+  tab.click("Play again")
+  wait(3s)
+  expect scores(tab) == ["21", "20"] and bolted_count(tab) == 0
+  expect tab.texts(css(".score h2")) == ["You", "Mrs. Quill"]
+  for invitation in 1..=8 { expect place_of(tab, invitation).ends_with(" 42.0)") }
+}
+
+test "someone who asks for less motion gets the result without the fall" {
+  tab = open_game(game_of(all_but_one), seating: against(:apprentice))
+  tab.set_reduced_motion(true)
+  wait(3s)
+  expect desk(tab)[0] == "Pip wins, 26 to 15"
+}
