@@ -43,6 +43,7 @@ main {
 main > header { grid-area: header; }
 h1 { margin: 0; color: var(--brass-light); font-size: 2.1rem; line-height: 1.2; }
 h2 { font-family: var(--font-heading); }
+dialog h2 { color: var(--brass-light); font-size: 1.6rem; }
 h1 em { font-size: 0.7em; font-weight: 400; }
 .stage { grid-area: stage; position: sticky; top: 1rem; align-self: start; }
 
@@ -63,4 +64,4 @@ h1 em { font-size: 0.7em; font-weight: 400; }
 
 #machine { display: block; width: 100%; border-radius: 1rem; user-select: none; touch-action: manipulation; -webkit-tap-highlight-color: transparent; }
 #machine:focus:not(:focus-visible) { outline: none; }
-:where(#machine text) { font-family: var(--font-heading); font-weight: 700; text-anchor: middle; dominant-baseline: central; }
+:where(.drawing text) { font-family: var(--font-heading); font-weight: 700; text-anchor: middle; dominant-baseline: central; }

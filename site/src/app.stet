@@ -1,16 +1,35 @@
+// Chutes to the Ballroom: a game for two clerks and one sorting machine.
+import widgets/shortcuts
+import ./dialogs/help { Help }
+import ./dialogs/new_game { NewGame }
 import ./panel/ending { Ending }
-import ./panel/turn { Turn }
-import ./state/session
 import ./panel/notes { Notes }
 import ./panel/scoreboard { Scoreboard }
+import ./panel/toolbar { Toolbar }
+import ./panel/turn { Turn }
 import ./picture/picture { Picture }
+import ./state/commands
+import ./state/session
 
 view Page() {
-  <main class="dark">
-    <header><h1>"Chutes " <em>"to the"</em> " Ballroom"</h1></header>
+  var listener = shortcuts.Listener()
+
+  <main
+    class="dark"
+    on.keydown={if @listener.press(event, commands.anywhere) is some(id) { commands.run(id) }}
+  >
+    <header>
+      <h1>"Chutes " <em>"to the"</em> " Ballroom"</h1>
+      <Toolbar/>
+    </header>
     <Scoreboard/>
     <div class="stage"><Picture/></div>
     if session.game.is_over() { <Ending/> } else { <Turn/> }
     <Notes/>
+    match commands.open_dialog {
+      some(:new_game) => <NewGame on.close={commands.close_dialog()}/>
+      some(:help) => <Help on.close={commands.close_dialog()}/>
+      none => {}
+    }
   </main>
 }

@@ -24,7 +24,7 @@ pub view Ending() {
   <Desk clerk={session.game.leader()} headline={headline()} detail={detail()}>
     if delivery.is_done {
       <button on.click={delivery.play()}>"Watch again"</button>
-      <button class="main" on.click={session.deal_again()}>"Play again"</button>
+      <button class="main" on.click={session.deal_again(session.seating)}>"Play again"</button>
     } else {
       <button on.click={delivery.skip_to_end()}>"Skip to the result"</button>
     }

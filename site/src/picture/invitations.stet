@@ -1,7 +1,7 @@
 // The invitations, and the threads that show where they're going.
 import ../rules/ballroom { Slot, owner_of }
 import ../rules/game { Game }
-import ../rules/gate { Invitation }
+import ../rules/gate { Chute, Invitation }
 import ../rules/routes { route }
 import ./layout { chute_x, thread_path, waiting_y }
 import ./tumble { pose_on }
@@ -11,16 +11,21 @@ import ../rules/timetable { progress }
 pub view Threads(game: Game, preview: Game) {
   for invitation in game.deal {
     shown = route(preview, invitation)
-    path = thread_path(shown)
-    <g
-      class="thread {owner_of(invitation).name}"
-      class.rerouted={shown != route(game, invitation)}
-      data-invitation={invitation}
-    >
-      <path class="casing" d={path}/>
-      <path class="silk" d={path}/>
-    </g>
+    <Thread invitation={invitation} chutes={shown} is_rerouted={shown != route(game, invitation)}/>
   }
+}
+
+pub view Thread(invitation: Invitation, chutes: List<Chute>, is_rerouted: Bool = false) {
+  live path = thread_path(chutes)
+
+  <g
+    class="thread {owner_of(invitation).name}"
+    class.rerouted={is_rerouted}
+    data-invitation={invitation}
+  >
+    <path class="casing" d={@path}/>
+    <path class="silk" d={@path}/>
+  </g>
 }
 
 pub view Envelopes(game: Game, elapsed: F64) {

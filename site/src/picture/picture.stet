@@ -27,6 +27,7 @@ pub view Picture() {
 
   <svg
     id="machine"
+    class="drawing"
     viewBox="0 0 {layout.width} {layout.height}"
     role="application"
     aria-label="The sorting machine. The arrow keys move a gate, Space flips it and Enter bolts it."

@@ -1,6 +1,7 @@
 // Who plays each clerk.
 import json { Json }
 import ./ballroom { Clerk }
+import ./game { clerk_at }
 import ./opponent { Opponent }
 
 // With no opponent, two people share the screen.
@@ -13,4 +14,14 @@ pub fn Seating.opponent_as(self, clerk: Clerk) -> Opponent? {
 pub fn Seating.name_of(self, clerk: Clerk) -> Text {
   rival = @opponent else return clerk.label
   if clerk == @person { "You" } else { rival.label }
+}
+
+// The turn that Undo goes back to, which is the latest that a person played.
+pub fn Seating.turn_to_undo(self, turn: Int) -> Int? {
+  claim if result is some(earlier) {
+    0 <= earlier < turn and @opponent_as(clerk_at(earlier)) is none
+  }
+
+  latest = if @opponent_as(clerk_at(turn - 1)) is none { turn - 1 } else { turn - 2 }
+  if latest >= 0 { latest } else { none }
 }

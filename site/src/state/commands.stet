@@ -1,9 +1,19 @@
-// What the keys do.
+// What the keys and the toolbar do.
 import widgets/shortcuts { Command }
 import ../rules/gate { Gate, Height, LeftChute }
 import ./hand
+import ./session
 
-pub type Action = move(across: Int, down: Int) | flip | bolt | put_down
+pub type Dialog = new_game | help
+pub type Action = move(across: Int, down: Int) | flip | bolt | put_down | undo | open(Dialog)
+
+pub var open_dialog: Dialog? = none
+
+pub const anywhere: List<Command<Action>> = [
+  Command { id: :undo, label: "Undo", keys: "mod+z" },
+  Command { id: :open(:new_game), label: "New game", keys: "n" },
+  Command { id: :open(:help), label: "Rules", keys: "?" },
+]
 
 // These need the machine to have the focus, so that they still scroll and press buttons elsewhere.
 pub const on_machine: List<Command<Action>> = [
@@ -22,8 +32,12 @@ pub fn run(action: Action) {
     :flip => hand.flip()
     :bolt => hand.bolt()
     :put_down => hand.pick(none)
+    :undo => session.undo()
+    :open(dialog) => @open_dialog = dialog
   }
 }
+
+pub fn close_dialog() { @open_dialog = none }
 
 fn move(across: Int, down: Int) {
   from = hand.place else return hand.pick_crossing(Gate(0, 3, :left))

@@ -16,6 +16,13 @@ pub live effect: Effect? = @held.map(gate => effect_of(session.game, gate))
 // The game as it would be with the held gate bolted on.
 pub live preview = if @held is some(gate) { session.game.after(gate) } else { session.game }
 
+// When the game changes, a preview would hide what has just happened.
+task put_down {
+  restart on session.game, session.seating
+
+  pick(none)
+}
+
 pub fn can_play(gate: Gate) -> Bool { session.is_persons_turn and session.game.allows(gate) }
 
 pub fn point_at(gate: Gate?) { @pointed = gate }
@@ -41,7 +48,4 @@ pub fn flip() {
   if @held is some(gate) { pick(gate.flipped()) }
 }
 
-pub fn bolt() {
-  session.play(@held else return)
-  pick(none)
-}
+pub fn bolt() { session.play(@held else return) }

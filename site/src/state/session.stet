@@ -25,11 +25,21 @@ pub live opponent_to_move: Opponent? = if @game.is_over() {
 }
 
 pub live is_persons_turn = not @game.is_over() and @opponent_to_move is none
+pub live can_undo = @seating.turn_to_undo(@game.turn()) is not none
 
 pub fn play(gate: Gate) {
   @saved.set(Sitting { ..@saved.value, game: @game.after(gate) })
 }
 
-pub fn deal_again() { @saved.set(Sitting { ..@saved.value, game: new_game() }) }
+pub fn undo() {
+  turn = @seating.turn_to_undo(@game.turn()) else return
+  @saved.set(Sitting { ..@saved.value, game: @game.rewound_to(turn) })
+}
+
+pub fn start_over(players: Seating) {
+  @saved.set(Sitting { game: Game(@game.deal), seating: players })
+}
+
+pub fn deal_again(players: Seating) { @saved.set(Sitting { game: new_game(), seating: players }) }
 
 fn new_game() -> Game { Game(fair_deal(Random.below(1_000_000_000))) }

@@ -21,9 +21,6 @@ task take_turn {
 
   await sleep(450ms)
   session.play(choose(@ratings, seed_of(position)).gate)
-
-  // A preview would hide what the new gate has done.
-  hand.pick(none)
 }
 
 // The same position always gets the same answer, so two tabs agree and Undo can't fish for luck.

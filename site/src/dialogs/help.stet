@@ -1,0 +1,42 @@
+// The rules and the controls.
+import widgets/dialog
+import widgets/shortcuts
+import ../picture/example { Example }
+import ../rules/ballroom { total_points }
+import ../rules/game { gates_each }
+import ../state/commands
+
+pub view Help(on.close) {
+  <dialog.Dialog aria-label="How to play" on.close={on.close()}>
+    <h2 tabindex="-1" autofocus>"How to play"</h2>
+    <p>
+      "Rose has the odd invitations, and Azure has the even ones. You take turns until you’ve each "
+      "bolted on {gates_each} gates. Then the invitations fall, and whoever gets more of the "
+      "ballroom’s {total_points} points wins."
+    </p>
+    <figure>
+      <Example/>
+      <figcaption>
+        "A gate compares the two invitations that reach it, whoever’s they are, and "
+        <b>"sends the lower number the way its arrow points."</b>
+        " Gates at the same height can’t share a chute."
+      </figcaption>
+    </figure>
+    <p>
+      "A new gate can go above the old ones, and change what they compare. If that wins points, "
+      "it’s an " <b>"upset"</b> ", and the best three get a star. Beware: your rival may answer "
+      "with a bigger one. A gate that changes nothing can still block a hole, or guard a slot."
+    </p>
+    <h3>"Controls"</h3>
+    <p>
+      "Point just left or right of a hole to try a gate that faces that way, and click to bolt it "
+      "on. On a touch screen, tap to try, tap again to flip, and press “Bolt it on”. For the "
+      "keys, Tab to the machine."
+    </p>
+    <details>
+      <summary>"Keys"</summary>
+      <shortcuts.Sheet commands={commands.on_machine + commands.anywhere}/>
+    </details>
+    <footer><button class="primary" on.click={on.close()}>"Back to the game"</button></footer>
+  </dialog.Dialog>
+}

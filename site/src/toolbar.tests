@@ -1,0 +1,73 @@
+import test_tabs { css, role, wait }
+import ./driving { against, arrivals, bolted_count, desk, open_game, scores, socket }
+import ./rules/gate { Gate }
+import ./rules/samples { all_but_one, game_of, staircase }
+
+with test_tabs
+
+test "between friends, Undo takes back one gate at a time" {
+  tab = open_game(game_of(staircase))
+  tab.click("Try 1 F→G")
+  tab.click("Undo")
+  expect tab.count(css(".housing")) == 2 and desk(tab)[0] == "Rose’s turn"
+  for _ in 0..3 { tab.press("ctrl+z") }
+  expect bolted_count(tab) == 0 and tab.is_disabled("Undo")
+}
+
+test "Undo takes back the opponent's answer too, or stops it from coming" {
+  tab = open_game(game_of(staircase[..2]), seating: against(:apprentice))
+  tab.click(socket("4 C←D"))
+  wait(each(100ms, 1s, 5s))
+  tab.click("Undo")
+  wait(5s)
+  expect bolted_count(tab) == 2 and desk(tab)[0] == "Your turn" and tab.count(css(".lamp")) == 0
+}
+
+test "Undo in the middle of the ending puts the invitations back" {
+  tab = open_game(game_of(all_but_one + [Gate(0, 5, :right)]))
+  wait(5s)
+  expect tab.count(css(".slot.filled")) > 0
+  tab.click("Undo")
+  wait(5s)
+  expect scores(tab) == ["28", "13"] and tab.count(css(".slot.filled, .confetti")) == 0
+}
+
+test "a person can replay the deal as Azure, and then the opponent opens" {
+  tab = open_game(game_of(staircase))
+  for control in ["New game", "Mrs. Quill", "Azure", "Same deal"] { tab.click(control) }
+  expect arrivals(tab) == "52741386" and tab.texts(css(".score h2")) == ["Mrs. Quill", "You"]
+  wait(3s)
+  expect bolted_count(tab) == 1 and tab.is_disabled("Undo")
+}
+
+test "a new deal stops the opponent's search of the old one" {
+  tab = open_game(game_of(staircase), seating: against(:apprentice))
+  wait(200ms)
+  for control in ["New game", "A friend", "New deal"] { tab.click(control) }
+  wait(5s)
+  expect bolted_count(tab) == 0 and arrivals(tab) != "52741386" and desk(tab)[0] == "Rose’s turn"
+}
+
+test "a new game that's called off changes nothing, and its choices are forgotten" {
+  tab = open_game(game_of(staircase))
+  for control in ["New game", "Old Brass", "Cancel"] { tab.click(control) }
+  wait(5s)
+  expect bolted_count(tab) == 3
+  tab.press("n")
+  expect tab.is_checked("A friend")
+}
+
+test "keys don't reach the game behind the rules" {
+  tab = open_game(game_of(staircase))
+  tab.press("?")
+  expect tab.is_visible(role(:dialog, "How to play"))
+  tab.press("ctrl+z")
+  tab.press("escape")
+  expect not tab.is_visible(role(:dialog, "How to play")) and bolted_count(tab) == 3
+}
+
+test "nothing that's clicked or typed at random breaks the page" {
+  set_time_limit(120s)
+  tab = open_game(game_of(each(staircase, all_but_one)), seating: against(:apprentice))
+  tab.run_random_steps(60)
+}
