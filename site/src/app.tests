@@ -101,3 +101,12 @@ test "the game goes on when the browser can't save it" {
   tab.click(socket("1 B→C"))
   expect bolted_count(tab) == 2
 }
+
+test "pointing at either end of a thread dims the others" {
+  tab = open_game(game_of([Gate(0, 0, :left)]))
+  (y, number) = each((42, "5"), (722, "2"))
+  tab.hover(css(".thread-end[cx='80'][cy='{y}']"))
+  expect tab.attribute(css("g:not(.dimmed) > .thread"), "data-invitation") == number
+  tab.hover(css("h1"))
+  expect tab.count(css(".dimmed")) == 0
+}

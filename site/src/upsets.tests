@@ -23,7 +23,9 @@ test "an upset is listed and starred, and trying it lights the gates that it cha
   expect tab.count(css(".housing.changed")) == 3 and arrivals(tab) == "52784136"
   expect scores(tab) == ["28", "13"]
   tab.click(socket("1 F→G"))
-  expect scores(tab) == ["15", "26"]
+  expect scores(tab) == ["15", "26"] and tab.count(css(".housing.changed")) == 3
+  tab.hover(socket("6 A←B"))
+  expect tab.count(css(".housing.changed")) == 0
 }
 
 test "the search can be switched off, and stays off" {

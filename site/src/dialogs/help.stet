@@ -17,21 +17,21 @@ pub view Help(on.close) {
     <figure>
       <Example/>
       <figcaption>
-        "A gate compares the two invitations that reach it, whoever’s they are, and "
+        "A gate compares the two invitations that reach it, of either color, and "
         <b>"sends the lower number the way its arrow points."</b>
         " Gates at the same height can’t share a chute."
       </figcaption>
     </figure>
     <p>
-      "A new gate can go above the old ones, and change what they compare. If that wins points, "
-      "it’s an " <b>"upset"</b> ", and the best three get a star. Beware: your rival may answer "
-      "with a bigger one. A gate that changes nothing can still block a hole, or guard a slot."
+      "A new gate can go above the old ones, and any that get a different pair to compare glow "
+      "violet. If that wins points, it’s an " <b>"upset"</b> ", and the best three get a star. "
+      "A gate that changes nothing can still block a hole, or guard a slot."
     </p>
     <h3>"Controls"</h3>
     <p>
       "Point just left or right of a hole to try a gate that faces that way, and click to bolt it "
       "on. On a touch screen, tap to try, tap again to flip, and press “Bolt it on”. For the "
-      "keys, Tab to the machine."
+      "keys, Tab to the machine. To follow one thread, point at either end of it."
     </p>
     <details>
       <summary>"Keys"</summary>

@@ -18,3 +18,10 @@ footer { display: grid; grid-template-columns: 1fr 1fr; gap: 0.5rem; margin-top:
 footer :global(button) { border: 1px solid var(--wax); background: none; color: var(--wax); }
 footer :global(button:enabled:hover) { box-shadow: 0 0 0 2px var(--clerk); }
 footer :global(button.main) { background: var(--wax); color: white; }
+
+/* On a phone, the buttons go next to the machine so that both fit on the screen. */
+@media (width < 56rem) {
+  .desk { display: flex; flex-direction: column-reverse; padding: 0.75rem 0.9rem; }
+  footer { margin: 0 0 0.5rem; }
+  h2 { font-size: 1.15rem; }
+}

@@ -1,5 +1,5 @@
 // The upsets that the page has found, and the ledger of the gates so far.
-import ../rules/effects { Effect, history }
+import ../rules/effects { Effect }
 import ../state/hand
 import ../state/hints
 import ../state/session
@@ -48,7 +48,7 @@ view Ledger() {
   <section class="ledger">
     <header><h2>"Ledger"</h2></header>
     <ol reversed>
-      for effect in history(session.game).reversed() key effect.gate.name() {
+      for effect in session.ledger.reversed() key effect.gate.name() {
         <li class="entry {effect.clerk.name}" title={effect.clerk.label}>
           <Summary effect={effect}/>
         </li>

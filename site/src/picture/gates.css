@@ -4,6 +4,10 @@
 .newest rect { fill: #54402e; stroke: var(--brass-light); stroke-width: 4; animation: bolt 0.6s ease-out; }
 .changed rect { fill: #4b2f78; stroke: #d3b0ff; stroke-width: 4; filter: drop-shadow(0 0 10px #b07cff); }
 
+@media (width < 34rem) {
+  .mark { scale: 1.25; }
+}
+
 @keyframes bolt {
   from { fill: var(--brass-light); stroke-width: 16; }
 }

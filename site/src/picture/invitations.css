@@ -6,6 +6,12 @@
 .seal circle { fill: var(--wax); stroke: var(--clerk); stroke-width: 2; }
 .seal text { fill: white; font-size: 25px; }
 .rerouted .silk { stroke-dasharray: 14 6; animation: flow 0.6s linear infinite; }
+.dimmed { opacity: 0.15; }
+.thread-end { fill: transparent; }
+
+@media (width < 34rem) {
+  .seal { scale: 1.3; }
+}
 
 @keyframes flow {
   to { stroke-dashoffset: -20; }

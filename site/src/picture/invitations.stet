@@ -3,15 +3,21 @@ import ../rules/ballroom { Slot, owner_of }
 import ../rules/game { Game }
 import ../rules/gate { Chute, Invitation }
 import ../rules/routes { route }
-import ./layout { chute_x, thread_path, waiting_y }
+import ./layout { chute_x, landing_y, thread_path, waiting_y }
 import ./tumble { pose_on }
 import ../rules/timetable { progress }
 
 // A thread follows the preview, and is dashed if that isn't its route in the game yet.
-pub view Threads(game: Game, preview: Game) {
+pub view Threads(game: Game, preview: Game, followed: Invitation?) {
   for invitation in game.deal {
     shown = route(preview, invitation)
-    <Thread invitation={invitation} chutes={shown} is_rerouted={shown != route(game, invitation)}/>
+    <g class.dimmed={followed is not none and followed != invitation}>
+      <Thread
+        invitation={invitation}
+        chutes={shown}
+        is_rerouted={shown != route(game, invitation)}
+      />
+    </g>
   }
 }
 
@@ -26,6 +32,22 @@ pub view Thread(invitation: Invitation, chutes: List<Chute>, is_rerouted: Bool =
     <path class="casing" d={@path}/>
     <path class="silk" d={@path}/>
   </g>
+}
+
+// Pointing at either end of a thread picks it out from the others of its color.
+pub view ThreadEnds(game: Game, edit followed: Invitation?) {
+  for (row, y) in [(game.deal, waiting_y), (game.bottom(), landing_y)] key y {
+    for chute, invitation in row key chute {
+      <circle
+        class="thread-end"
+        cx={chute_x(chute)}
+        cy={y}
+        r="44"
+        on.pointerenter={@followed = invitation}
+        on.pointerleave={@followed = none}
+      />
+    }
+  }
 }
 
 pub view Envelopes(game: Game, elapsed: F64) {

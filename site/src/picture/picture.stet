@@ -7,23 +7,27 @@ import ./cabinet { Cabinet, Funnels }
 import ./confetti { Confetti }
 import ../state/delivery
 import ./gates { Face, Housing, Look }
-import ./invitations { Envelopes, Threads }
+import ./invitations { Envelopes, ThreadEnds, Threads }
 import ./lamps { Lamps }
 import ../state/thinking
 import ./layout
 import ./slots { Arrivals, Ballroom }
 import ./sockets { Holes, Stars, Targets }
-import ../rules/gate { Gate }
+import ../rules/gate { Gate, Invitation }
 import ../state/session
+
+// The gates that the held gate would change are lit, or else those that the latest one did.
+live spotlight = if hand.effect is none { session.ledger.last() } else { hand.effect }
 
 fn look_of(gate: Gate) -> Look {
   if hand.held == gate { return :held }
-  if hand.effect is some(effect) and effect.changed.has(gate) { return :changed }
+  if @spotlight is some(effect) and effect.changed.has(gate) { return :changed }
   if session.game.machine.gates.last() == gate { :newest } else { :plain }
 }
 
 pub view Picture() {
   var listener = shortcuts.Listener()
+  var followed: Invitation? = none
 
   <svg
     id="machine"
@@ -42,12 +46,13 @@ pub view Picture() {
     for gate in hand.preview.machine.gates key gate.name() {
       <Housing gate={gate} look={look_of(gate)}/>
     }
-    <Threads game={session.game} preview={hand.preview}/>
+    <Threads game={session.game} preview={hand.preview} followed={@followed}/>
     <Funnels/>
     for turn, comparison in comparisons(hand.preview) key turn { <Face comparison={comparison}/> }
     <Arrivals bottom={hand.preview.bottom()}/>
     <Envelopes game={session.game} elapsed={delivery.elapsed}/>
     if delivery.is_done { <Confetti winner={session.game.leader()}/> }
     <Targets/>
+    <ThreadEnds game={hand.preview} followed={edit @followed}/>
   </svg>
 }

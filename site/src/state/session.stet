@@ -1,6 +1,7 @@
 // The game that's being played. It's kept in the browser, so it outlasts a reload.
 import json { Json }
 import storage
+import ../rules/effects { history }
 import ../rules/game { Game, fair_deal }
 import ../rules/gate { Gate }
 import ../rules/opponent { Opponent }
@@ -26,6 +27,7 @@ pub live opponent_to_move: Opponent? = if @game.is_over() {
 
 pub live is_persons_turn = not @game.is_over() and @opponent_to_move is none
 pub live can_undo = @seating.turn_to_undo(@game.turn()) is not none
+pub live ledger = history(@game)
 
 pub fn play(gate: Gate) {
   @saved.set(Sitting { ..@saved.value, game: @game.after(gate) })
