@@ -10,12 +10,15 @@ import ./panel/turn { Turn }
 import ./picture/picture { Picture }
 import ./state/commands
 import ./state/session
+import ./state/sound
 
 view Page() {
   var listener = shortcuts.Listener()
 
   <main
     class="dark"
+    on.pointerup={sound.wake()}
+    on.keyup={sound.wake()}
     on.keydown={if @listener.press(event, commands.anywhere) is some(id) { commands.run(id) }}
   >
     <header>

@@ -15,6 +15,9 @@ pub fn open_game(game: Game, seating: Seating = friends, has_touch: Bool = false
   if has_touch { tab.add_touch_screen() }
   tab.visit("/")
   tab.store(:local, "sitting", json.encode(Sitting { game, seating }))
+
+  // Sound would move every test to Chromium.
+  tab.store(:local, "sound", "false")
   tab
 }
 
@@ -29,3 +32,7 @@ pub fn bolted_count(tab: BrowserTab) -> Int { tab.count(css(".housing:not(.held)
 
 // The desk's headline, and the sentences under it.
 pub fn desk(tab: BrowserTab) -> List<Text> { tab.texts(css(".desk h2, .desk p")) }
+
+pub fn saved_game(tab: BrowserTab) -> Game {
+  json.decode<Sitting>(tab.stored(:local, "sitting") else "").game
+}

@@ -1,5 +1,5 @@
 import test_tabs { css, open_tab, wait }
-import ./driving { against, bolted_count, desk, open_game, scores, socket }
+import ./driving { against, bolted_count, desk, open_game, saved_game, scores, socket }
 import ./rules/samples { game_of, staircase }
 
 with test_tabs
@@ -52,4 +52,21 @@ test "the postmaster answers an opening gate" {
   tab.click(socket("6 D←E"))
   wait(2s)
   expect bolted_count(tab) == 2
+}
+
+test "a whole game can be played in a real browser, with the sound on" {
+  set_time_limit(120s)
+  tab = open_game(game_of([]), seating: against(:senior))
+  tab.set_frame_rate(5)
+  tab.click("Sound")
+  for round in 0..6 {
+    expect desk(tab)[0] == "Your turn" and bolted_count(tab) == 2 * round
+    tab.click(socket(saved_game(tab).machine.placements().last()?.name() else ""))
+    wait(2s)
+  }
+
+  wait(8s)
+  game = saved_game(tab)
+  expect scores(tab) == ["{game.points(:rose)}", "{game.points(:azure)}"]
+  expect desk(tab)[0].starts_with("Mrs. Quill wins") and tab.browser_messages().is_empty()
 }

@@ -1,4 +1,4 @@
-import test_tabs { css, role, wait }
+import test_tabs { css, open_tab, role, wait }
 import ./driving { against, arrivals, bolted_count, desk, open_game, scores, socket }
 import ./rules/gate { Gate }
 import ./rules/samples { all_but_one, game_of, staircase }
@@ -70,4 +70,12 @@ test "nothing that's clicked or typed at random breaks the page" {
   set_time_limit(120s)
   tab = open_game(game_of(each(staircase, all_but_one)), seating: against(:apprentice))
   tab.run_random_steps(60)
+}
+
+test "the sound can be switched off, and stays off" {
+  tab = open_tab("/")
+  expect tab.attribute("Sound", "aria-pressed") == "true"
+  tab.click("Sound")
+  tab.reload()
+  expect tab.attribute("Sound", "aria-pressed") == "false"
 }

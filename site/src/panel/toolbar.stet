@@ -1,6 +1,7 @@
 import icons { Icon }
 import ../state/commands
 import ../state/session
+import ../state/sound
 
 pub view Toolbar() {
   <nav aria-label="Game">
@@ -12,6 +13,12 @@ pub view Toolbar() {
       on.click={commands.run(:undo)}
     />
     <Tool icon={icons.book_open} label="Rules" on.click={commands.run(:open(:help))}/>
+    <Tool
+      icon={if sound.is_on { icons.volume_2 } else { icons.volume_x }}
+      label="Sound"
+      aria-pressed={sound.is_on}
+      on.click={sound.toggle()}
+    />
   </nav>
 }
 

@@ -1,0 +1,62 @@
+// A clank for each gate, and a rising chime as the slots fill.
+import browser
+import storage
+import ../rules/ballroom { Slot }
+import ../rules/timetable { is_filled }
+import ./delivery
+import ./session
+
+const scale = [392.0, 440.0, 523.25, 587.33, 659.25, 783.99, 880.0, 1046.5]
+
+live setting = storage.slot("sound", true)
+pub live is_on = @setting.value
+
+live filled_count = Slot.all.count(slot => is_filled(slot, delivery.elapsed))
+
+var audio: AudioContext? = none
+var gates_heard = session.game.turn()
+
+pub fn toggle() {
+  @setting.set(not @is_on)
+  wake()
+}
+
+// A browser allows sound only after a click or a key press, so those call this.
+pub fn wake() {
+  if @is_on and @audio is none and window.supports("AudioContext") { @audio = AudioContext() }
+}
+
+task hear_gates {
+  restart on session.game
+
+  is_new = session.game.turn() > @gates_heard
+  @gates_heard = session.game.turn()
+  if is_new and session.ledger.last() is some(latest) { clank(latest.changed.size) }
+}
+
+task hear_landings {
+  restart on @filled_count
+
+  if @filled_count > 0 { ring(scale[@filled_count - 1], seconds: 1.2) }
+}
+
+// A bell follows for each comparison that the gate has changed.
+fn clank(changed_count: Int) {
+  ring(147.0, seconds: 0.18)
+  ring(415.0, seconds: 0.08)
+  for i in 0..min(changed_count, scale.size) { ring(scale[i], delay: 0.1 * F64(i + 1)) }
+}
+
+fn ring(frequency: F64, seconds: F64 = 0.4, delay: F64 = 0.0) {
+  if not @is_on or not Window.is_visible() { return }
+  context = @audio else return
+  start = context.current_time + delay
+  tone = OscillatorNode(context, frequency: frequency, type: :triangle)
+  volume = GainNode(context)
+  volume.gain.set_value_at_time(0.14, start)
+  volume.gain.exponential_ramp_to_value_at_time(0.001, start + seconds)
+  tone.connect(volume)
+  volume.connect(context.destination)
+  tone.start(start)
+  tone.stop(start + seconds)
+}
