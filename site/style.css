@@ -17,10 +17,12 @@
   --brass-dark: #7d5f2b;
 }
 
-body {
-  min-height: 100dvh;
+html {
+  min-height: 100%;
   background: radial-gradient(90rem 45rem at 40% 100%, #3a1c3c, transparent) var(--background);
 }
+
+body { background: none; }
 
 /* Anything that belongs to a clerk takes its colors from one of these. */
 .rose { --clerk: #ff8aa5; --wax: #b82350; }

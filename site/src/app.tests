@@ -8,10 +8,11 @@ with test_tabs
 test "a first visit shows a fair deal over an empty machine" {
   tab = open_tab("/")
   expect tab.texts(css(".invitation")).sorted() == ["1", "2", "3", "4", "5", "6", "7", "8"]
-  expect tab.count(css(".thread.rose")) == 4 and tab.count(css(".thread.azure")) == 4
-  expect tab.count(css(".gate")) == 0 and tab.count(css(".hole")) == 42
+  expect tab.count(css("#machine .thread.rose")) == 4
+    and tab.count(css("#machine .thread.azure")) == 4
+  expect tab.count(css("#machine .gate")) == 0 and tab.count(css(".hole")) == 42
   expect tab.texts(css(".slot .points")) == ["1", "4", "6", "13", "9", "5", "3", "0"]
-  expect scores(tab) == ["21", "20"]
+  expect scores(tab) == ["21", "20"] and tab.is_visible("How a gate works")
 }
 
 test "pointing at a place previews its gate, and pointing away puts everything back" {
@@ -20,7 +21,7 @@ test "pointing at a place previews its gate, and pointing away puts everything b
   expect arrivals(tab) == "52714386" and tab.count(css(".rerouted")) == 2
   expect scores(tab) == ["21", "20"] and tab.texts(css(".promised")) == ["→ 25", "→ 16"]
   tab.hover(css("h1"))
-  expect arrivals(tab) == "52741386" and tab.count(css(".rerouted, .promised, .gate")) == 0
+  expect arrivals(tab) == "52741386" and tab.count(css(".rerouted, .promised, #machine .gate")) == 0
 }
 
 test "a click bolts the gate on, and passes the turn" {

@@ -28,7 +28,7 @@ test "a touch that's interrupted picks nothing up" {
   tab.finger_down(socket("2 A←B"), 5, 5)
   tab.finger_move(socket("3 A←B"), 5, 5)
   tab.cancel_touch()
-  expect tab.count(css(".housing")) == 0
+  expect tab.count(css("#machine .housing")) == 0
 }
 
 test "the keys move a gate as far as the edges, flip it and bolt it" {

@@ -28,7 +28,7 @@ pub fn scores(tab: BrowserTab) -> List<Text> { tab.texts(css(".score strong")) }
 // The numbers at the ends of the threads, from left to right.
 pub fn arrivals(tab: BrowserTab) -> Text { tab.texts(css(".arrival")).join("") }
 
-pub fn bolted_count(tab: BrowserTab) -> Int { tab.count(css(".housing:not(.held)")) }
+pub fn bolted_count(tab: BrowserTab) -> Int { tab.count(css("#machine .housing:not(.held)")) }
 
 // The desk's headline, and the sentences under it.
 pub fn desk(tab: BrowserTab) -> List<Text> { tab.texts(css(".desk h2, .desk p")) }

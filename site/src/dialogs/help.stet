@@ -6,6 +6,8 @@ import ../rules/ballroom { total_points }
 import ../rules/game { gates_each }
 import ../state/commands
 
+const every_command = commands.on_machine + commands.anywhere
+
 pub view Help(on.close) {
   <dialog.Dialog aria-label="How to play" on.close={on.close()}>
     <h2 tabindex="-1" autofocus>"How to play"</h2>
@@ -35,7 +37,7 @@ pub view Help(on.close) {
     </p>
     <details>
       <summary>"Keys"</summary>
-      <shortcuts.Sheet commands={commands.on_machine + commands.anywhere}/>
+      <shortcuts.Sheet commands={every_command}/>
     </details>
     <footer><button class="primary" on.click={on.close()}>"Back to the game"</button></footer>
   </dialog.Dialog>

@@ -4,7 +4,10 @@ h2 { margin: 0; color: var(--brass-light); font-size: 1.15rem; }
 p { margin: 0; color: var(--muted-foreground); font-size: 0.9rem; }
 ol { margin: 0; padding: 0; }
 
-.entry { display: grid; grid-template-columns: 4.6rem 1fr auto; align-items: baseline; width: 100%; text-align: start; }
+.primer { display: grid; grid-template-columns: 7rem 1fr; align-items: center; gap: 1rem; margin-top: 0.5rem; }
+.primer p { margin-top: 0.4rem; }
+
+.entry { display: grid; grid-template-columns: 4.6rem 1fr auto; gap: 0; align-items: baseline; width: 100%; text-align: start; }
 .entry small { color: var(--muted-foreground); }
 .entry :is(b, strong) { color: var(--clerk, var(--brass-light)); }
 li.entry { margin: 0; padding: 0.2rem 0.75rem; border-top: 1px solid var(--border); }

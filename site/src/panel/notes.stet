@@ -1,4 +1,5 @@
 // The upsets that the page has found, and the ledger of the gates so far.
+import ../picture/example { Example }
 import ../rules/effects { Effect }
 import ../state/hand
 import ../state/hints
@@ -8,7 +9,7 @@ import ./wording { changes_text, signed }
 pub view Notes() {
   <div class="notes">
     if not session.game.is_over() { <Upsets/> }
-    if session.game.turn() > 0 { <Ledger/> }
+    if session.game.turn() > 0 { <Ledger/> } else { <Primer/> }
   </div>
 }
 
@@ -41,6 +42,18 @@ view Upsets() {
       </button>
     }
     if hints.upsets.is_empty() { <p>{why_no_upsets()}</p> }
+  </section>
+}
+
+// This has the ledger's place until there's a gate to list.
+view Primer() {
+  <section class="primer">
+    <Example/>
+    <div>
+      <h2>"How a gate works"</h2>
+      <p>"This one points left, so the 2 goes left and the 7 goes right."</p>
+      <p>"Add another above it, and a different pair may arrive."</p>
+    </div>
   </section>
 }
 

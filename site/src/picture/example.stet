@@ -1,4 +1,4 @@
-// One gate by itself, for the help.
+// One gate by itself, to explain the rule.
 import ../rules/gate { Gate }
 import ../rules/routes { Comparison }
 import ./gates { Face, Housing }

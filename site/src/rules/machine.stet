@@ -31,34 +31,6 @@ pub fn Machine.placements(self) -> List<Gate> {
   every_gate().filter(gate => @has_room_for(gate))
 }
 
-// The clerks can't jam the machine. A gate blocks at most one of the twelve places along its edges.
-pub proof fn never_jams(machine: Machine) {
-  require machine.gates.size < 2 * height_count
-  claim not machine.placements().is_empty()
-
-  count_blocked(machine.gates)
-  prove any height in 0..height_count { blocked_at(machine.gates, height) < 2 }
-  prove any height in 0..height_count {
-    machine.has_room_for(Gate(height, 0, :left)) or machine.has_room_for(Gate(height, 6, :left))
-  }
-
-  prove any gate: Gate { machine.has_room_for(gate) }
-}
-
-spec fn blocked(gates: [Gate], height: Height, left: LeftChute) -> Int {
-  if gates.any(it => it.clashes_with(Gate(height, left, :left))) { 1 } else { 0 }
-}
-
-spec fn blocked_at(gates: [Gate], height: Height) -> Int {
-  blocked(gates, height, 0) + blocked(gates, height, 6)
-}
-
-proof fn count_blocked(gates: [Gate]) {
-  claim range_list(0, height_count).sum(height => blocked_at(gates, height)) <= gates.size
-
-  if gates.size > 0 { count_blocked(gates[1..]) }
-}
-
 pub fn Machine.bolt(edit self, gate: Gate) {
   require @has_room_for(gate)
   claim @gates == old @gates + [gate]
@@ -125,4 +97,32 @@ pub fn Machine.deliver(self, top: Row) -> Row {
   }
 
   row
+}
+
+// The clerks can't jam the machine. A gate blocks at most one of the twelve places along its edges.
+pub proof fn never_jams(machine: Machine) {
+  require machine.gates.size < 2 * height_count
+  claim not machine.placements().is_empty()
+
+  count_blocked(machine.gates)
+  prove any height in 0..height_count { blocked_at(machine.gates, height) < 2 }
+  prove any height in 0..height_count {
+    machine.has_room_for(Gate(height, 0, :left)) or machine.has_room_for(Gate(height, 6, :left))
+  }
+
+  prove any gate: Gate { machine.has_room_for(gate) }
+}
+
+spec fn blocked(gates: [Gate], height: Height, left: LeftChute) -> Int {
+  if gates.any(it => it.clashes_with(Gate(height, left, :left))) { 1 } else { 0 }
+}
+
+spec fn blocked_at(gates: [Gate], height: Height) -> Int {
+  blocked(gates, height, 0) + blocked(gates, height, 6)
+}
+
+proof fn count_blocked(gates: [Gate]) {
+  claim range_list(0, height_count).sum(height => blocked_at(gates, height)) <= gates.size
+
+  if gates.size > 0 { count_blocked(gates[1..]) }
 }
