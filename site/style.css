@@ -64,6 +64,19 @@ h1 em { font-size: 0.7em; font-weight: 400; }
   * { animation: none !important; transition: none !important; }
 }
 
-#machine { display: block; width: 100%; user-select: none; touch-action: manipulation; -webkit-tap-highlight-color: transparent; }
+#machine {
+  display: block;
+  width: 100%;
+  user-select: none;
+  touch-action: manipulation;
+  -webkit-tap-highlight-color: transparent;
+}
+
 #machine:focus:not(:focus-visible) { outline: none; }
-:where(.drawing text) { font-family: var(--font-heading); font-weight: 700; text-anchor: middle; dominant-baseline: central; }
+
+:where(.drawing text) {
+  font-family: var(--font-heading);
+  font-weight: 700;
+  text-anchor: middle;
+  dominant-baseline: central;
+}

@@ -1,7 +1,7 @@
 import test_tabs { css, open_tab }
 import ./driving { arrivals, bolted_count, open_game, scores, socket }
-import ./rules/samples { game_of }
 import ./rules/gate { Gate }
+import ./rules/samples { game_of }
 
 with test_tabs
 

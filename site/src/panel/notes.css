@@ -1,13 +1,35 @@
 .notes { grid-area: notes; display: flex; flex-direction: column; gap: 0.7rem; }
-header { display: flex; align-items: center; justify-content: space-between; margin-bottom: 0.3rem; }
+
+header {
+  display: flex;
+  align-items: center;
+  justify-content: space-between;
+  margin-bottom: 0.3rem;
+}
+
 h2 { margin: 0; color: var(--brass-light); font-size: 1.15rem; }
 p { margin: 0; color: var(--muted-foreground); font-size: 0.9rem; }
 ol { margin: 0; padding: 0; }
 
-.primer { display: grid; grid-template-columns: 7rem 1fr; align-items: center; gap: 1rem; margin-top: 0.5rem; }
+.primer {
+  display: grid;
+  grid-template-columns: 7rem 1fr;
+  align-items: center;
+  gap: 1rem;
+  margin-top: 0.5rem;
+}
+
 .primer p { margin-top: 0.4rem; }
 
-.entry { display: grid; grid-template-columns: 4.6rem 1fr auto; gap: 0; align-items: baseline; width: 100%; text-align: start; }
+.entry {
+  display: grid;
+  grid-template-columns: 4.6rem 1fr auto;
+  gap: 0;
+  align-items: baseline;
+  width: 100%;
+  text-align: start;
+}
+
 .entry small { color: var(--muted-foreground); }
 .entry :is(b, strong) { color: var(--clerk, var(--brass-light)); }
 li.entry { margin: 0; padding: 0.2rem 0.75rem; border-top: 1px solid var(--border); }

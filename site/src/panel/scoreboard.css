@@ -13,17 +13,51 @@
 header { display: flex; align-items: baseline; justify-content: space-between; }
 small { color: var(--clerk); white-space: nowrap; }
 h2 { margin: 0; color: var(--clerk); font-size: 1.1rem; white-space: nowrap; }
-p { display: flex; align-items: baseline; gap: 0.5rem; margin: 0; font-family: var(--font-heading); }
+
+p {
+  display: flex;
+  align-items: baseline;
+  gap: 0.5rem;
+  margin: 0;
+  font-family: var(--font-heading);
+}
+
 strong { font-size: 2.6rem; line-height: 1.15; }
 .promised { color: var(--clerk); font-size: 1.5rem; line-height: 1; font-weight: 700; }
 
 .stock { display: flex; gap: 0.25rem; }
-.stock i { flex: 1; height: 0.4rem; border-radius: 2px; background: var(--brass); transition: background 0.3s; }
+
+.stock i {
+  flex: 1;
+  height: 0.4rem;
+  border-radius: 2px;
+  background: var(--brass);
+  transition: background 0.3s;
+}
+
 .stock .used { background: var(--border); }
 
-.balance { grid-column: 1 / -1; position: relative; height: 0.5rem; border-radius: 1rem; background: var(--clerk); }
-.balance div { height: 100%; border-radius: 1rem 0 0 1rem; background: var(--clerk); transition: width 0.3s; }
-.balance::after { content: ""; position: absolute; inset: -0.2rem calc(50% - 1px); background: white; }
+.balance {
+  grid-column: 1 / -1;
+  position: relative;
+  height: 0.5rem;
+  border-radius: 1rem;
+  background: var(--clerk);
+}
+
+.balance div {
+  height: 100%;
+  border-radius: 1rem 0 0 1rem;
+  background: var(--clerk);
+  transition: width 0.3s;
+}
+
+.balance::after {
+  content: "";
+  position: absolute;
+  inset: -0.2rem calc(50% - 1px);
+  background: white;
+}
 
 @media (width < 56rem) {
   .score { padding: 0.35rem 0.6rem 0.5rem; }

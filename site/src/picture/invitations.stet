@@ -3,9 +3,9 @@ import ../rules/ballroom { Slot, owner_of }
 import ../rules/game { Game }
 import ../rules/gate { Chute, Invitation }
 import ../rules/routes { route }
+import ../rules/timetable { progress }
 import ./layout { chute_x, landing_y, thread_path, waiting_y }
 import ./tumble { pose_on }
-import ../rules/timetable { progress }
 
 // A thread follows the preview, and is dashed if that isn't its route in the game yet.
 pub view Threads(game: Game, preview: Game, followed: Invitation?) {

@@ -1,20 +1,20 @@
 // The whole machine, from back to front, as it would be with the held gate bolted on.
 import widgets/shortcuts
-import ../state/commands
+import ../rules/gate { Gate, Invitation }
 import ../rules/routes { comparisons }
+import ../state/commands
+import ../state/delivery
 import ../state/hand
+import ../state/session
+import ../state/thinking
 import ./cabinet { Cabinet, Funnels }
 import ./confetti { Confetti }
-import ../state/delivery
 import ./gates { Face, Housing, Look }
 import ./invitations { Envelopes, ThreadEnds, Threads }
 import ./lamps { Lamps }
-import ../state/thinking
 import ./layout
 import ./slots { Arrivals, Ballroom }
 import ./sockets { Holes, Stars, Targets }
-import ../rules/gate { Gate, Invitation }
-import ../state/session
 
 // The gates that the held gate would change are lit, or else those that the latest one did.
 live spotlight = if hand.effect is none { session.ledger.last() } else { hand.effect }
