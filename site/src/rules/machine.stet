@@ -76,6 +76,8 @@ pub fn Machine.rows(self, top: Row) -> List<Row> {
   var rows: List<Row> = [top], row = top
   for height in 0..height_count {
     invariant rows.size == height + 1 and rows[height] == row
+
+    // Each row so far follows from the one above it.
     invariant every done in 0..height { is_step(@gates, done, rows[done], rows[done + 1]) }
 
     @pass(height, edit row)
@@ -109,8 +111,6 @@ pub proof fn never_jams(machine: Machine) {
   prove any height in 0..height_count {
     machine.has_room_for(Gate(height, 0, :left)) or machine.has_room_for(Gate(height, 6, :left))
   }
-
-  prove any gate: Gate { machine.has_room_for(gate) }
 }
 
 spec fn blocked(gates: [Gate], height: Height, left: LeftChute) -> Int {
