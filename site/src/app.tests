@@ -20,6 +20,8 @@ test "pointing at a place previews its gate, and pointing away puts everything b
   tab.hover(socket("6 D←E"))
   expect arrivals(tab) == "52714386" and tab.count(css(".rerouted")) == 2
   expect scores(tab) == ["21", "20"] and tab.texts(css(".promised")) == ["→ 25", "→ 16"]
+  expect tab.texts(css(".slot.rose .points")) == ["1", "6", "13", "5"]
+  expect (tab.attribute(css(".balance .rose"), "style") else "").contains(" 60%")
   tab.hover(css("h1"))
   expect arrivals(tab) == "52741386" and tab.count(css(".rerouted, .promised, #machine .gate")) == 0
 }

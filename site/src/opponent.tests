@@ -1,6 +1,8 @@
 import test_tabs { css, open_tab, wait }
 import ./driving { against, bolted_count, desk, open_game, saved_game, scores, socket }
-import ./rules/samples { game_of, staircase }
+import ./rules/opponent { choose, rate }
+import ./rules/samples { game_of, random_game, staircase }
+import ./rules/seating { Seating }
 
 with test_tabs
 
@@ -69,4 +71,28 @@ test "a whole game can be played in a real browser, with the sound on" {
   game = saved_game(tab)
   expect scores(tab) == ["{game.points(:rose)}", "{game.points(:azure)}"]
   expect desk(tab)[0].starts_with("Mrs. Quill wins") and tab.browser_messages().is_empty()
+}
+
+test "the senior clerk passes up a grab that the last gate would punish" {
+  games = List.filled_by(20, seed => random_game(seed, 10))
+  trap = games.first_where(game => {
+    ratings = game.machine.placements().map(gate => rate(game, gate, 1))
+    choose(ratings, 0).lead != ratings.map(it => it.lead).max()
+  }) else panic("none of these games has a trap")
+
+  greedy = open_game(trap, seating: Seating { person: :azure, opponent: :apprentice })
+  wait(2s)
+  grabbed = saved_game(greedy).points(:rose)
+  greedy.close()
+  careful = open_game(trap, seating: Seating { person: :azure, opponent: :senior })
+  wait(2s)
+  expect bolted_count(careful) == 11 and saved_game(careful).points(:rose) < grabbed
+}
+
+test "the opponent thinks afresh if another tab changes the game on its turn" {
+  tab = open_game(game_of(staircase[..1]), seating: against(:apprentice))
+  wait(500ms)
+  open_game(game_of(staircase), seating: against(:apprentice)).close()
+  wait(5s)
+  expect tab.attribute(css(".housing.newest"), "data-housing") == "1 F→G"
 }

@@ -1,7 +1,8 @@
 import test_tabs { css }
 import ./driving { arrivals, desk, open_game, scores, socket }
+import ./rules/effects
 import ./rules/gate { Gate }
-import ./rules/samples { game_of, staircase }
+import ./rules/samples { game_of, random_game, staircase }
 
 with test_tabs
 
@@ -54,4 +55,12 @@ test "the ledger has what each gate did at the time, newest first" {
   expect tab.texts(css(".ledger b")) == ["6 B→C", "1 F→G", "4 C←D", "3 D→E", "2 E→F"]
   expect tab.texts(css(".ledger strong")) == ["−2", "+13", "+7", "0", "0"]
   expect tab.texts(css(".ledger .azure b")) == ["1 F→G", "3 D→E"]
+}
+
+test "only the best three upsets are shown" {
+  games = List.filled_by(20, seed => random_game(seed, 5))
+  rich = games.first_where(game => effects.upsets(game).size > 3) else panic("no game has four")
+  tab = open_game(rich)
+  expect tab.texts(css(".upsets b")) == effects.upsets(rich)[..3].map(it => it.gate.name())
+  expect tab.count(css(".star")) == 3
 }
