@@ -1,5 +1,6 @@
 import test_tabs { css, open_tab, wait }
 import ./driving { against, bolted_count, desk, open_game, saved_game, scores, socket }
+import ./rules/gate { Gate }
 import ./rules/opponent { choose, rate }
 import ./rules/samples { game_of, random_game, staircase }
 import ./rules/seating { Seating }
@@ -90,7 +91,7 @@ test "the senior clerk passes up a grab that the last gate would punish" {
 }
 
 test "the opponent thinks afresh if another tab changes the game on its turn" {
-  tab = open_game(game_of(staircase[..1]), seating: against(:apprentice))
+  tab = open_game(game_of([Gate(0, 5, :left)]), seating: against(:apprentice))
   wait(500ms)
   open_game(game_of(staircase), seating: against(:apprentice)).close()
   wait(5s)
