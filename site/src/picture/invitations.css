@@ -11,7 +11,7 @@
 .fold { fill: none; stroke: var(--clerk); stroke-width: 1.5; }
 .seal circle { fill: var(--wax); stroke: var(--clerk); stroke-width: 2; }
 .seal text { fill: white; font-size: 25px; }
-.rerouted .silk { stroke-dasharray: 14 6; animation: flow 0.6s linear infinite; }
+.rerouted .silk { stroke-dasharray: 14 6; animation: flow 0.6s linear 5; }
 .dimmed { opacity: 0.15; }
 .thread-end { fill: transparent; }
 
