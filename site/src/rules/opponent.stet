@@ -54,11 +54,14 @@ pub fn rate(game: Game, gate: Gate, lookahead: Size) -> Rating {
   }
 }
 
-// The seed decides between gates that are rated the same.
+// The best outlook wins, and then the best lead now. The seed decides what is still a tie.
 pub fn choose(ratings: [Rating], seed: Int) -> Rating {
   require not ratings.is_empty()
   claim ratings.has(result)
   claim every other in ratings { other.outlook <= result.outlook }
+  claim every other in ratings {
+    if other.outlook == result.outlook { other.lead <= result.lead }
+  }
 
   var shuffled: List<Rating> = ratings
   var rng = random.new(seed)

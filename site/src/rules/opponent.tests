@@ -11,6 +11,18 @@ test "a gate is rated by where the whole machine delivers, and not by the slots 
   expect choice_of(:apprentice, game_of(staircase)) == Gate(0, 5, :right)
 }
 
+test "the outlook comes first, then the lead now, and only then the seed" {
+  ratings = [
+    Rating { gate: Gate(0, 0, :left), outlook: 1, lead: 21 },
+    Rating { gate: Gate(1, 0, :left), outlook: 3, lead: -5 },
+    Rating { gate: Gate(2, 0, :left), outlook: 3, lead: 7 },
+    Rating { gate: Gate(3, 0, :left), outlook: 3, lead: 7 },
+    Rating { gate: Gate(4, 0, :left), outlook: 3, lead: 5 },
+  ]
+  chosen = Set.of(List.filled_by(20, seed => choose(ratings, seed).gate))
+  expect chosen == Set.of([Gate(2, 0, :left), Gate(3, 0, :left)])
+}
+
 // Rose's points after best play, by a search that cuts nothing short.
 fn plain_search(game: Game, turns: Int) -> Int {
   if turns == 0 or game.is_over() { return game.points(:rose) }
