@@ -1,14 +1,10 @@
 import ./ballroom { Clerk }
 import ./samples { game_of, random_game, staircase }
 
-fn choice_of(opponent: Opponent, game: Game) -> Gate {
-  choose(game.machine.placements().map(gate => rate(game, gate, opponent.lookahead)), 0).gate
-}
-
 test "a gate is rated by where the whole machine delivers, and not by the slots under it" {
   // Alone, this gate would win Azure 2 points. Above the staircase it wins 13.
   expect rate(game_of(staircase), Gate(0, 5, :right), 0).lead == 26 - 15
-  expect choice_of(:apprentice, game_of(staircase)) == Gate(0, 5, :right)
+  expect Opponent.apprentice.answer(game_of(staircase)) == Gate(0, 5, :right)
 }
 
 test "the outlook comes first, then the lead now, and only then the seed" {
@@ -44,7 +40,8 @@ fn wins_in(games: Int, stronger: Opponent, weaker: Opponent) -> Int {
     seat = Clerk.all[seed % 2]
     var game = random_game(seed, 0)
     while not game.is_over() {
-      game = game.after(choice_of(if game.mover() == seat { stronger } else { weaker }, game))
+      thinker = if game.mover() == seat { stronger } else { weaker }
+      game = game.after(thinker.answer(game))
     }
 
     if game.leader() == seat { wins += 1 }

@@ -1,6 +1,6 @@
 // The opponent's turn.
 import ../rules/game { Game }
-import ../rules/opponent { Rating, choose, rate }
+import ../rules/opponent { Opponent, Rating, choose, rate, seed_of }
 import ./hand
 import ./session
 
@@ -11,22 +11,24 @@ task take_turn {
   run while session.opponent_to_move is not none
   restart on session.game, session.seating
 
+  // However it spreads out the work, it plays the opponent's answer to the position.
+  claim before session.play(gate) {
+    old session.opponent_to_move is some(opponent) and gate == opponent.answer(old session.game)
+  }
+
   (position, thinker) = (session.game, session.opponent_to_move else return)
+  placements = position.machine.placements()
+  var weighed = List<Rating>()
   @ratings = []
-  for gate in position.machine.placements() {
+  for i, gate in placements {
+    invariant weighed == placements[..i].map(it => rate(position, it, thinker.lookahead))
+
     // The pauses let the page answer its controls, and let a person watch the search.
     await sleep(12ms)
-    @ratings.push(rate(position, gate, thinker.lookahead))
+    weighed.push(rate(position, gate, thinker.lookahead))
+    @ratings = weighed
   }
 
   await sleep(450ms)
-  session.play(choose(@ratings, seed_of(position)).gate)
-}
-
-// The same position always gets the same answer, so two tabs agree and Undo can't fish for luck.
-fn seed_of(position: Game) -> Int {
-  var seed = position.turn()
-  for invitation in position.deal { seed = seed * 10 + invitation }
-
-  seed
+  session.play(choose(weighed, seed_of(position)).gate)
 }
