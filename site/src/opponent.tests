@@ -1,11 +1,13 @@
-import test_tabs { css, open_tab, wait }
+import test_tabs { BrowserTab, css, open_tab, wait }
 import ./driving { against, bolted_count, desk, open_game, saved_game, scores, socket }
 import ./rules/gate { Gate }
-import ./rules/opponent { choose, rate }
-import ./rules/samples { game_of, random_game, staircase }
+import ./rules/opponent { Opponent, choose, rate }
+import ./rules/samples { crossroads, game_of, random_game, staircase }
 import ./rules/seating { Seating }
 
 with test_tabs
+
+fn newest_gate(tab: BrowserTab) -> Text? { tab.attribute(css(".housing.newest"), "data-housing") }
 
 test "a first visit is a game against the apprentice" {
   tab = open_tab("/")
@@ -28,7 +30,7 @@ test "the opponent shows its search, plays the best upset, and says what it did"
   expect scores(tab) == ["15", "26"] and tab.count(css(".lamp")) == 0
   expect desk(tab)
     == ["Your turn", "Pip bolted on 1 F→G. It wins 13 points, and changes 3 comparisons below."]
-  expect tab.attribute(css(".housing.newest"), "data-housing") == "1 F→G"
+  expect newest_gate(tab) == "1 F→G"
 }
 
 test "a person can't play on the opponent's turn" {
@@ -95,5 +97,41 @@ test "the opponent thinks afresh if another tab changes the game on its turn" {
   wait(500ms)
   open_game(game_of(staircase), seating: against(:apprentice)).close()
   wait(5s)
-  expect tab.attribute(css(".housing.newest"), "data-housing") == "1 F→G"
+  expect newest_gate(tab) == "1 F→G"
+}
+
+test "each opponent looks just as far ahead as it says, even to the last hole of the machine" {
+  (opponent, expected) =
+    each((Opponent.apprentice, "1 B→C"), (Opponent.senior, "3 B←C"), (Opponent.postmaster, "6 G→H"))
+  tab = open_game(game_of(crossroads), seating: against(opponent))
+  wait(2s)
+  expect newest_gate(tab) == expected
+}
+
+test "the opponent answers a position the same way after an Undo or a reload" {
+  // Many of Pip's answers are rated the same here, so the seed decides.
+  position = game_of([Gate(5, 3, :left)])
+  ratings = position.machine.placements().map(gate => rate(position, gate, 0))
+  expect Set.of(List.filled_by(20, seed => choose(ratings, seed).gate)).size >= 4
+
+  tab = open_game(game_of([]), seating: against(:apprentice))
+  var answers = Set<Text?>()
+  for round in 0..6 {
+    tab.click(socket("6 D←E"))
+    if round % 2 == 1 { tab.reload() }
+    wait(2s)
+    expect bolted_count(tab) == 2
+    answers.add(newest_gate(tab))
+    tab.click("Undo")
+  }
+
+  expect answers.size == 1
+}
+
+test "the opponent adds just its answer, as either clerk and at any turn" (seed: u16, turns: u8) {
+  set_time_limit(120s)
+  game = random_game(seed, turns % 12)
+  tab = open_game(game, seating: Seating { person: game.mover().other(), opponent: :senior })
+  wait(2s)
+  expect saved_game(tab) == game.after(Opponent.senior.answer(game))
 }

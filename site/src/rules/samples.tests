@@ -31,3 +31,10 @@ pub const all_but_one: List<Gate> = staircase + [
   Gate(0, 0, :right), Gate(2, 0, :right), Gate(3, 0, :right), Gate(4, 0, :right),
   Gate(5, 0, :right), Gate(4, 2, :left), Gate(5, 2, :left), Gate(5, 4, :right),
 ]
+
+// Azure moves next, and has one best gate at each lookahead. From 0 to 4 those are 1 B→C, 3 B←C,
+// 6 E→F, 6 G→H and 3 D←E.
+pub const crossroads: List<Gate> = [
+  Gate(4, 0, :right), Gate(5, 0, :right), Gate(0, 3, :left), Gate(3, 4, :right),
+  Gate(4, 5, :right), Gate(4, 3, :left), Gate(1, 2, :left),
+]
