@@ -7,11 +7,15 @@ pub table Clerk | label: Str | numbers: Str {
 }
 
 pub fn Clerk.other(self) -> Clerk {
+  claim result != self
+
   if self == :rose { :azure } else { :rose }
 }
 
 // Rose has the odd numbers, so nobody needs to tell the colors apart to play.
 pub fn owner_of(invitation: Invitation) -> Clerk {
+  claim (result == :rose) == (invitation is 1 | 3 | 5 | 7)
+
   if invitation % 2 == 1 { :rose } else { :azure }
 }
 

@@ -2,8 +2,8 @@
 import json { Json }
 import random
 import ./ballroom { Clerk }
-import ./gate { Gate, Row, chute_count }
-import ./machine { Machine, never_jams }
+import ./gate { Gate, Row, chute_count, height_count }
+import ./machine { Machine, is_step, never_jams }
 
 pub const gates_each = 6
 pub const turn_count = 2 * gates_each
@@ -32,7 +32,12 @@ pub type Game { pub readonly deal: Deal, pub readonly machine: Machine }
 
 pub Game is Json
 
-pub fn Game.new(deal: Deal) -> Game { Game { deal, machine: Machine() } }
+pub fn Game.new(deal: Deal) -> Game {
+  claim result.deal == deal and result.machine.gates.is_empty() and result.mover() == :rose
+  claim every clerk: Clerk { result.gates_left(clerk) == 6 }
+
+  Game { deal, machine: Machine() }
+}
 
 // Turns are counted from 0.
 pub fn clerk_at(turn: Int) -> Clerk {
@@ -41,13 +46,25 @@ pub fn clerk_at(turn: Int) -> Clerk {
 
 pub fn Game.turn(self) -> Int { @machine.gates.size }
 pub fn Game.mover(self) -> Clerk { clerk_at(@turn()) }
-pub fn Game.is_over(self) -> Bool { @turn() == turn_count }
+
+pub fn Game.is_over(self) -> Bool {
+  claim result == (@machine.gates.size == 12)
+  claim result == every clerk: Clerk { @gates_left(clerk) == 0 }
+
+  @turn() == turn_count
+}
 
 pub fn Game.gates_left(self, clerk: Clerk) -> Int {
   gates_each - (if clerk == :rose { @turn().ceil_div(2) } else { @turn() / 2 })
 }
 
-pub fn Game.allows(self, gate: Gate) -> Bool { not @is_over() and @machine.has_room_for(gate) }
+pub fn Game.allows(self, gate: Gate) -> Bool {
+  // A gate is refused only if the game is over, or if it would share a chute at its height.
+  claim result
+    == (not @is_over() and every other in @machine.gates { not other.clashes_with(gate) })
+
+  not @is_over() and @machine.has_room_for(gate)
+}
 
 pub proof fn always_has_a_move(game: Game) {
   claim game.is_over() or not game.machine.placements().is_empty()
@@ -60,6 +77,8 @@ pub fn Game.after(self, gate: Gate) -> Game {
   require @allows(gate)
   claim result.deal == @deal and result.machine.gates == @machine.gates + [gate]
   claim result.mover() == @mover().other()
+  claim result.gates_left(@mover()) == @gates_left(@mover()) - 1
+  claim result.gates_left(result.mover()) == @gates_left(result.mover())
 
   var machine = @machine
   machine.bolt(gate)
@@ -68,21 +87,37 @@ pub fn Game.after(self, gate: Gate) -> Game {
 
 pub fn Game.rewound_to(self, turn: Int) -> Game {
   require 0 <= turn <= @turn()
+  claim result.deal == @deal and result.machine.gates == @machine.gates[..turn]
 
   Game { deal: @deal, machine: @machine.with_first(turn) }
 }
 
-pub fn Game.rows(self) -> List<Row> { @machine.rows(@deal) }
+// The row that arrives at each height, and last of all the row that reaches the slots.
+pub fn Game.rows(self) -> List<Row> {
+  claim result.size == height_count + 1 and result[0] == @deal
+  claim every height in 0..height_count {
+    is_step(@machine.gates, height, result[height], result[height + 1])
+  }
+
+  @machine.rows(@deal)
+}
 
 // The invitation that's headed for each slot.
 pub fn Game.bottom(self) -> Row {
   // Every invitation reaches exactly one slot.
-  claim has_each_once(result)
+  claim every number in 1..=8 { result.count(invitation => invitation == number) == 1 }
+  claim result == @rows()[height_count]
+  claim never panics
+  claim terminates
 
   @machine.deliver(@deal)
 }
 
-pub fn Game.points(self, clerk: Clerk) -> Int { clerk.points(@bottom()) }
+pub fn Game.points(self, clerk: Clerk) -> Int {
+  claim result == clerk.points(@rows()[height_count])
+
+  clerk.points(@bottom())
+}
 
 pub fn Game.leader(self) -> Clerk {
   claim @points(result) > @points(result.other())

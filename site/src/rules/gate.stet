@@ -36,7 +36,11 @@ pub fn Gate.unmarked_chute(self) -> Chute {
   if @mark == :left { @right() } else { @left }
 }
 
-pub fn Gate.touches(self, chute: Int) -> Bool { chute == @left or chute == @left + 1 }
+pub fn Gate.touches(self, chute: Int) -> Bool {
+  claim result == (@left <= chute <= @right())
+
+  chute == @left or chute == @left + 1
+}
 
 pub fn Gate.clashes_with(self, other: Gate) -> Bool {
   spec shares_a_chute = any chute in 0..chute_count { @touches(chute) and other.touches(chute) }

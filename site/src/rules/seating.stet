@@ -8,6 +8,9 @@ import ./opponent { Opponent }
 pub data Seating is Json { person: Clerk, opponent: Opponent? }
 
 pub fn Seating.opponent_as(self, clerk: Clerk) -> Opponent? {
+  // A person always has one of the clerks, and the opponent has the other.
+  claim result == if clerk == @person.other() { @opponent } else { none }
+
   if clerk == @person { none } else { @opponent }
 }
 
@@ -20,6 +23,11 @@ pub fn Seating.name_of(self, clerk: Clerk) -> Text {
 pub fn Seating.turn_to_undo(self, turn: Int) -> Int? {
   claim if result is some(earlier) {
     0 <= earlier < turn and @opponent_as(clerk_at(earlier)) is none
+  }
+
+  // It takes back none of a person's other gates, and is refused only if they haven't played one.
+  claim every played in 0..turn {
+    if @opponent_as(clerk_at(played)) is none { result is some(earlier) and played <= earlier }
   }
 
   latest = if @opponent_as(clerk_at(turn - 1)) is none { turn - 1 } else { turn - 2 }
