@@ -1,7 +1,8 @@
 import test_tabs { BrowserTab, css, wait }
 import ./driving { against, bolted_count, desk, open_game, scores, socket }
+import ./picture/tracing { is_on_thread, origin_of, points_along }
 import ./rules/gate { Gate }
-import ./rules/samples { all_but_one, game_of }
+import ./rules/samples { all_but_one, crossroads, game_of }
 
 with test_tabs
 
@@ -33,6 +34,36 @@ test "the last gate lets the invitations go, and their points are counted as the
   ]
   tab.click(socket("2 A←B"))
   expect bolted_count(tab) == 12
+}
+
+test "each invitation is on its own thread all the way down" {
+  // Between them, the invitations change chutes at every height.
+  game = game_of(
+    crossroads + [
+      Gate(2, 1, :left), Gate(2, 5, :right), Gate(5, 6, :right), Gate(3, 0, :left),
+      Gate(0, 0, :left),
+    ]
+  )
+  expect every height in 0..6 { game.rows()[height] != game.rows()[height + 1] }
+
+  tab = open_game(game)
+  tab.set_frame_rate(5)
+  threads = List.filled_by(8, i => {
+    points_along(tab.attribute(css("#machine [data-invitation='{i + 1}'] .silk"), "d") else "")
+  })
+
+  var places_seen = Set<Text>()
+  for _ in 0..40 {
+    wait(200ms)
+    for i, thread in threads {
+      place = place_of(tab, i + 1)
+      expect is_on_thread(origin_of(place), thread)
+      places_seen.add(place)
+    }
+  }
+
+  // Each falls for two seconds, so it's seen at least nine times between its two ends.
+  expect places_seen.size >= 8 * 11
 }
 
 test "the ending can be skipped, watched again, and followed by a new deal" {
