@@ -1,0 +1,114 @@
+// Reads the machine back from the page, on games of every length. The rules that say what it should
+// show are proved, so these are about the views.
+import test_tabs { BrowserTab, css }
+import ./driving { bolted_count, open_game, saved_game, scores, socket }
+import ./picture/tracing { Point, origin_of, points_along }
+import ./rules/effects { effect_of, upsets }
+import ./rules/game { Game }
+import ./rules/gate { Gate, every_gate }
+import ./rules/samples { game_of, random_game }
+
+with test_tabs
+
+fn in_chute(chute: Int, y: Int) -> Point { Point { x: F64(80 + 100 * chute), y: F64(y) } }
+
+// The top of the gate's height, halfway between its chutes, as a selector.
+fn at_place(gate: Gate) -> Text {
+  "[transform='translate({130 + 100 * gate.left} {112 + 88 * gate.height})']"
+}
+
+fn expect_threads(tab: BrowserTab, game: Game) {
+  for chute, invitation in game.deal {
+    color = if invitation % 2 == 1 { "rose" } else { "azure" }
+    silk = css("#machine .thread.{color}[data-invitation='{invitation}'] .silk")
+    points = points_along(tab.attribute(silk, "d") else "")
+    expect points.first() == in_chute(chute, 42)
+
+    // It comes out of each height's bend in the chute that the rules give it.
+    for height, row in game.rows()[1..] {
+      expect points.has(in_chute(row.find(invitation) else -1, 164 + 88 * height))
+    }
+
+    slot = game.bottom().find(invitation) else -1
+    expect points.last() == in_chute(slot, 722)
+    expect tab.texts(css(".arrival[transform='translate({80 + 100 * slot} 722)'] .{color}"))
+      == ["{invitation}"]
+    expect tab.count(css(".slot.{color}[transform='translate({80 + 100 * slot} 662)']")) == 1
+
+    envelope = css(".invitation[data-invitation='{invitation}']")
+    expect origin_of(tab.attribute(envelope, "transform") else "") == in_chute(chute, 42)
+    expect tab.texts(envelope) == ["{invitation}"]
+  }
+}
+
+fn expect_gates(tab: BrowserTab, game: Game) {
+  gates = game.machine.gates
+  expect tab.count(css("#machine .gate")) == gates.size
+  expect tab.count(css("#machine .housing")) == gates.size
+  for gate in gates {
+    expect tab.count(css("#machine .housing{at_place(gate)}")) == 1
+    face = "#machine .gate{at_place(gate)}"
+    leaving = game.rows()[gate.height + 1]
+    for (x, chute) in [(-50, gate.left), (50, gate.left + 1)] {
+      expect tab.texts(css("{face} [transform='translate({x} 60)']")) == ["{leaving[chute]}"]
+    }
+
+    toward_mark = if gate.mark == :left { -1 } else { 1 }
+    expect tab.attribute(css("{face} .arrow"), "transform")
+      == "translate(0 60) scale({toward_mark} 1)"
+  }
+
+  free = every_gate().filter(gate => gate.mark == :left and game.allows(gate))
+  expect tab.count(css(".hole")) == free.size
+  expect free.all(gate => tab.count(css(".hole{at_place(gate)}")) == 1)
+}
+
+test "the page shows a game as it is, with a star on each of its best upsets" {
+  set_time_limit(120s)
+  seed = each(0..24)
+  game = random_game(seed, seed % 12)
+  tab = open_game(game)
+  expect_threads(tab, game)
+  expect_gates(tab, game)
+  expect scores(tab) == ["{game.points(:rose)}", "{game.points(:azure)}"]
+
+  var best = upsets(game)
+  best.truncate(3)
+  expect tab.count(css(".star")) == best.size
+  expect best.all(it => tab.texts(css(".star{at_place(it.gate)}")) == ["+{it.gain}"])
+}
+
+test "a preview shows just what bolting the gate on then does" {
+  set_time_limit(120s)
+  seed = each(0..22)
+  game = random_game(seed, seed % 11)
+
+  // Every other game tries its best upset, if it has one, so that there are changes to light.
+  placements = game.machine.placements()
+  upset = if seed % 2 == 0 { upsets(game).first()?.gate } else { none }
+  gate = upset else placements[31 * seed % placements.size]
+  (next, changed) = (game.after(gate), effect_of(game, gate).changed)
+
+  // With no stars, nothing lies over the gate's own half of its place.
+  tab = open_game(game)
+  tab.click("Search for upsets")
+  tab.hover(socket(gate.name()))
+  expect_threads(tab, next)
+  expect_gates(tab, next)
+  expect tab.count(css(".housing.changed")) == changed.size
+  expect changed.all(it => tab.count(css(".housing.changed{at_place(it)}")) == 1)
+  expect saved_game(tab) == game and bolted_count(tab) == game.turn()
+
+  tab.click(socket(gate.name()))
+  expect saved_game(tab) == next
+    and scores(tab) == ["{next.points(:rose)}", "{next.points(:azure)}"]
+}
+
+test "each half of each hole stands for the gate that faces that way" {
+  tab = open_game(game_of([]))
+  for gate in every_gate() {
+    x = if gate.mark == :left { -50 } else { 0 }
+    half = css(".target{at_place(gate)} rect[x='{x}'][width='50'][height='88']")
+    expect tab.attribute(half, "data-target") == gate.name()
+  }
+}
