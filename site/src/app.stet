@@ -9,8 +9,13 @@ import ./panel/toolbar { Toolbar }
 import ./panel/turn { Turn }
 import ./picture/picture { Picture }
 import ./state/commands
+import ./state/hand
 import ./state/session
 import ./state/sound
+import ./state/thinking
+
+// A gate is only ever played by a person's hand or by the opponent, which have their own claims.
+claim never uses session.play except [hand.bolt, thinking.take_turn]
 
 view Page() {
   var listener = shortcuts.Listener()

@@ -20,7 +20,13 @@ pub fn progress(slot: Slot, elapsed: F64) -> F64 {
 
 pub fn is_filled(slot: Slot, elapsed: F64) -> Bool { progress(slot, elapsed) >= 1.0 }
 
+expect Slot.all.all(slot => is_filled(slot, delivery_time) and not is_filled(slot, 0.0))
+
 pub fn points_landed(clerk: Clerk, bottom: Row, elapsed: F64) -> Int {
+  // Once they've all landed, the count is the clerk's real score.
+  claim if every slot: Slot { is_filled(slot, elapsed) } { result == clerk.points(bottom) }
+  claim 0 <= result <= clerk.points(bottom)
+
   filled =
     Slot.all.filter(slot => is_filled(slot, elapsed) and owner_of(bottom[Int(slot)]) == clerk)
   filled.sum(slot => slot.points)

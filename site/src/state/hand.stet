@@ -48,4 +48,11 @@ pub fn flip() {
   if @held is some(gate) { pick(gate.flipped()) }
 }
 
-pub fn bolt() { session.play(@held else return) }
+pub fn bolt() {
+  // A person plays only on their own turn, and only the gate that they're trying, if it fits.
+  claim before session.play(gate) {
+    old session.opponent_to_move is none and (old session.game).allows(gate) and old @place == gate
+  }
+
+  session.play(@held else return)
+}
