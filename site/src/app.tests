@@ -1,3 +1,4 @@
+import json
 import test_tabs { css, open_tab }
 import ./driving { arrivals, bolted_count, open_game, scores, socket }
 import ./rules/gate { Gate }
@@ -76,12 +77,24 @@ test "a game outlasts a reload, and is the same in a second tab" {
   expect arrivals(tab) == "57214386" and bolted_count(tab) == 2
 }
 
+// The JSON for this many gates, none of which share a chute at a height.
+fn gates_apart(count: Size) -> Text {
+  List.filled_by(count, i => json.encode(Gate(i / 4, i % 4 * 2, :left))).join(",")
+}
+
 test "a saved game that breaks a rule is set aside" {
   gate = `{"height":0,"left":3,"mark":"left"}`
   (deal, gates, expected) = each(
     ("5,2,7,4,1,3,8,6", "{gate}", 1),
     ("5,5,7,4,1,3,8,6", "{gate}", 0),
     ("5,2,7,4,1,3,8,6", "{gate},{gate.replace("3", "4")}", 0),
+    ("5,2,7,4,1,3,9,6", "{gate}", 0),
+    ("5,2,7,4,1,3,8", "{gate}", 0),
+    ("5,2,7,4,1,3,8,6", "{gate.replace("3", "7")}", 0),
+    ("5,2,7,4,1,3,8,6", "{gate.replace("0", "6")}", 0),
+    ("5,2,7,4,1,3,8,6", "{gate.replace("}", "")}", 0),
+    ("5,2,7,4,1,3,8,6", gates_apart(12), 12),
+    ("5,2,7,4,1,3,8,6", gates_apart(13), 0),
   )
   tab = open_tab("/")
   tab.store(
@@ -95,6 +108,7 @@ test "a saved game that breaks a rule is set aside" {
   )
   tab.reload()
   expect bolted_count(tab) == expected
+  expect tab.texts(css(".invitation")).sorted().join("") == "12345678"
 }
 
 test "the game goes on when the browser can't save it" {
