@@ -33,6 +33,8 @@ pub fn bolted_count(tab: BrowserTab) -> Int { tab.count(css("#machine .housing:n
 // The desk's headline, and the sentences under it.
 pub fn desk(tab: BrowserTab) -> List<Text> { tab.texts(css(".desk h2, .desk p")) }
 
-pub fn saved_game(tab: BrowserTab) -> Game {
-  json.decode<Sitting>(tab.stored(:local, "sitting") else "").game
+pub fn saved_sitting(tab: BrowserTab) -> Sitting {
+  json.decode<Sitting>(tab.stored(:local, "sitting") else "")
 }
+
+pub fn saved_game(tab: BrowserTab) -> Game { saved_sitting(tab).game }

@@ -1,8 +1,10 @@
 import test_tabs { BrowserTab, css, wait }
 import ./driving { against, bolted_count, desk, open_game, scores, socket }
 import ./picture/tracing { is_on_thread, origin_of, points_along }
-import ./rules/gate { Gate }
+import ./rules/ballroom { Clerk }
+import ./rules/gate { Gate, Side }
 import ./rules/samples { all_but_one, crossroads, game_of }
+import ./rules/seating { Seating }
 
 with test_tabs
 
@@ -78,6 +80,25 @@ test "the ending can be skipped, watched again, and followed by a new deal" {
   expect scores(tab) == ["21", "20"] and bolted_count(tab) == 0
   expect tab.texts(css(".score h2")) == ["You", "Mrs. Quill"]
   for invitation in 1..=8 { expect place_of(tab, invitation).ends_with(" 42.0)") }
+}
+
+test "the result names the winner, whichever clerk a person plays" {
+  (mark, person, headline) = each(
+    (Side.left, Clerk.rose, "You win, 28 to 13"),
+    (Side.left, Clerk.azure, "Pip wins, 28 to 13"),
+    (Side.right, Clerk.rose, "Pip wins, 26 to 15"),
+    (Side.right, Clerk.azure, "You win, 26 to 15"),
+  )
+  (color, slots) = match mark {
+    :left => ("rose", "Royal box 13, Dance floor 9, Orchestra 5, Cloakroom 1")
+    :right => ("azure", "Royal box 13, Dance floor 9, Terrace 4, Scullery 0")
+  }
+
+  game = game_of(all_but_one + [Gate(0, 5, mark)])
+  tab = open_game(game, seating: Seating { person, opponent: :apprentice })
+  tab.click("Skip to the result")
+  expect desk(tab) == [headline, "The winning invitations reached: {slots}."]
+  expect tab.count(css(".confetti.{color}, .desk.{color}")) == 2
 }
 
 test "someone who asks for less motion gets the result without the fall" {

@@ -135,3 +135,11 @@ test "the opponent adds just its answer, as either clerk and at any turn" (seed:
   wait(2s)
   expect saved_game(tab) == game.after(Opponent.senior.answer(game))
 }
+
+test "if the opponent is replaced on its turn, the new one answers" {
+  tab = open_game(game_of(crossroads), seating: against(:apprentice))
+  wait(200ms)
+  open_game(game_of(crossroads), seating: against(:senior)).close()
+  wait(5s)
+  expect newest_gate(tab) == "3 B←C"
+}

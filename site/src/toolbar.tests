@@ -1,7 +1,11 @@
 import test_tabs { css, open_tab, role, wait }
-import ./driving { against, arrivals, bolted_count, desk, open_game, scores, socket }
+import ./driving { against, arrivals, bolted_count, desk, open_game, saved_sitting, scores, socket }
+import ./rules/ballroom { Clerk }
 import ./rules/gate { Gate }
-import ./rules/samples { all_but_one, game_of, staircase }
+import ./rules/opponent { Opponent }
+import ./rules/samples { all_but_one, deal, game_of, staircase }
+import ./rules/seating { Seating }
+import ./state/session { Sitting }
 
 with test_tabs
 
@@ -23,6 +27,14 @@ test "Undo takes back the opponent's answer too, or stops it from coming" {
   expect bolted_count(tab) == 2 and desk(tab)[0] == "Your turn" and tab.count(css(".lamp")) == 0
 }
 
+test "Undo keeps the players, and never takes back the opponent's opening gate" {
+  seating = Seating { person: :azure, opponent: :senior }
+  tab = open_game(game_of(staircase), seating: seating)
+  for _ in 0..2 { tab.press("ctrl+z") }
+  wait(5s)
+  expect saved_sitting(tab) == Sitting { game: game_of(staircase[..1]), seating }
+}
+
 test "Undo in the middle of the ending puts the invitations back" {
   tab = open_game(game_of(all_but_one + [Gate(0, 5, :right)]))
   wait(5s)
@@ -38,6 +50,31 @@ test "a person can replay the deal as Azure, and then the opponent opens" {
   expect arrivals(tab) == "52741386" and tab.texts(css(".score h2")) == ["Mrs. Quill", "You"]
   wait(3s)
   expect bolted_count(tab) == 1 and tab.is_disabled("Undo")
+}
+
+test "a new game has the players that were chosen, and the deal that was asked for" {
+  (opponent, person) = each(
+    (Opponent.apprentice, Clerk.azure),
+    (Opponent.senior, Clerk.rose),
+    (Opponent.postmaster, Clerk.rose),
+  )
+  button = each("Same deal", "New deal")
+  tab = open_game(game_of(staircase))
+  for control in ["New game", opponent.label, person.label, button] { tab.click(control) }
+  Sitting { game, seating } = saved_sitting(tab)
+  expect seating == Seating { person, opponent } and game.turn() == 0
+  expect (game.deal == deal) == (button == "Same deal") and scores(tab) == ["21", "20"]
+}
+
+test "each new deal is drawn afresh" {
+  tab = open_game(game_of([]))
+  var deals = Set<Text>()
+  for _ in 0..4 {
+    for control in ["New game", "New deal"] { tab.click(control) }
+    deals.add(arrivals(tab))
+  }
+
+  expect deals.size == 4
 }
 
 test "a new deal stops the opponent's search of the old one" {
