@@ -2,7 +2,7 @@ import json
 import test_tabs { css, open_tab }
 import ./driving { arrivals, bolted_count, open_game, scores, socket }
 import ./rules/gate { Gate }
-import ./rules/samples { game_of }
+import ./rules/samples { game_of, staircase }
 
 with test_tabs
 
@@ -126,4 +126,11 @@ test "pointing at either end of a thread dims the others" {
   expect tab.attribute(css("g:not(.dimmed) > .thread"), "data-invitation") == number
   tab.hover(css("h1"))
   expect tab.count(css(".dimmed")) == 0
+}
+
+test "the foot of a thread follows the gate that's being tried" {
+  tab = open_game(game_of(staircase))
+  tab.click("Try 1 F→G")
+  tab.hover(css(".thread-end[cx='380'][cy='722']"))
+  expect tab.attribute(css("g:not(.dimmed) > .thread"), "data-invitation") == "8"
 }

@@ -69,3 +69,21 @@ test "a press that's dragged away bolts nothing" {
   tab.pointer_up()
   expect bolted_count(tab) == 0 and desk(tab)[0] == "Gate 4 E←F"
 }
+
+test "the arrows move a gate one place, and face it so that the two that arrive would cross" {
+  tab = open_game(game_of(staircase))
+  tab.focus(css("#machine"))
+
+  // The staircase turns 4 1 3 in chutes D to F into 7 3 1 by height 5.
+  for (key, name) in [
+    ("down", "1 D←E"), ("right", "1 E→F"), ("right", "1 F→G"), ("left", "1 E→F"),
+  ] {
+    tab.press(key)
+    expect desk(tab)[0].starts_with("Gate {name}")
+  }
+
+  for _ in 0..5 { tab.press("down") }
+  expect desk(tab)[0] == "Gate 6 E←F"
+  tab.press("up")
+  expect desk(tab)[0] == "Gate 5 E←F"
+}

@@ -1,12 +1,14 @@
 // Reads the machine back from the page, on games of every length. The rules that say what it should
 // show are proved, so these are about the views.
-import test_tabs { BrowserTab, css }
-import ./driving { bolted_count, open_game, saved_game, scores, socket }
+import test_tabs { BrowserTab, css, wait }
+import ./driving { against, bolted_count, open_game, saved_game, scores, socket }
 import ./picture/tracing { Point, origin_of, points_along }
 import ./rules/effects { effect_of, upsets }
 import ./rules/game { Game }
 import ./rules/gate { Gate, every_gate }
-import ./rules/samples { game_of, random_game }
+import ./rules/opponent { rate }
+import ./rules/routes { route }
+import ./rules/samples { crossroads, game_of, random_game }
 
 with test_tabs
 
@@ -38,6 +40,8 @@ fn expect_threads(tab: BrowserTab, game: Game) {
     envelope = css(".invitation[data-invitation='{invitation}']")
     expect origin_of(tab.attribute(envelope, "transform") else "") == in_chute(chute, 42)
     expect tab.texts(envelope) == ["{invitation}"]
+    expect tab.texts(css("#machine > [transform='translate({80 + 100 * chute} 42)']"))
+      == ["{invitation}"]
   }
 }
 
@@ -72,6 +76,13 @@ test "the page shows a game as it is, with a star on each of its best upsets" {
   expect_gates(tab, game)
   expect scores(tab) == ["{game.points(:rose)}", "{game.points(:azure)}"]
 
+  expect tab.count(css(".target.free rect")) == game.machine.placements().size
+  for (color, used) in [("rose", (game.turn() + 1) / 2), ("azure", game.turn() / 2)] {
+    expect tab.count(css(".score.{color} .used")) == used
+  }
+
+  expect tab.count(css(".desk.{if game.turn() % 2 == 0 { "rose" } else { "azure" }}")) == 1
+
   var best = upsets(game)
   best.truncate(3)
   expect tab.count(css(".star")) == best.size
@@ -97,6 +108,9 @@ test "a preview shows just what bolting the gate on then does" {
   expect_gates(tab, next)
   expect tab.count(css(".housing.changed")) == changed.size
   expect changed.all(it => tab.count(css(".housing.changed{at_place(it)}")) == 1)
+  rerouted = game.deal.filter(it => route(game, it) != route(next, it))
+  expect tab.count(css(".rerouted")) == rerouted.size
+  expect rerouted.all(it => tab.count(css(".rerouted[data-invitation='{it}']")) == 1)
   expect saved_game(tab) == game and bolted_count(tab) == game.turn()
 
   tab.click(socket(gate.name()))
@@ -111,4 +125,41 @@ test "each half of each hole stands for the gate that faces that way" {
     half = css(".target{at_place(gate)} rect[x='{x}'][width='50'][height='88']")
     expect tab.attribute(half, "data-target") == gate.name()
   }
+}
+
+test "the labels agree with the gates' names and the invitations' colors" {
+  tab = open_game(game_of([]))
+  for chute, letter in ["A", "B", "C", "D", "E", "F", "G", "H"] {
+    expect tab.texts(css("[transform='translate({80 + 100 * chute} 112)'] .letter")) == [letter]
+  }
+
+  for height in 0..6 {
+    expect tab.texts(css(".height[y='{156 + 88 * height}']")) == ["{height + 1}"]
+  }
+
+  expect tab.texts(css(".score.rose small, .score.azure small")) == ["1 3 5 7", "2 4 6 8"]
+
+  // The primer says that its gate points left, and sends the 2 that way.
+  expect tab.texts(css(".primer .lower[transform='translate(-50 60)']")) == ["2"]
+}
+
+test "a lamp dims by a step for each point that its hole's outlook gives up" {
+  game = game_of(crossroads)
+  ratings = game.machine.placements().map(gate => rate(game, gate, 1))
+  best = ratings.map(it => it.outlook).max() else panic("no gate fits")
+  tab = open_game(game, seating: against(:senior))
+  wait(12ms * ratings.size + 200ms)
+  expect tab.count(css(".lamp")) == ratings.size / 2
+  for rating in ratings {
+    outlook = max(rating.outlook, rate(game, rating.gate.flipped(), 1).outlook)
+
+    // A point that changes hands moves the lead by two.
+    radius = max(6, 17 - (best - outlook) / 2)
+    expect tab.attribute(css(".lamp{at_place(rating.gate)}"), "r") == "{radius}"
+  }
+
+  // The next search starts in the dark.
+  wait(1s)
+  tab.click(socket("1 A←B"))
+  expect bolted_count(tab) == 9 and tab.count(css(".lamp")) == 0
 }

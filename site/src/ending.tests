@@ -23,6 +23,9 @@ test "the last gate lets the invitations go, and their points are counted as the
   wait(5300ms)
   expect scores(tab) == ["4", "4"] and tab.count(css(".slot.filled")) == 4
   expect tab.count(css(".confetti")) == 0
+  expect tab.texts(css(".slot.filled .name")) == ["Cloakroom", "Terrace", "Card room", "Scullery"]
+  expect [5, 2, 7, 8, 4, 1, 3, 6].filter(it => place_of(tab, it).ends_with(" 722.0)"))
+    == [5, 2, 3, 6]
 
   wait(2s)
   expect scores(tab) == ["15", "26"] and tab.count(css(".confetti.azure")) == 1

@@ -64,3 +64,19 @@ test "only the best three upsets are shown" {
   expect tab.texts(css(".upsets b")) == effects.upsets(rich)[..3].map(it => it.gate.name())
   expect tab.count(css(".star")) == 3
 }
+
+test "each listed upset tries its own gate, and a star goes while its hole is blocked" {
+  tab = open_game(game_of(staircase))
+  tab.click("Try 1 B→C")
+  expect desk(tab)[0] == "Gate 1 B→C is an upset!" and tab.texts(css(".star")) == ["+13"]
+}
+
+test "a gate isn't called an upset unless it both wins points and changes a comparison" {
+  tab = open_game(game_of(staircase))
+  (name, outcome) = each(
+    ("6 F→G", "It wins 2 points."),
+    ("1 C←D", "It leaves the score as it is, and changes 1 comparison below."),
+  )
+  tab.hover(socket(name))
+  expect desk(tab)[0] == "Gate {name}" and desk(tab)[1].ends_with(outcome)
+}
