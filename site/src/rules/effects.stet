@@ -50,11 +50,15 @@ pub fn effect_of(game: Game, gate: Gate) -> Effect {
   proof leaves_the_top_alone(game, gate, gate.height)
   (clerk, next) = (game.mover(), game.after(gate))
   afterward = comparisons(next)
+  changed = comparisons(game).filter(it => not afterward.has(it)).map(it => it.gate)
+
+  // The first of them is the witness that an upset needs.
+  prove changed.is_empty() or is_changed(game, gate, changed[0])
   Effect {
     gate,
     clerk,
     gain: next.points(clerk) - game.points(clerk),
-    changed: comparisons(game).filter(it => not afterward.has(it)).map(it => it.gate),
+    changed,
     bottom: next.bottom(),
   }
 }
@@ -128,6 +132,8 @@ fn best_of(found: [Effect]) -> List<Effect> {
   for i, upset in sorted {
     invariant every kept in distinct { sorted[..i].has(kept) }
     invariant every done in sorted[..i] { stands_for(distinct, done) }
+
+    // Whatever is added comes later in the sort, so it can't outrank what's there.
     invariant is_ranked(distinct)
 
     if distinct.all(other => other.bottom != upset.bottom) { distinct.push(upset) }

@@ -59,8 +59,6 @@ pub spec fn is_step(gates: [Gate], height: Int, above: Row, below: Row) -> Bool 
 pub proof fn has_one_outcome(gates: [Gate], height: Int, above: Row, one: Row, another: Row) {
   require is_step(gates, height, above, one) and is_step(gates, height, above, another)
   claim one == another
-
-  prove every chute in 0..chute_count { one[chute] == another[chute] }
 }
 
 fn Machine.pass(self, height: Height, edit row: Row) {

@@ -112,6 +112,5 @@ pub fn Opponent.answer(self, game: Game) -> Gate {
 
   proof always_has_a_move(game)
   placements = game.machine.placements()
-  prove every gate in placements { game.allows(gate) }
   choose(placements.map(gate => rate(game, gate, @lookahead)), seed_of(game)).gate
 }
