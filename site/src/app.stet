@@ -10,12 +10,23 @@ import ./panel/turn { Turn }
 import ./picture/picture { Picture }
 import ./state/commands
 import ./state/hand
+import ./state/hints
 import ./state/session
 import ./state/sound
 import ./state/thinking
 
 // A gate is only ever played by a person's hand or by the opponent, which have their own claims.
 claim never uses session.play except [hand.bolt, thinking.take_turn]
+
+// Nothing goes around them by writing to the saved game itself.
+claim never uses Storage.set except [
+  session.play,
+  session.undo,
+  session.start_over,
+  session.deal_again,
+  hints.switch,
+  sound.toggle,
+]
 
 view Page() {
   var listener = shortcuts.Listener()
