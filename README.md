@@ -6,7 +6,8 @@ chutes, at any of six heights, and each gate sends the lower number the way its 
 six gates each, the invitations tumble into slots worth from 0 to 13 points.
 
 A gate that wins points and changes what the gates below it compare is an *upset*. The page searches
-for these on your turn and stars the best three, unless you switch that off.
+for these on your turn and stars the best three, unless you switch that off. Of upsets that fill the
+slots in the same way, it shows only one that changes the most comparisons.
 
     stet run --watch    # serves the page, and prints its address
     stet prove          # proves the claims
@@ -22,31 +23,75 @@ It's written in Stet, whose pages are experimental. It has only been tried in Ch
 - **Keys:** Tab to the machine. The arrows move a gate, Space flips it and Enter bolts it on.
 
 "New game" offers a friend on the same screen, or one of three opponents, who look one, two or four
-gates ahead. Azure has the last gate, so every deal starts Rose a point ahead. Undo goes back to a
-person's last turn. The game is saved in the browser.
+gates ahead. An opponent always answers the same position in the same way. Azure has the last gate,
+so every deal starts Rose a point ahead. Undo goes back to a person's last turn. The game is saved
+in the browser.
 
 ## What's proved
 
+**The machine**
+
 - Every invitation reaches exactly one slot.
 - Every gate compares the two invitations that arrive at it, and sends the lower to its marked side.
-  An invitation that meets no gate at a height falls straight past it.
-- Gates at the same height never share a chute.
-- The list of placements has every gate that fits and no other, and is never empty before the game
-  ends. No game has more than twelve gates, and the score is never level.
-- The opponent scores a placement by where the whole machine then delivers: its rating is exactly
-  the lead that it can be sure of at the end of its lookahead, whatever the other clerk does. It
-  chooses a best one of the ratings that it's given.
-- The gain that's worked out for a gate is the change in its clerk's points.
+  An invitation that meets no gate at a height falls straight past it. The routes and the points are
+  worked out from that same run of the machine.
+- Gates at the same height never share a chute. Until the game ends, any other gate is allowed, and
+  there's always one that fits.
+
+**The game**
+
+- Rose has the odd invitations and goes first. The clerks take turns, the game ends after six gates
+  each, and the score is never level.
+- The count of landed invitations never passes a clerk's score, and equals it once all have landed.
+- The turn that's found for Undo is the latest that a person played, and there's none only if they
+  haven't played. Going back to it keeps the deal and the earlier gates.
+- The page plays a gate in just two ways. A person's is the one that they're trying, if it fits and
+  the opponent isn't to move. The other is the opponent's answer.
+
+**Upsets**
+
+- A gate's gain is the change in its clerk's points, in a preview and in the ledger. The gates that
+  it's said to change are just those that get a different pair, and they're all below it.
+- The search lists only upsets, with the largest gain first. It leaves one out only for another
+  that's as good and fills the slots in the same way, and never lists two such.
+
+**The opponent**
+
+- It scores a placement by where the whole machine then delivers: its rating is exactly the lead
+  that it can be sure of at the end of its lookahead, whatever the other clerk does.
+- Its answer is rated as well as any gate that fits. Of those, it has the best lead right now. So it
+  never throws away a lead that it could be sure of at the end of its lookahead.
+- The three opponents look one, two and four gates ahead. Working out an answer always ends, and
+  can't panic unless the stack runs out.
+- Any gate that the page plays for the opponent is its answer to the position at the start of that
+  turn. That depends on nothing else, so Undo can't be used to fish for another.
+
+The proofs stop at the values that the rules give the page, and say nothing of what's drawn or
+stored. Apart from the opponent's answer and the row that reaches the slots, they're about calls
+that return. Those about what the page plays rely on Stet's model of a page, which is experimental.
+
+## What's checked as it runs
+
+- A saved game is checked as it's read, and set aside if it has a bad deal, a gate outside the
+  machine, two gates that share a chute at a height, or more than twelve gates.
+- A new deal is shuffled until Rose is a point ahead. That this ends is only tested.
+- Each gate is checked against the current game as it's bolted on.
 
 ## What's only tested
 
-- The search for upsets, and which comparisons a gate changes. These are compared with a separate
-  model of the machine, on generated games.
-- That the page hands the opponent a rating for every placement, with the right lookahead.
-- What's drawn: the threads, gates, stars, scores, ledger and the final fall, which are read back.
-- The mouse, touch and keys, Undo, new games, reloading, two tabs at once, and a damaged save.
+- That the page knows whose turn it is, that the opponent does move and moves just once, and that it
+  starts again if the game or the players change while it's thinking.
+- That the page saves the gate that was played, and that Undo and a new game save the right game and
+  players. Reloading, two tabs at once and full storage are tested too.
+- What's drawn: the threads, gates, holes, stars, lamps, labels and scores, which are read back from
+  the page, and the ledger and the desk's sentences. Cutting the upsets to three is only tested.
+- That a falling invitation keeps to its thread, which is tried on every possible route, and the
+  order in which they land.
+- What each slot is worth, and that Mrs. Quill usually beats Pip.
+- The mouse, touch and keys.
 
-A whole game is played with the sound on, but no test hears it.
+The upsets are also compared with a separate model of the machine, and the ratings with a plain
+search. A whole game is played with the sound on, but no test hears it, and none judges the colors.
 
 ## The code
 
