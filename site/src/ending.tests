@@ -41,6 +41,26 @@ test "the last gate lets the invitations go, and their points are counted as the
   expect bolted_count(tab) == 12
 }
 
+test "the slots fill one at a time, from the poorest to the royal box" {
+  tab = open_game(game_of(all_but_one + [Gate(0, 5, :right)]))
+  tab.set_frame_rate(20)
+  var landed = Set<Int>(), lit = Set<Text>()
+  wait(3300ms)
+  for (invitation, slot) in [
+    (6, "Scullery"), (5, "Cloakroom"), (3, "Card room"), (2, "Terrace"),
+    (1, "Orchestra"), (7, "Banquet"), (4, "Dance floor"), (8, "Royal box"),
+  ] {
+    wait(500ms)
+    landed.add(invitation)
+    lit.add(slot)
+    expect every number in 1..=8 {
+      place_of(tab, number).ends_with(" 722.0)") == landed.has(number)
+    }
+
+    expect Set.of(tab.texts(css(".slot.filled .name"))) == lit
+  }
+}
+
 test "each invitation is on its own thread all the way down" {
   // Between them, the invitations change chutes at every height.
   game = game_of(
