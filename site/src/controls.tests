@@ -1,4 +1,4 @@
-import test_tabs { BrowserTab, css }
+import test_tabs { BrowserTab, css, wait }
 import ./driving { arrivals, bolted_count, desk, open_game, scores, socket }
 import ./rules/samples { game_of, staircase }
 
@@ -8,6 +8,11 @@ fn open_on_phone() -> BrowserTab {
   tab = open_game(game_of([]), has_touch: true)
   tab.resize(390, 800)
   tab
+}
+
+fn click_without_moving(tab: BrowserTab) {
+  tab.pointer_down()
+  tab.pointer_up()
 }
 
 test "a finger tries a gate, flips it with a second tap, and bolts it with the button" {
@@ -68,6 +73,29 @@ test "a press that's dragged away bolts nothing" {
   tab.point_at(socket("4 E←F"), 5, 5)
   tab.pointer_up()
   expect bolted_count(tab) == 0 and desk(tab)[0] == "Gate 4 E←F"
+}
+
+test "a click bolts the gate as Space has flipped it" {
+  tab = open_game(game_of([]))
+  tab.focus(css("#machine"))
+  tab.point_at(socket("6 D→E"), 10, 10)
+  tab.press("space")
+  expect desk(tab)[0] == "Gate 6 D←E"
+  click_without_moving(tab)
+  expect tab.texts(css(".ledger b")) == ["6 D←E"]
+}
+
+test "after a scroll has put another hole under the mouse, a click only tries its gate" {
+  tab = open_game(game_of([]))
+  tab.resize(800, 600)
+  tab.point_at(socket("1 D←E"), 10, 10)
+  for _ in 0..3 { tab.press("down") }
+  wait(1s)
+  expect desk(tab)[0] == "Gate 1 D←E"
+  click_without_moving(tab)
+  expect bolted_count(tab) == 0 and desk(tab)[0] == "Gate 2 D←E"
+  click_without_moving(tab)
+  expect tab.texts(css(".ledger b")) == ["2 D←E"]
 }
 
 test "the arrows move a gate one place, and face it so that the two that arrive would cross" {
