@@ -1,5 +1,6 @@
 import test_tabs { BrowserTab, css, wait }
-import ./driving { arrivals, bolted_count, desk, open_game, scores, socket }
+import ./driving { arrivals, bolted_count, desk, open_game, saved_game, scores, socket }
+import ./rules/gate { Gate }
 import ./rules/samples { game_of, staircase }
 
 with test_tabs
@@ -114,4 +115,38 @@ test "the arrows move a gate one place, and face it so that the two that arrive 
   expect desk(tab)[0] == "Gate 6 E←F"
   tab.press("up")
   expect desk(tab)[0] == "Gate 5 E←F"
+}
+
+type Input = point(Gate) | click | up | down | left | right | space | enter | escape
+
+test "however the mouse and the keys are mixed, the gate on show is the one that's bolted on" (
+  first: Gate,
+  inputs: [Input; 12],
+) {
+  set_time_limit(120s)
+  tab = open_game(game_of([]))
+
+  // With no stars, nothing lies over a gate's own half of its place.
+  tab.click("Search for upsets")
+  tab.focus(css("#machine"))
+  tab.hover(socket(first.name()))
+  for input in inputs {
+    (shown, before) = (tab.texts(css(".desk h2"))[0], saved_game(tab).turn())
+    match input {
+      :point(gate) => tab.hover(socket(gate.name()))
+      :click => click_without_moving(tab)
+      :up => tab.press("up")
+      :down => tab.press("down")
+      :left => tab.press("left")
+      :right => tab.press("right")
+      :space => tab.press("space")
+      :enter => tab.press("enter")
+      :escape => tab.press("escape")
+    }
+
+    for bolted in saved_game(tab).machine.gates[before..] {
+      expect shown.starts_with("Gate {bolted.name()}")
+        or (input == :click and shown.ends_with("turn"))
+    }
+  }
 }

@@ -55,9 +55,7 @@ view Target(gate: Gate, children: view()) {
   var was_mouse = false
 
   fn click() {
-    if not @was_mouse { return hand.tap(gate) }
-    hand.point_at(gate)
-    hand.bolt()
+    if @was_mouse { hand.click(gate) } else { hand.tap(gate) }
   }
 
   <g

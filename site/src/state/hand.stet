@@ -39,6 +39,14 @@ pub fn pick_crossing(gate: Gate) {
   pick(if gate.crosses(arriving) { gate } else { gate.flipped() })
 }
 
+pub fn click(gate: Gate) {
+  // If a gate is on show when the click comes, that's the only one that it can bolt on.
+  claim before session.play(played) { old @held is none or old @held == played }
+
+  point_at(gate)
+  bolt()
+}
+
 // A finger can't hover, so a tap only tries a gate, and another in the same place flips it.
 pub fn tap(gate: Gate) {
   if @held == gate or @held == gate.flipped() { flip() } else { pick_crossing(gate) }
