@@ -18,7 +18,8 @@ It's written in Stet, whose pages are experimental. It has only been tried in Ch
 ## Playing
 
 - **Mouse:** point just left or right of a hole to try a gate that faces that way, and click to bolt
-  it on. Point at either end of a thread to follow it.
+  it on. If a scroll or the keys have left a gate in another hole, the first click only tries the
+  new one. Point at either end of a thread to follow it.
 - **Touch:** tap a hole to try a gate, tap again to flip it, and press "Bolt it on".
 - **Keys:** Tab to the machine. The arrows move a gate, Space flips it and Enter bolts it on.
 
@@ -47,6 +48,7 @@ in the browser.
   haven't played. Going back to it keeps the deal and the earlier gates.
 - The page plays a gate in just two ways. A person's is the one that they're trying, if it fits and
   the opponent isn't to move. The other is the opponent's answer.
+- A click never bolts on a different gate from the one on show, or one in another hole.
 
 **Upsets**
 

@@ -1,5 +1,5 @@
 import test_tabs { BrowserTab, css, wait }
-import ./driving { arrivals, bolted_count, desk, open_game, saved_game, scores, socket }
+import ./driving { against, arrivals, bolted_count, desk, open_game, saved_game, scores, socket }
 import ./rules/gate { Gate }
 import ./rules/samples { game_of, staircase }
 
@@ -97,6 +97,15 @@ test "after a scroll has put another hole under the mouse, a click only tries it
   expect bolted_count(tab) == 0 and desk(tab)[0] == "Gate 2 D←E"
   click_without_moving(tab)
   expect tab.texts(css(".ledger b")) == ["2 D←E"]
+}
+
+test "a mouse that has waited at a hole for the opponent needs just one click" {
+  tab = open_game(game_of(staircase), seating: against(:apprentice))
+  tab.hover(socket("6 A←B"))
+  wait(3s)
+  expect desk(tab)[0] == "Your turn"
+  click_without_moving(tab)
+  expect saved_game(tab).machine.gates[4..] == [Gate(5, 0, :left)]
 }
 
 test "the arrows move a gate one place, and face it so that the two that arrive would cross" {

@@ -25,6 +25,9 @@ task put_down {
 
 pub fn can_play(gate: Gate) -> Bool { session.is_persons_turn and session.game.allows(gate) }
 
+// Whether the held gate is in this one's hole, whichever way it faces.
+fn is_held_at(gate: Gate) -> Bool { @held == gate or @held == gate.flipped() }
+
 pub fn point_at(gate: Gate?) { @pointed = gate }
 
 pub fn pick(gate: Gate?) {
@@ -39,17 +42,22 @@ pub fn pick_crossing(gate: Gate) {
   pick(if gate.crosses(arriving) { gate } else { gate.flipped() })
 }
 
+// The keys or a scroll can leave the held gate in another hole than the mouse. A click then only
+// tries the gate that's under it.
 pub fn click(gate: Gate) {
   // If a gate is on show when the click comes, that's the only one that it can bolt on.
   claim before session.play(played) { old @held is none or old @held == played }
 
-  point_at(gate)
-  bolt()
+  // Nor does a click in one hole ever bolt a gate in another.
+  claim before session.play(played) { played.height == gate.height and played.left == gate.left }
+
+  if @held is none { point_at(gate) }
+  if is_held_at(gate) { bolt() } else { point_at(gate) }
 }
 
 // A finger can't hover, so a tap only tries a gate, and another in the same place flips it.
 pub fn tap(gate: Gate) {
-  if @held == gate or @held == gate.flipped() { flip() } else { pick_crossing(gate) }
+  if is_held_at(gate) { flip() } else { pick_crossing(gate) }
 }
 
 pub fn flip() {
