@@ -77,6 +77,13 @@ test "a game outlasts a reload, and is the same in a second tab" {
   expect arrivals(tab) == "57214386" and bolted_count(tab) == 2
 }
 
+test "a first visit's deal outlasts a reload before any gate is played" {
+  tab = open_tab("/")
+  dealt = arrivals(tab)
+  tab.reload()
+  expect arrivals(tab) == dealt
+}
+
 // The JSON for this many gates, none of which share a chute at a height.
 fn gates_apart(count: Size) -> Text {
   List.filled_by(count, i => json.encode(Gate(i / 4, i % 4 * 2, :left))).join(",")
