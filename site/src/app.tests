@@ -1,5 +1,5 @@
 import json
-import test_tabs { css, open_tab }
+import test_tabs { BrowserTab, css, open_tab, wait }
 import ./driving { arrivals, bolted_count, open_game, scores, socket }
 import ./rules/gate { Gate }
 import ./rules/samples { game_of, staircase }
@@ -82,6 +82,41 @@ test "a first visit's deal outlasts a reload before any gate is played" {
   dealt = arrivals(tab)
   tab.reload()
   expect arrivals(tab) == dealt
+}
+
+fn expect_same_in_new_tab(tab: BrowserTab) {
+  game_and_players = css(".invitation, .arrival, .ledger b, .score h2")
+  shown = tab.texts(game_and_players)
+  other = open_tab("/")
+  expect other.texts(game_and_players) == shown
+  other.close()
+}
+
+type Step = play(Gate) | undo | new_deal | same_deal_as_azure | let_opponent_move
+
+test "whatever game the page shows is the one that it has saved" (steps: [Step; 4]) {
+  set_time_limit(120s)
+  tab = open_tab("/")
+  for (key, text) in [("sound", "false"), ("hints", "false")] { tab.store(:local, key, text) }
+  if each(false, true) {
+    tab.store(:local, "sitting", "damaged")
+    tab.reload()
+  }
+
+  expect_same_in_new_tab(tab)
+  for step in steps {
+    match step {
+      :play(gate) => tab.click(socket(gate.name()))
+      :undo => tab.press("ctrl+z")
+      :new_deal => for control in ["New game", "New deal"] { tab.click(control) }
+      :same_deal_as_azure => for control in ["New game", "Azure", "Same deal"] {
+        tab.click(control)
+      }
+      :let_opponent_move => wait(2s)
+    }
+
+    expect_same_in_new_tab(tab)
+  }
 }
 
 // The JSON for this many gates, none of which share a chute at a height.
