@@ -26,7 +26,7 @@ It's written in Stet, whose pages are experimental. It has only been tried in Ch
 "New game" offers a friend on the same screen, or one of three opponents, who look one, two or four
 gates ahead. An opponent always answers the same position in the same way. Azure has the last gate,
 so every deal starts Rose a point ahead. Undo goes back to a person's last turn. The game is saved
-in the browser.
+in the browser from the moment that it's dealt.
 
 ## What's proved
 

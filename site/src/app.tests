@@ -1,5 +1,5 @@
 import json
-import test_tabs { BrowserTab, css, open_tab, wait }
+import test_tabs { BrowserTab, css, open_blank_tab, open_tab, wait }
 import ./driving { arrivals, bolted_count, open_game, scores, socket }
 import ./rules/gate { Gate }
 import ./rules/samples { game_of, staircase }
@@ -92,9 +92,9 @@ fn expect_same_in_new_tab(tab: BrowserTab) {
   other.close()
 }
 
-type Step = play(Gate) | undo | new_deal | same_deal_as_azure | let_opponent_move
+type Step = play | let_opponent_move | undo | new_deal | same_deal_as_azure
 
-test "whatever game the page shows is the one that it has saved" (steps: [Step; 4]) {
+test "whatever game the page shows is the one that it has saved" {
   set_time_limit(120s)
   tab = open_tab("/")
   for (key, text) in [("sound", "false"), ("hints", "false")] { tab.store(:local, key, text) }
@@ -104,9 +104,10 @@ test "whatever game the page shows is the one that it has saved" (steps: [Step; 
   }
 
   expect_same_in_new_tab(tab)
-  for step in steps {
+  first = each(0..Step.all.size)
+  for step in Step.all[first..] + Step.all[..first] {
     match step {
-      :play(gate) => tab.click(socket(gate.name()))
+      :play => tab.click(socket("6 D←E"))
       :undo => tab.press("ctrl+z")
       :new_deal => for control in ["New game", "New deal"] { tab.click(control) }
       :same_deal_as_azure => for control in ["New game", "Azure", "Same deal"] {
@@ -151,6 +152,24 @@ test "a saved game that breaks a rule is set aside" {
   tab.reload()
   expect bolted_count(tab) == expected
   expect tab.texts(css(".invitation")).sorted().join("") == "12345678"
+}
+
+test "a save that can't be read is kept, and isn't written over until the page is opened again" {
+  tab = open_game(game_of(staircase))
+  tab.store(:local, "sitting", "from a newer version")
+  wait(1s)
+  expect tab.stored(:local, "sitting") == "from a newer version"
+  tab.reload()
+  expect tab.stored(:local, "sitting.unread") == "from a newer version"
+}
+
+test "a first visit can be played when the browser can't save it" {
+  tab = open_blank_tab()
+  tab.set_storage_full(true)
+  tab.visit("/")
+  tab.click(socket("6 D←E"))
+  wait(2s)
+  expect bolted_count(tab) == 2
 }
 
 test "the game goes on when the browser can't save it" {

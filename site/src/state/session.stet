@@ -29,6 +29,13 @@ pub live is_persons_turn = not @game.is_over() and @opponent_to_move is none
 pub live can_undo = @seating.turn_to_undo(@game.turn()) is not none
 pub live ledger = history(@game)
 
+// Without this, a reload or a second tab would deal again. It runs only as the page opens, so that
+// it never writes over what a newer version of the page has just saved in another tab.
+task save_first_deal {
+  // Saving the stand-in wouldn't do, since a slot doesn't write its default over a damaged save.
+  if @saved.found is none { deal_again(first_seating) }
+}
+
 pub fn play(gate: Gate) {
   @saved.set(Sitting { ..@saved.value, game: @game.after(gate) })
 }
