@@ -1,6 +1,6 @@
 import json
 import test_tabs { BrowserTab, css, open_blank_tab, open_tab, wait }
-import ./driving { arrivals, bolted_count, open_game, scores, socket }
+import ./driving { against, arrivals, bolted_count, open_game, scores, socket }
 import ./rules/gate { Gate }
 import ./rules/samples { game_of, staircase }
 
@@ -193,5 +193,14 @@ test "the foot of a thread follows the gate that's being tried" {
   tab = open_game(game_of(staircase))
   tab.click("Try 1 F→G")
   tab.hover(css(".thread-end[cx='380'][cy='722']"))
+  expect tab.attribute(css("g:not(.dimmed) > .thread"), "data-invitation") == "8"
+}
+
+test "pointing at the royal box follows the invitation that the opponent sends there" {
+  tab = open_game(game_of(staircase), seating: against(:apprentice))
+  tab.hover(css(".thread-end[cx='380'][cy='722']"))
+  expect tab.attribute(css("g:not(.dimmed) > .thread"), "data-invitation") == "7"
+  wait(3s)
+  expect arrivals(tab) == "52784136"
   expect tab.attribute(css("g:not(.dimmed) > .thread"), "data-invitation") == "8"
 }
