@@ -1,5 +1,6 @@
 // Reads the machine back from the page, on games of every length. The rules that say what it should
 // show are proved, so these are about the views.
+import json
 import test_tabs { BrowserTab, css, wait }
 import ./driving { against, bolted_count, open_game, saved_game, scores, socket }
 import ./picture/tracing { Point, origin_of, points_along }
@@ -9,6 +10,7 @@ import ./rules/gate { Gate, every_gate }
 import ./rules/opponent { rate }
 import ./rules/routes { route }
 import ./rules/samples { crossroads, game_of, random_game }
+import ./state/session { Sitting }
 
 with test_tabs
 
@@ -162,4 +164,29 @@ test "a lamp dims by a step for each point that its hole's outlook gives up" {
   wait(1s)
   tab.click(socket("1 A←B"))
   expect bolted_count(tab) == 9 and tab.count(css(".lamp")) == 0
+}
+
+fn expect_followed_from(tab: BrowserTab, end: Point) {
+  lit = css("#machine g:not(.dimmed) > .thread .silk")
+  expect tab.count(lit) == 1 and points_along(tab.attribute(lit, "d") else "").has(end)
+}
+
+test "the thread that's picked out stays under the mouse, whatever changes the threads" {
+  set_time_limit(120s)
+  (chute, y) = (each(0..8), each(42, 722))
+  tab = open_game(game_of(crossroads), seating: against(:apprentice))
+  tab.focus(css("#machine"))
+  tab.hover(css(".thread-end[cx='{80 + 100 * chute}'][cy='{y}']"))
+  wait(2s)
+  expect_followed_from(tab, in_chute(chute, y))
+
+  // Undo twice, try some gates, and bolt one on.
+  for key in ["ctrl+z", "ctrl+z", "down", "down", "down", "right", "space", "space", "enter"] {
+    tab.press(key)
+    expect_followed_from(tab, in_chute(chute, y))
+  }
+
+  elsewhere = Sitting { game: random_game(chute, 4), seating: against(:apprentice) }
+  tab.store(:local, "sitting", json.encode(elsewhere))
+  expect_followed_from(tab, in_chute(chute, y))
 }
