@@ -1,7 +1,7 @@
 // The invitations, and the threads that show where they're going.
 import ../rules/ballroom { Slot, owner_of }
 import ../rules/game { Game }
-import ../rules/gate { Chute, Invitation }
+import ../rules/gate { Chute, Invitation, chute_count }
 import ../rules/routes { route }
 import ../rules/timetable { progress }
 import ./layout { chute_x, landing_y, thread_path, waiting_y }
@@ -34,17 +34,27 @@ pub view Thread(invitation: Invitation, chutes: List<Chute>, is_rerouted: Bool =
   </g>
 }
 
+// A place where threads end. Which thread is there can change while the pointer rests on it.
+pub type ThreadEnd = top(Chute) | foot(Chute)
+
+pub fn ThreadEnd.invitation_in(self, game: Game) -> Invitation {
+  match self {
+    :top(chute) => game.deal[chute]
+    :foot(chute) => game.bottom()[chute]
+  }
+}
+
 // Pointing at either end of a thread picks it out from the others of its color.
-pub view ThreadEnds(game: Game, edit followed: Invitation?) {
-  for (row, y) in [(game.deal, waiting_y), (game.bottom(), landing_y)] key y {
-    for chute, invitation in row key chute {
+pub view ThreadEnds(edit pointed: ThreadEnd?) {
+  for chute in 0..chute_count {
+    for (end, y) in [(ThreadEnd.top(chute), waiting_y), (ThreadEnd.foot(chute), landing_y)] key y {
       <circle
         class="thread-end"
         cx={chute_x(chute)}
         cy={y}
         r="44"
-        on.pointerenter={@followed = invitation}
-        on.pointerleave={@followed = none}
+        on.pointerenter={@pointed = end}
+        on.pointerleave={@pointed = none}
       />
     }
   }

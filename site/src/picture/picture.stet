@@ -1,6 +1,6 @@
 // The whole machine, from back to front, as it would be with the held gate bolted on.
 import widgets/shortcuts
-import ../rules/gate { Gate, Invitation }
+import ../rules/gate { Gate }
 import ../rules/routes { comparisons }
 import ../state/commands
 import ../state/delivery
@@ -10,7 +10,7 @@ import ../state/thinking
 import ./cabinet { Cabinet, Funnels }
 import ./confetti { Confetti }
 import ./gates { Face, Housing, Look }
-import ./invitations { Envelopes, ThreadEnds, Threads }
+import ./invitations { Envelopes, ThreadEnd, ThreadEnds, Threads }
 import ./lamps { Lamps }
 import ./layout
 import ./slots { Arrivals, Ballroom }
@@ -27,7 +27,8 @@ fn look_of(gate: Gate) -> Look {
 
 pub view Picture() {
   var listener = shortcuts.Listener()
-  var followed: Invitation? = none
+  var pointed_end: ThreadEnd? = none
+  live followed = @pointed_end.map(end => end.invitation_in(hand.preview))
 
   <svg
     id="machine"
@@ -53,6 +54,6 @@ pub view Picture() {
     <Envelopes game={session.game} elapsed={delivery.elapsed}/>
     if delivery.is_done { <Confetti winner={session.game.leader()}/> }
     <Targets/>
-    <ThreadEnds game={hand.preview} followed={edit @followed}/>
+    <ThreadEnds pointed={edit @pointed_end}/>
   </svg>
 }
