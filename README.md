@@ -15,6 +15,18 @@ slots in the same way, it shows only one that changes the most comparisons.
 
 It's written in Stet, whose pages are experimental. It has only been tried in Chromium.
 
+## Open questions
+
+The spec doesn't settle these.
+
+- Should the keys be able to do all that a mouse can? They can play any gate, but can't pick out one
+  thread. Over a blocked hole they show no marker, and only the desk says where they are. The ledger
+  tells whose gate was whose just by its color, and by a tooltip.
+- Should there be a way back from Undo or a new game? There's no Redo, and a new game replaces the
+  one in progress for good.
+- Should a player be told when a saved game can't be read? The page deals a new one without a word,
+  and keeps the old text in the browser's storage as "sitting.unread".
+
 ## Playing
 
 - **Mouse:** point just left or right of a hole to try a gate that faces that way, and click to bolt
@@ -43,12 +55,14 @@ in the browser from the moment that it's dealt.
 
 - Rose has the odd invitations and goes first. The clerks take turns, the game ends after six gates
   each, and the score is never level.
-- The count of landed invitations never passes a clerk's score, and equals it once all have landed.
+- The points that are counted as the invitations land never pass a clerk's score, and equal it once
+  all have landed.
 - The turn that's found for Undo is the latest that a person played, and there's none only if they
   haven't played. Going back to it keeps the deal and the earlier gates.
 - The page plays a gate in just two ways. A person's is the one that they're trying, if it fits and
   the opponent isn't to move. The other is the opponent's answer.
-- A click never bolts on a different gate from the one on show, or one in another hole.
+- While a gate is being tried, a click can't bolt on any other. Nor can a click in one hole bolt on
+  a gate in another.
 
 **Upsets**
 
@@ -83,14 +97,14 @@ that return. Those about what the page plays rely on Stet's model of a page, whi
 
 - That the page knows whose turn it is, that the opponent does move and moves just once, and that it
   starts again if the game or the players change while it's thinking.
-- That the page saves the gate that was played, and that Undo and a new game save the right game and
-  players. Reloading, two tabs at once and full storage are tested too.
+- That the page saves the first deal and each gate that's played, and that Undo and a new game save
+  the right game and players. Reloading, two tabs at once and full storage are tested too.
 - What's drawn: the threads, gates, holes, stars, lamps, labels and scores, which are read back from
   the page, and the ledger and the desk's sentences. Cutting the upsets to three is only tested.
 - That a falling invitation keeps to its thread, which is tried on every possible route, and the
   order in which they land.
 - What each slot is worth, and that Mrs. Quill usually beats Pip.
-- The mouse, touch and keys.
+- The mouse, touch and keys: which gate or thread they pick out, and that a gate does get bolted on.
 
 The upsets are also compared with a separate model of the machine, and the ratings with a plain
 search. A whole game is played with the sound on, but no test hears it, and none judges the colors.
