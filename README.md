@@ -15,30 +15,47 @@ slots in the same way, it shows only one that changes the most comparisons.
 
 It's written in Stet, whose pages are experimental. It has only been tried in Chromium.
 
-## Open questions
-
-The spec doesn't settle these.
-
-- Should the keys be able to do all that a mouse can? They can play any gate, but can't pick out one
-  thread. Over a blocked hole they show no marker, and only the desk says where they are. The ledger
-  tells whose gate was whose just by its color, and by a tooltip.
-- Should there be a way back from Undo or a new game? There's no Redo, and a new game replaces the
-  one in progress for good.
-- Should a player be told when a saved game can't be read? The page deals a new one without a word,
-  and keeps the old text in the browser's storage as "sitting.unread".
-
 ## Playing
 
 - **Mouse:** point just left or right of a hole to try a gate that faces that way, and click to bolt
   it on. If a scroll or the keys have left a gate in another hole, the first click only tries the
   new one. Point at either end of a thread to follow it.
 - **Touch:** tap a hole to try a gate, tap again to flip it, and press "Bolt it on".
-- **Keys:** Tab to the machine. The arrows move a gate, Space flips it and Enter bolts it on.
+- **Keys:** Tab to the machine. The arrows move a gate, Space flips it, Enter bolts it on and Escape
+  puts it down. The keys 1 to 8 follow that invitation's thread.
 
 "New game" offers a friend on the same screen, or one of three opponents, who look one, two or four
 gates ahead. An opponent always answers the same position in the same way. Azure has the last gate,
 so every deal starts Rose a point ahead. Undo goes back to a person's last turn. The game is saved
 in the browser from the moment that it's dealt.
+
+There's no way back from Undo or a new game. There's no Redo, and a new game replaces the one in
+progress for good.
+
+**The marker.** Where the arrows or a tap have chosen a place and no gate can be tried there, a
+marker shows the place. That's on a gate, beside one at the same height, or anywhere while the
+opponent is thinking. Enter and Space do nothing there. It goes on Escape, when the mouse moves over
+the holes, and when the game changes. A finished game has none.
+
+**Following a thread.** Only one thread is picked out at a time, the one last asked for by key or by
+mouse, and the rest are dimmed. A key's thread stays with its invitation while gates are tried,
+bolted on and undone. The same key again lets it go, as do Escape and the machine losing the focus.
+The mouse's thread goes when the mouse leaves its end, and an earlier one doesn't come back.
+
+**The ledger** names each gate's clerk in words, as the scoreboard does.
+
+**A lost game.** If the page opens on a save that it can't read, it deals again and says so, and
+keeps the old text in the browser's storage as "sitting.unread". The notice stays until it's
+dismissed, or the person bolts on a gate or starts a new game there. A page that's already open when
+its save is damaged goes on with its game and says nothing, even if the person then asks for a new
+deal.
+
+These must always hold:
+
+- Neither the marker nor a picked-out thread changes a route, a score, a star or the saved game.
+- A marker and a tried gate are never on show together, and Enter bolts on only a gate that's on
+  show.
+- The page never replaces a save that it couldn't read with a new deal of its own without saying so.
 
 ## What's proved
 
