@@ -33,7 +33,8 @@ pub view Help(on.close) {
     <p>
       "Point just left or right of a hole to try a gate that faces that way, and click to bolt it "
       "on. On a touch screen, tap to try, tap again to flip, and press “Bolt it on”. For the "
-      "keys, Tab to the machine. To follow one thread, point at either end of it."
+      "keys, Tab to the machine. Where the arrows or a tap can’t try a gate, a white pin marks "
+      "the place. To follow one thread, point at either end of it."
     </p>
     <details>
       <summary>"Keys"</summary>

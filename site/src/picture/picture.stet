@@ -14,7 +14,7 @@ import ./invitations { Envelopes, ThreadEnd, ThreadEnds, Threads }
 import ./lamps { Lamps }
 import ./layout
 import ./slots { Arrivals, Ballroom }
-import ./sockets { Holes, Stars, Targets }
+import ./sockets { Holes, Marker, Stars, Targets }
 
 // The gates that the held gate would change are lit, or else those that the latest one did.
 live spotlight = if hand.effect is none { session.ledger.last() } else { hand.effect }
@@ -50,6 +50,7 @@ pub view Picture() {
     <Threads game={session.game} preview={hand.preview} followed={@followed}/>
     <Funnels/>
     for turn, comparison in comparisons(hand.preview) key turn { <Face comparison={comparison}/> }
+    if hand.marker is some(place) { <Marker place={place}/> }
     <Arrivals bottom={hand.preview.bottom()}/>
     <Envelopes game={session.game} elapsed={delivery.elapsed}/>
     if delivery.is_done { <Confetti winner={session.game.leader()}/> }

@@ -31,6 +31,14 @@ pub view Stars(machine: Machine) {
   }
 }
 
+// A pin that points at the hole. On a gate, it stands above the arrow and between the numbers.
+pub view Marker(place: Gate) {
+  <g class="marker" transform={placement(place)}>
+    <path d="M 0 51 L -18 29 A 22 22 0 1 1 18 29 Z"/>
+    <circle cy="16" r="5"/>
+  </g>
+}
+
 // These can't be seen, and lie over the rest of the machine to hear the pointer.
 pub view Targets() {
   <g on.pointerleave={hand.point_at(none)}>

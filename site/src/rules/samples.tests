@@ -6,8 +6,8 @@ import ./gate { Gate }
 // Rose starts with the cloakroom, the banquet, the dance floor and the orchestra: 21 points.
 pub const deal: Deal = [5, 2, 7, 4, 1, 3, 8, 6]
 
-pub fn game_of(gates: [Gate]) -> Game {
-  var played = Game(deal)
+pub fn game_of(gates: [Gate], dealt: Deal = deal) -> Game {
+  var played = Game(dealt)
   for gate in gates { played = played.after(gate) }
 
   played
@@ -22,6 +22,11 @@ pub fn random_game(seed: Int, turns: Int) -> Game {
 
   played
 }
+
+pub const second_deal: Deal = [1, 7, 4, 3, 8, 6, 5, 2]
+
+// After 1 D→E and 2 C←D, Rose has 17 and Azure 24, and it's Rose's turn.
+pub const two_gates_in = game_of([Gate(0, 3, :right), Gate(1, 2, :left)], dealt: second_deal)
 
 // These compare 1 with 3, 3 with 4, and 4 with 7, and deliver 5 2 4 7 3 1 8 6. Azure moves next.
 pub const staircase: List<Gate> = [Gate(1, 4, :right), Gate(2, 3, :right), Gate(3, 2, :left)]

@@ -13,6 +13,14 @@ pub live place: Gate? = if @pointed is none { @picked } else { @pointed }
 pub live held: Gate? = if @place is some(gate) and can_play(gate) { gate } else { none }
 pub live effect: Effect? = @held.map(gate => effect_of(session.game, gate))
 
+// Where the arrows or a tap have got to, if no gate can be tried there. Which way it faces means
+// nothing.
+pub live marker: Gate? = if @pointed is none and @held is none and not session.game.is_over() {
+  @picked
+} else {
+  none
+}
+
 // The game as it would be with the held gate bolted on.
 pub live preview = if @held is some(gate) { session.game.after(gate) } else { session.game }
 
@@ -28,7 +36,11 @@ pub fn can_play(gate: Gate) -> Bool { session.is_persons_turn and session.game.a
 // Whether the held gate is in this one's hole, whichever way it faces.
 fn is_held_at(gate: Gate) -> Bool { @held == gate or @held == gate.flipped() }
 
-pub fn point_at(gate: Gate?) { @pointed = gate }
+// A picked gate comes back when the mouse leaves the holes, but a marker doesn't.
+pub fn point_at(gate: Gate?) {
+  if gate is not none and @marker is not none { @picked = none }
+  @pointed = gate
+}
 
 pub fn pick(gate: Gate?) {
   @pointed = none
