@@ -34,7 +34,11 @@ pub view Help(on.close) {
       "Point just left or right of a hole to try a gate that faces that way, and click to bolt it "
       "on. On a touch screen, tap to try, tap again to flip, and press “Bolt it on”. For the "
       "keys, Tab to the machine. Where the arrows or a tap can’t try a gate, a white pin marks "
-      "the place. To follow one thread, point at either end of it."
+      "the place."
+    </p>
+    <p>
+      "To follow one thread, point at either end of it, or press its number, 1 to 8, on the "
+      "machine. The same key again lets it go, and so does Escape."
     </p>
     <details>
       <summary>"Keys"</summary>

@@ -4,6 +4,7 @@ import ../rules/game { Game }
 import ../rules/gate { Chute, Invitation, chute_count }
 import ../rules/routes { route }
 import ../rules/timetable { progress }
+import ../state/following { ThreadEnd }
 import ./layout { chute_x, landing_y, thread_path, waiting_y }
 import ./tumble { pose_on }
 
@@ -34,18 +35,8 @@ pub view Thread(invitation: Invitation, chutes: List<Chute>, is_rerouted: Bool =
   </g>
 }
 
-// A place where threads end. Which thread is there can change while the pointer rests on it.
-pub type ThreadEnd = top(Chute) | foot(Chute)
-
-pub fn ThreadEnd.invitation_in(self, game: Game) -> Invitation {
-  match self {
-    :top(chute) => game.deal[chute]
-    :foot(chute) => game.bottom()[chute]
-  }
-}
-
 // Pointing at either end of a thread picks it out from the others of its color.
-pub view ThreadEnds(edit pointed: ThreadEnd?) {
+pub view ThreadEnds() {
   for chute in 0..chute_count {
     for (end, y) in [(ThreadEnd.top(chute), waiting_y), (ThreadEnd.foot(chute), landing_y)] key y {
       <circle
@@ -53,8 +44,8 @@ pub view ThreadEnds(edit pointed: ThreadEnd?) {
         cx={chute_x(chute)}
         cy={y}
         r="44"
-        on.pointerenter={@pointed = end}
-        on.pointerleave={@pointed = none}
+        on.pointerenter={following.point_at(end)}
+        on.pointerleave={following.point_away()}
       />
     }
   }

@@ -4,17 +4,21 @@ import ../rules/gate { Gate }
 import ../rules/routes { comparisons }
 import ../state/commands
 import ../state/delivery
+import ../state/following
 import ../state/hand
 import ../state/session
 import ../state/thinking
 import ./cabinet { Cabinet, Funnels }
 import ./confetti { Confetti }
 import ./gates { Face, Housing, Look }
-import ./invitations { Envelopes, ThreadEnd, ThreadEnds, Threads }
+import ./invitations { Envelopes, ThreadEnds, Threads }
 import ./lamps { Lamps }
 import ./layout
 import ./slots { Arrivals, Ballroom }
 import ./sockets { Holes, Marker, Stars, Targets }
+
+const label = "The sorting machine. The arrow keys move a gate, Space flips it and Enter bolts it. "
+  + "The keys 1 to 8 follow a thread."
 
 // The gates that the held gate would change are lit, or else those that the latest one did.
 live spotlight = if hand.effect is none { session.ledger.last() } else { hand.effect }
@@ -27,17 +31,23 @@ fn look_of(gate: Gate) -> Look {
 
 pub view Picture() {
   var listener = shortcuts.Listener()
-  var pointed_end: ThreadEnd? = none
-  live followed = @pointed_end.map(end => end.invitation_in(hand.preview))
+
+  fn press(key: KeyEvent) {
+    action = @listener.press(key, commands.on_machine) else return
+
+    // A number key that's held down would pick its thread out and let it go, over and over.
+    if not (key.repeat and action is :follow(_)) { commands.run(action) }
+  }
 
   <svg
     id="machine"
     class="drawing"
     viewBox="0 0 {layout.width} {layout.height}"
     role="application"
-    aria-label="The sorting machine. The arrow keys move a gate, Space flips it and Enter bolts it."
+    aria-label={label}
     tabindex="0"
-    on.keydown={if @listener.press(event, commands.on_machine) is some(id) { commands.run(id) }}
+    on.keydown={press(event)}
+    on.blur={following.let_go_of_key()}
   >
     <Ballroom bottom={hand.preview.bottom()} elapsed={delivery.elapsed}/>
     <Cabinet/>
@@ -47,7 +57,7 @@ pub view Picture() {
     for gate in hand.preview.machine.gates key gate.name() {
       <Housing gate={gate} look={look_of(gate)}/>
     }
-    <Threads game={session.game} preview={hand.preview} followed={@followed}/>
+    <Threads game={session.game} preview={hand.preview} followed={following.invitation}/>
     <Funnels/>
     for turn, comparison in comparisons(hand.preview) key turn { <Face comparison={comparison}/> }
     if hand.marker is some(place) { <Marker place={place}/> }
@@ -55,6 +65,6 @@ pub view Picture() {
     <Envelopes game={session.game} elapsed={delivery.elapsed}/>
     if delivery.is_done { <Confetti winner={session.game.leader()}/> }
     <Targets/>
-    <ThreadEnds pointed={edit @pointed_end}/>
+    <ThreadEnds/>
   </svg>
 }

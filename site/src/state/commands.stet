@@ -1,11 +1,12 @@
 // What the keys and the toolbar do.
 import widgets/shortcuts { Command }
-import ../rules/gate { Gate, Height, LeftChute }
+import ../rules/gate { Gate, Height, Invitation, LeftChute, chute_count }
+import ./following
 import ./hand
 import ./session
 
 pub type Dialog = new_game | help
-pub type Action = move(across: Int, down: Int) | flip | bolt | put_down | undo | open(Dialog)
+pub type Action = move(across: Int, down: Int) | flip | bolt | put_down | follow(Invitation) | undo | open(Dialog)
 
 pub var open_dialog: Dialog? = none
 
@@ -23,15 +24,23 @@ pub const on_machine: List<Command<Action>> = [
   Command { id: :move(0, 1), label: "Move it down", keys: "down" },
   Command { id: :flip, label: "Flip it", keys: "space" },
   Command { id: :bolt, label: "Bolt it on", keys: "enter" },
-  Command { id: :put_down, label: "Put it down", keys: "escape" },
-]
+  Command { id: :put_down, label: "Put it down, and let the thread go", keys: "escape" },
+] + List.filled_by(chute_count, i => follow_command(i + 1))
+
+fn follow_command(number: Invitation) -> Command<Action> {
+  Command { id: :follow(number), label: "Follow the {number}’s thread", keys: "{number}" }
+}
 
 pub fn run(action: Action) {
   match action {
     :move(across, down) => move(across, down)
     :flip => hand.flip()
     :bolt => hand.bolt()
-    :put_down => hand.pick(none)
+    :put_down => {
+      hand.pick(none)
+      following.let_go_of_key()
+    }
+    :follow(number) => following.toggle_key(number)
     :undo => session.undo()
     :open(dialog) => @open_dialog = dialog
   }

@@ -1,0 +1,149 @@
+import test_tabs { BrowserTab, css, wait }
+import ./driving { against, bolted_count, desk, open_game, socket }
+import ./picture/tracing { points_along }
+import ./rules/gate { Gate }
+import ./rules/samples { all_but_one, game_of, staircase, two_gates_in }
+
+with test_tabs
+
+const all_eight = "12345678"
+const top_of_b = css(".thread-end[cx='180'][cy='42']")
+
+// The numbers of the threads that aren't dimmed.
+fn bright(tab: BrowserTab) -> Text {
+  ["1", "2", "3", "4", "5", "6", "7", "8"]
+    .filter(it => tab.count(css("#machine g:not(.dimmed) > .thread[data-invitation='{it}']")) == 1)
+    .join("")
+}
+
+// The chute that the one bright thread starts in, and the slot that it ends in.
+fn bright_ends(tab: BrowserTab) -> List<Text> {
+  silk = css("#machine g:not(.dimmed) > .thread .silk")
+  [top, .., foot] = points_along(tab.attribute(silk, "d") else "") else panic("it has no ends")
+  tab.texts(css("[transform='translate({top.x.to_fixed(0)} 112)'] .letter"))
+    + tab.texts(css(".slot[transform='translate({foot.x.to_fixed(0)} 662)'] .name"))
+}
+
+fn open_on_machine() -> BrowserTab {
+  tab = open_game(two_gates_in)
+  tab.focus(css("#machine"))
+  tab
+}
+
+test "a number key follows its invitation while gates are tried, bolted on and undone" {
+  tab = open_on_machine()
+  tab.press("3")
+  expect bright(tab) == "3" and bright_ends(tab) == ["D", "Dance floor"]
+  for key in ["down", "down", "down", "enter"] {
+    tab.press(key)
+    expect bright(tab) == "3"
+  }
+
+  expect bolted_count(tab) == 3 and bright_ends(tab) == ["D", "Royal box"]
+  tab.press("ctrl+z")
+  expect bright(tab) == "3" and bright_ends(tab) == ["D", "Dance floor"]
+  tab.click(socket("3 D←E"))
+  expect bright(tab) == "3" and bright_ends(tab) == ["D", "Royal box"]
+}
+
+test "another number takes over, the same one lets go, and 9 and 0 do nothing" {
+  tab = open_on_machine()
+  for (key, expected) in [
+    ("3", "3"),
+    ("9", "3"),
+    ("0", "3"),
+    ("8", "8"),
+    ("8", all_eight),
+    ("9", all_eight),
+    ("0", all_eight),
+  ] {
+    tab.press(key)
+    expect bright(tab) == expected
+  }
+
+  for number in 1..=8 {
+    tab.press("{number}")
+    expect bright(tab) == "{number}"
+  }
+}
+
+test "a number key that's held down keeps its thread, and an arrow still repeats" {
+  tab = open_on_machine()
+  tab.key_down("3")
+  tab.key_repeat("3")
+  tab.key_up("3")
+  tab.key_down("down")
+  for _ in 0..2 { tab.key_repeat("down") }
+  expect bright(tab) == "3" and desk(tab)[0] == "Gate 3 D←E"
+}
+
+test "Escape lets the thread go, and puts the gate down too" {
+  tab = open_on_machine()
+  for key in ["3", "down", "down", "down", "escape"] { tab.press(key) }
+  expect bright(tab) == all_eight and desk(tab)[0] == "Rose’s turn"
+}
+
+test "the thread that's picked out is the one last asked for, by key or by mouse" {
+  tab = open_on_machine()
+  tab.press("3")
+  tab.hover(top_of_b)
+  expect bright(tab) == "7"
+  tab.press("5")
+  expect bright(tab) == "5"
+  tab.hover(css("h1"))
+  expect bright(tab) == "5"
+  tab.press("tab")
+  expect bright(tab) == all_eight
+
+  // The keys are the machine's own.
+  tab.press("5")
+  expect bright(tab) == all_eight
+}
+
+test "a thread that has been replaced doesn't come back" {
+  tab = open_on_machine()
+  tab.press("3")
+  tab.hover(top_of_b)
+  tab.hover(css("h1"))
+  expect bright(tab) == all_eight
+
+  // The first 7 asks by key for the thread that the mouse already has.
+  tab.hover(top_of_b)
+  tab.press("7")
+  expect bright(tab) == "7"
+  tab.press("7")
+  expect bright(tab) == all_eight
+}
+
+test "the mouse's thread outlasts Escape and the focus leaving" {
+  tab = open_on_machine()
+  tab.hover(top_of_b)
+  tab.press(each("escape", "tab"))
+  expect bright(tab) == "7"
+}
+
+test "opening a dialog takes the focus, and so lets the thread go" {
+  tab = open_on_machine()
+  for key in ["3", each("n", "?"), "escape"] { tab.press(key) }
+  expect bright(tab) == all_eight
+}
+
+test "a thread can be followed through the opponent's turn, and into the ending" {
+  gates = each(staircase, all_but_one)
+  tab = open_game(game_of(gates), seating: against(:apprentice))
+  tab.set_frame_rate(5)
+  tab.press_in(css("#machine"), "8")
+  expect bright_ends(tab) == ["G", "Card room"]
+  wait(3s)
+  expect bolted_count(tab) == gates.size + 1 and bright_ends(tab) == ["G", "Royal box"]
+}
+
+test "the Rules list the keys that follow a thread" {
+  tab = open_game(two_gates_in)
+  tab.click("Rules")
+  tab.click("Keys")
+  (labels, keys) = (tab.texts(css(".shortcuts dt")), tab.texts(css(".shortcuts dd")))
+  for number in 1..=8 {
+    expect labels.find("Follow the {number}’s thread") is some(row) and keys[row] == "{number}"
+  }
+}
