@@ -31,8 +31,16 @@ ol { margin: 0; padding: 0; }
 }
 
 .entry small { color: var(--muted-foreground); }
-.entry :is(b, strong) { color: var(--clerk, var(--brass-light)); }
-li.entry { margin: 0; padding: 0.2rem 0.75rem; border-top: 1px solid var(--border); }
+.entry :is(.clerk, b, strong) { color: var(--clerk, var(--brass-light)); }
+
+li.entry {
+  grid-template-columns: 5rem 4.2rem 1fr auto;
+  margin: 0;
+  padding: 0.2rem 0.75rem;
+  border-top: 1px solid var(--border);
+}
+
+li.entry small { padding-inline-end: 0.3rem; }
 
 button.entry {
   margin-top: 0.3rem;

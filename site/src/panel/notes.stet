@@ -63,6 +63,7 @@ view Ledger() {
     <ol reversed>
       for effect in session.ledger.reversed() key effect.gate.name() {
         <li class="entry {effect.clerk.name}" title={effect.clerk.label}>
+          <span class="clerk">{session.seating.name_of(effect.clerk)}</span>
           <Summary effect={effect}/>
         </li>
       }
