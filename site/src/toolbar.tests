@@ -103,6 +103,12 @@ test "keys don't reach the game behind the rules" {
   expect not tab.is_visible(role(:dialog, "How to play")) and bolted_count(tab) == 3
 }
 
+test "the rules say that Undo and a new game are final" {
+  tab = open_game(game_of([]))
+  tab.click("Rules")
+  expect tab.has_text(role(:dialog, "How to play"), "There’s no way back from Undo or a new game.")
+}
+
 test "nothing that's clicked or typed at random breaks the page" {
   set_time_limit(120s)
   tab = open_game(game_of(each(staircase, all_but_one)), seating: against(:apprentice))

@@ -40,6 +40,10 @@ pub view Help(on.close) {
       "To follow one thread, point at either end of it, or press its number, 1 to 8, on the "
       "machine. The same key again lets it go, and so does Escape."
     </p>
+    <p>
+      "There’s no way back from Undo or a new game. There’s no Redo, and a new game replaces the "
+      "one in progress for good."
+    </p>
     <details>
       <summary>"Keys"</summary>
       <shortcuts.Sheet commands={every_command}/>
