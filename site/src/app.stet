@@ -4,6 +4,7 @@ import ./dialogs/help { Help }
 import ./dialogs/new_game { NewGame }
 import ./panel/ending { Ending }
 import ./panel/notes { Notes }
+import ./panel/notice { LostGameNotice }
 import ./panel/scoreboard { Scoreboard }
 import ./panel/toolbar { Toolbar }
 import ./panel/turn { Turn }
@@ -40,6 +41,7 @@ view Page() {
     <header>
       <h1>"Chutes " <em>"to the"</em> " Ballroom"</h1>
       <Toolbar/>
+      if session.shows_loss { <LostGameNotice/> }
     </header>
     <Scoreboard/>
     <div class="stage"><Picture/></div>

@@ -83,4 +83,5 @@ pub fn bolt() {
   }
 
   session.play(@held else return)
+  session.dismiss_loss()
 }

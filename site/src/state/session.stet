@@ -29,12 +29,20 @@ pub live is_persons_turn = not @game.is_over() and @opponent_to_move is none
 pub live can_undo = @seating.turn_to_undo(@game.turn()) is not none
 pub live ledger = history(@game)
 
+// Whether the page is saying that it opened on a save that it couldn't read.
+pub var shows_loss = false
+
 // Without this, a reload or a second tab would deal again. It runs only as the page opens, so that
 // it never writes over what a newer version of the page has just saved in another tab.
 task save_first_deal {
+  is_lost = @saved.is_unreadable
+
   // Saving the stand-in wouldn't do, since a slot doesn't write its default over a damaged save.
   if @saved.found is none { deal_again(first_seating) }
+  @shows_loss = is_lost
 }
+
+pub fn dismiss_loss() { @shows_loss = false }
 
 pub fn play(gate: Gate) {
   @saved.set(Sitting { ..@saved.value, game: @game.after(gate) })
@@ -47,8 +55,12 @@ pub fn undo() {
 
 pub fn start_over(players: Seating) {
   @saved.set(Sitting { game: Game(@game.deal), seating: players })
+  dismiss_loss()
 }
 
-pub fn deal_again(players: Seating) { @saved.set(Sitting { game: new_game(), seating: players }) }
+pub fn deal_again(players: Seating) {
+  @saved.set(Sitting { game: new_game(), seating: players })
+  dismiss_loss()
+}
 
 fn new_game() -> Game { Game(fair_deal(Random.below(1_000_000_000))) }

@@ -1,0 +1,103 @@
+import json
+import test_tabs { BrowserTab, css, open_blank_tab, open_tab, role, wait }
+import ./driving { arrivals, bolted_count, open_game, saved_game, scores, socket }
+import ./rules/gate { Gate }
+import ./rules/samples { game_of, staircase }
+
+with test_tabs
+
+fn open_on_save(text: Str?) -> BrowserTab {
+  tab = open_blank_tab()
+  tab.store(:local, "sitting", text)
+  tab.store(:local, "sound", "false")
+  tab.visit("/")
+  tab
+}
+
+fn save_with(gates: List<Gate>) -> Text {
+  `{"game":{"deal":[1,7,4,3,8,6,5,2],"machine":{"gates":`
+    + json.encode(gates)
+    + `}},"seating":{"person":"rose"}}`
+}
+
+// It has to be an alert, for a screen reader to announce it.
+fn has_notice(tab: BrowserTab) -> Bool {
+  tab.texts(role(:alert)).has("Your saved game couldn't be read, so this is a new deal.")
+}
+
+test "a save that can't be read gets a new deal and a notice, which a reload doesn't repeat" {
+  text = each("junk", "", "null", save_with([Gate(0, 0, :left), Gate(0, 1, :left)]))
+  tab = open_on_save(text)
+  expect has_notice(tab) and scores(tab) == ["21", "20"] and bolted_count(tab) == 0
+  expect tab.stored(:local, "sitting.unread") == text
+  dealt = arrivals(tab)
+  tab.reload()
+  expect arrivals(tab) == dealt and not has_notice(tab)
+}
+
+test "a first visit and a good save get no notice" {
+  (text, gates) = each((none, 0), (some(save_with([Gate(0, 0, :left), Gate(0, 2, :left)])), 2))
+  tab = open_on_save(text)
+  expect not has_notice(tab) and bolted_count(tab) == gates
+}
+
+test "the notice goes for good when it's dismissed, a gate is bolted on or a game is started" {
+  tab = open_on_save("junk")
+  expect has_notice(tab)
+  controls: List<Text> =
+    each(["Dismiss"], [socket("6 D←E")], ["New game", "New deal"], ["New game", "Same deal"])
+  for control in controls { tab.click(control) }
+  expect not has_notice(tab)
+  tab.press("ctrl+z")
+  expect not has_notice(tab) and tab.stored(:local, "sitting.unread") == "junk"
+}
+
+test "the notice outlasts everything short of that, and the keys can play under it" {
+  tab = open_on_save("junk")
+  for control in ["New game", "Cancel", "Rules", "Back to the game"] { tab.click(control) }
+  tab.focus(css("#machine"))
+  for key in ["enter", "3", "down", "space", "escape", "ctrl+z", "down"] { tab.press(key) }
+  wait(10m)
+  expect has_notice(tab)
+  tab.press("enter")
+  expect not has_notice(tab) and bolted_count(tab) == 1
+}
+
+test "another tab's gate and the opponent's answer leave the notice up" {
+  tab = open_on_save("junk")
+  other = open_tab("/")
+  expect not has_notice(other)
+  other.click(socket("6 D←E"))
+  other.close()
+  wait(3s)
+  expect bolted_count(tab) == 2 and has_notice(tab)
+}
+
+test "while the new deal can't be saved, each visit says that the game was lost" {
+  tab = open_blank_tab()
+  tab.store(:local, "sitting", "junk")
+  tab.set_storage_full(true)
+  tab.visit("/")
+  expect has_notice(tab)
+  tab.reload()
+  expect has_notice(tab) and tab.stored(:local, "sitting") == "junk"
+}
+
+test "a page that's open when its save is damaged goes on, and says nothing" {
+  tab = open_game(game_of(staircase))
+  tab.store(:local, "sitting", "junk")
+  wait(1s)
+  expect not has_notice(tab) and bolted_count(tab) == 3
+  tab.click(socket("6 A←B"))
+  expect not has_notice(tab) and saved_game(tab) == game_of(staircase + [Gate(5, 0, :left)])
+}
+
+test "the notice is on the first screen, and clear of the machine" {
+  (width, height) = each((320, 480), (800, 360), (1280, 800))
+  tab = open_on_save("junk")
+  tab.resize(width, height)
+  notice = tab.bounding_box(css(".notice"))
+  expect notice.y >= 0.0 and notice.y + notice.height <= F64(height)
+  expect not notice.overlaps(tab.bounding_box(css("#machine")))
+  expect not tab.overflows_horizontally(css("html, .notice"))
+}
