@@ -37,6 +37,8 @@ pub view Thread(invitation: Invitation, chutes: List<Chute>, is_rerouted: Bool =
 
 // Pointing at either end of a thread picks it out from the others of its color.
 pub view ThreadEnds() {
+  claim never uses Storage.set
+
   for chute in 0..chute_count {
     for (end, y) in [(ThreadEnd.top(chute), waiting_y), (ThreadEnd.foot(chute), landing_y)] key y {
       <circle

@@ -6,7 +6,15 @@ import ./hand
 import ./session
 
 pub type Dialog = new_game | help
-pub type Action = move(across: Int, down: Int) | flip | bolt | put_down | follow(Invitation) | undo | open(Dialog)
+
+pub type Action =
+  | move(across: Int, down: Int)
+  | flip
+  | bolt
+  | put_down
+  | follow(Invitation)
+  | undo
+  | open(Dialog)
 
 pub var open_dialog: Dialog? = none
 
@@ -32,6 +40,11 @@ fn follow_command(number: Invitation) -> Command<Action> {
 }
 
 pub fn run(action: Action) {
+  // Only Enter and Undo can touch the saved game.
+  claim never uses Storage.set except [hand.bolt, session.undo]
+  claim before hand.bolt() { action is :bolt }
+  claim before session.undo() { action is :undo }
+
   match action {
     :move(across, down) => move(across, down)
     :flip => hand.flip()

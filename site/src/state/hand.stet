@@ -38,11 +38,20 @@ fn is_held_at(gate: Gate) -> Bool { @held == gate or @held == gate.flipped() }
 
 // A picked gate comes back when the mouse leaves the holes, but a marker doesn't.
 pub fn point_at(gate: Gate?) {
+  claim gate is none or @marker is none
+
   if gate is not none and @marker is not none { @picked = none }
   @pointed = gate
 }
 
 pub fn pick(gate: Gate?) {
+  // Until the game ends, the chosen place has either its gate or the marker, and never both. Under
+  // a marker, what's drawn and scored is the game itself.
+  claim if gate is not none and not session.game.is_over() {
+    (@held == gate and @marker is none)
+      or (@marker == gate and @held is none and @preview == session.game)
+  }
+
   @pointed = none
   @picked = gate
 }
@@ -69,6 +78,8 @@ pub fn click(gate: Gate) {
 
 // A finger can't hover, so a tap only tries a gate, and another in the same place flips it.
 pub fn tap(gate: Gate) {
+  claim never uses Storage.set
+
   if is_held_at(gate) { flip() } else { pick_crossing(gate) }
 }
 
@@ -80,6 +91,11 @@ pub fn bolt() {
   // A person plays only on their own turn, and only the gate that they're trying, if it fits.
   claim before session.play(gate) {
     old session.opponent_to_move is none and (old session.game).allows(gate) and old @place == gate
+  }
+
+  // That gate is in the picture already, and there's no marker.
+  claim before session.play(gate) {
+    old @marker is none and (old @preview).machine.gates.last() == gate
   }
 
   session.play(@held else return)
