@@ -81,6 +81,15 @@ These must always hold:
 - While a gate is being tried, a click can't bolt on any other. Nor can a click in one hole bolt on
   a gate in another.
 
+**The marker and the keys**
+
+- Until the game ends, a place that the arrows or a tap choose gets either a tried gate or the
+  marker, never both. With the marker, the game that's handed over to be drawn and scored is the
+  unchanged one. While the mouse points at a hole, there's no marker.
+- A person's gate is bolted on only if it's already in that preview, and there's no marker.
+- Of the machine's keys, only the one that bolts a gate can write to the browser's storage. A tap on
+  a hole can't, and nor can pointing at a thread's end.
+
 **Upsets**
 
 - A gate's gain is the change in its clerk's points, in a preview and in the ledger. The gates that
@@ -101,7 +110,8 @@ These must always hold:
 
 The proofs stop at the values that the rules give the page, and say nothing of what's drawn or
 stored. Apart from the opponent's answer and the row that reaches the slots, they're about calls
-that return. Those about what the page plays rely on Stet's model of a page, which is experimental.
+that return. Those about the marker and what the page plays rely on Stet's model of a page, which is
+experimental.
 
 ## What's checked as it runs
 
@@ -116,22 +126,28 @@ that return. Those about what the page plays rely on Stet's model of a page, whi
   starts again if the game or the players change while it's thinking.
 - That the page saves the first deal and each gate that's played, and that Undo and a new game save
   the right game and players. Reloading, two tabs at once and full storage are tested too.
-- What's drawn: the threads, gates, holes, stars, lamps, labels and scores, which are read back from
-  the page, and the ledger and the desk's sentences. Cutting the upsets to three is only tested.
+- That a save that can't be read gets the notice, that nothing else does, and when the notice goes.
+- What's drawn: the threads, gates, holes, marker, stars, lamps, labels and scores, which are read
+  back from the page, and the ledger and the desk's sentences. Cutting the upsets to three is only
+  tested.
+- That the marker hides no number, and that the ledger and the notice fit a screen 320 wide.
 - That a falling invitation keeps to its thread, which is tried on every possible route, and the
   order in which they land.
 - What each slot is worth, and that Mrs. Quill usually beats Pip.
 - The mouse, touch and keys: which gate or thread they pick out, and that a gate does get bolted on.
+- When the marker and a picked-out thread go, and that the routes, scores and stars on the page stay
+  as they were. These are compared with a plain model, over random mixes of keys and mouse.
 
 The upsets are also compared with a separate model of the machine, and the ratings with a plain
 search. A whole game is played with the sound on, but no test hears it, and none judges the colors.
+The notice is marked as an alert, but hasn't been tried with a screen reader.
 
 ## The code
 
 | In site/src | What it has |
 |-|-|
 | rules/ | The game, with its claims, and no vars or views |
-| state/ | The saved game, the gate in hand, the opponent's turn, the ending's clock and the sound |
+| state/ | The saved game, the gate in hand, the followed thread, the opponent's turn, the ending's clock and the sound |
 | picture/ | The machine, in SVG |
 | panel/, dialogs/ | The HTML around it |
 
@@ -141,4 +157,5 @@ It uses Stet's look, icons, dialog and shortcuts. It leaves out these parts:
   reload too.
 - extra/data_table, since the upsets are three buttons and the ledger is a short list in the order
   of play, with nothing to sort, filter or select.
-- Tooltips and toasts, which would cover the threads. One card beside the machine says it all.
+- Tooltips and toasts, which would cover the threads. One card beside the machine says it all, and
+  the notice of a lost game has its own place under the toolbar.
