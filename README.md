@@ -29,13 +29,46 @@ gates ahead. An opponent always answers the same position in the same way. Azure
 so every deal starts Rose a point ahead. Undo goes back to a person's last turn. The game is saved
 in the browser from the moment that it's dealt.
 
-There's no way back from Undo or a new game. There's no Redo, and a new game replaces the one in
-progress for good.
+There's no way back from Undo, a new game or "Play on from here". There's no Redo, and a new game
+replaces the one in progress for good.
+
+**Replies.** A gate's *best reply* is the gate that would then fit and gain the other clerk most.
+Ties go to the highest on the machine, then the leftmost, then ←. A gate *keeps* its gain less its
+best reply's gain. The twelfth has no reply, and keeps its whole gain. While a gate is tried, the
+desk names its best reply, which is outlined on the machine in its clerk's color, or says that no
+reply wins a point. Each upset's line says what it keeps. The Upsets switch hides all of this.
+
+**Looking back.** Choose a line of the ledger, or "The deal" at its foot, and the machine, threads
+and scoreboard show the game as it stood after that gate. "Back" and "Forward", or Left and Right on
+the machine, step one gate and stop at the ends. Meanwhile no gate can be tried or bolted on, and
+there are no upsets, lamps or marker. Threads can still be followed.
+
+- "Return to the game" ends it, and so does Escape, wherever the focus is. So do Undo, a new game, a
+  reload, and another tab taking away a gate on show or changing the deal or the players.
+- A gate that was being tried is put down, and doesn't come back.
+- Choosing a line during the fall skips the fall.
+- A thinking opponent still plays, and the view stays put. If that gate, or another tab's, ends the
+  game, the fall waits until the looking back ends.
+- Where a person is to move and later gates exist, "Play on from here" drops those gates for good.
+  It keeps the deal and the players, and is saved.
+
+**Slips.** A gate's *slip* is how much less it kept than the best gate that fitted. Of gates that
+keep as much, the best is the one that gains most, and then as for replies. Once the fall is over or
+skipped, each ledger line gives its slip, if above 0, whatever the Upsets switch says. Looking back
+at the position before that gate, the desk names both gates and what each keeps. "Watch again" puts
+the slips away with the result, until its fall is over. The *turning point* is the loser's largest
+slip, the latest of equals. The result names it, and "Show me" looks back at the position before it.
+
+**The bar** under the scores has 41 parts, with Rose's from the left and Azure's from the right. In
+the fall it starts empty, and fills as the points land.
+
+**Small screens.** Nothing overlaps on a screen 320 wide. On a sideways phone, the whole machine,
+both scores and "Bolt it on" fit the first screen.
 
 **The marker.** Where the arrows or a tap have chosen a place and no gate can be tried there, a
 marker shows the place. That's on a gate, beside one at the same height, or anywhere while the
 opponent is thinking. Enter and Space do nothing there. It goes on Escape, when the mouse moves over
-the holes, and when the game changes. A finished game has none.
+the holes, and when the game changes. There's none in a finished game, or while looking back.
 
 **Following a thread.** Only one thread is picked out at a time, the one last asked for by key or by
 mouse, and the rest are dimmed. A key's thread stays with its invitation while gates are tried,
@@ -56,6 +89,11 @@ These must always hold:
 - A marker and a tried gate are never on show together, and Enter bolts on only a gate that's on
   show.
 - The page never replaces a save that it couldn't read with a new deal of its own without saying so.
+- A best reply always fits, and no gate that fits would gain more. Its outline hides no number,
+  takes no click, and changes no thread or score.
+- Looking back shows the game exactly as it stood, and never changes it or its save. Only "Play on
+  from here" does, leaving just the gates on show.
+- A slip is never negative, and the better gate that's named really keeps that much more.
 
 ## What's proved
 
