@@ -1,7 +1,7 @@
 // Games that several files' tests share.
 import random
 import ./game { Deal, Game, fair_deal }
-import ./gate { Gate }
+import ./gate { Gate, every_gate }
 
 // Rose starts with the cloakroom, the banquet, the dance floor and the orchestra: 21 points.
 pub const deal: Deal = [5, 2, 7, 4, 1, 3, 8, 6]
@@ -43,3 +43,17 @@ pub const crossroads: List<Gate> = [
   Gate(4, 0, :right), Gate(5, 0, :right), Gate(0, 3, :left), Gate(3, 4, :right),
   Gate(4, 5, :right), Gate(4, 3, :left), Gate(1, 2, :left),
 ]
+
+// The gates with these names, such as "1 B←C, 6 D→E".
+pub fn gates_named(names: Str) -> List<Gate> {
+  names.split_text(", ").map(name => {
+    every_gate().first_where(gate => gate.name() == name) else panic("no gate has that name")
+  })
+}
+
+const long_gates = gates_named(
+  "1 B←C, 6 D→E, 5 A→B, 2 B→C, 3 B←C, 4 B→C, 3 F←G, 1 G←H, 2 G→H, 5 C←D, 4 D→E, 4 F→G"
+)
+
+// The first gates of a game that Azure wins, 24 to 17.
+pub fn long_game(turns: Int) -> Game { game_of(long_gates[..turns], dealt: second_deal) }
