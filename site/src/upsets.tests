@@ -20,6 +20,7 @@ test "an upset is listed and starred, and trying it lights the gates that it cha
   expect desk(tab) == [
     "Gate 1 F→G is an upset!",
     "3 meets 8 here, and 3 takes chute G. It wins 13 points, and changes 3 comparisons below.",
+    "Best reply: 5 C→D, +7.",
   ]
   expect tab.count(css(".housing.changed")) == 3 and arrivals(tab) == "52784136"
   expect scores(tab) == ["28", "13"]

@@ -12,7 +12,9 @@
 h2 { margin: 0 0 0.2rem; color: var(--wax); font-size: 1.3rem; }
 
 /* There's room for the longest message, so that nothing jumps as the pointer moves. */
-p { min-height: 3lh; margin: 0; font-size: 0.95rem; line-height: 1.35; }
+[role="status"] { min-height: calc(4lh + 1.8rem); font-size: 0.95rem; line-height: 1.35; }
+p { margin: 0; }
+.remark { font-weight: 600; }
 
 footer { display: grid; grid-template-columns: 1fr 1fr; gap: 0.5rem; margin-top: 0.4rem; }
 footer :global(button) { border: 1px solid var(--wax); background: none; color: var(--wax); }

@@ -1,11 +1,12 @@
 // A card with a headline, a sentence or two, and the buttons that go with them.
 import ../rules/ballroom { Clerk }
 
-pub view Desk(clerk: Clerk, headline: Str, detail: Str, children: view()) {
+pub view Desk(clerk: Clerk, headline: Str, detail: Str, remarks: List<Text> = [], children: view()) {
   <section class="desk {clerk.name}" aria-label="Desk" tabindex="-1">
     <div role="status">
       <h2>{headline}</h2>
       <p>{detail}</p>
+      for remark in remarks { <p class="remark">{remark}</p> }
     </div>
     <footer>children()</footer>
   </section>

@@ -23,7 +23,6 @@ ol { margin: 0; padding: 0; }
 
 .entry {
   display: grid;
-  grid-template-columns: 4.6rem 1fr auto;
   gap: 0;
   align-items: baseline;
   width: 100%;
@@ -42,7 +41,10 @@ li.entry {
 
 li.entry small { padding-inline-end: 0.3rem; }
 
+.keeps { min-width: 4.7rem; font-size: 0.85rem; text-align: end; }
+
 button.entry {
+  grid-template-columns: 4rem 1fr auto auto;
   margin-top: 0.3rem;
   padding: 0.4rem 0.7rem;
   border: 1px solid var(--border);

@@ -1,10 +1,11 @@
 // The upsets that the page has found, and the ledger of the gates so far.
 import ../picture/example { Example }
 import ../rules/effects { Effect }
+import ../rules/replies { prospect_of }
 import ../state/hand
 import ../state/hints
 import ../state/session
-import ./wording { changes_text, signed }
+import ./wording { changes_text, keeps_text, signed }
 
 pub view Notes() {
   <div class="notes">
@@ -39,6 +40,7 @@ view Upsets() {
         on.click={hand.pick(upset.gate)}
       >
         <Summary effect={upset}/>
+        <span class="keeps">{keeps_text(prospect_of(session.game, upset.gate))}</span>
       </button>
     }
     if hints.upsets.is_empty() { <p>{why_no_upsets()}</p> }

@@ -1,9 +1,10 @@
 // The desk during a game. It says whose turn it is, and what the held gate would do.
 import icons { Icon }
 import ../state/hand
+import ../state/hints
 import ../state/session
 import ./desk { Desk }
-import ./wording { effect_text, latest_text, place_text }
+import ./wording { effect_text, latest_text, place_text, reply_text }
 
 const instructions = "Steer your odd numbers into the best slots. Pick any hole to add a gate, "
   + "which sends the lower number the way its arrow points."
@@ -34,8 +35,12 @@ fn detail() -> Text {
   if session.game.turn() == 0 { instructions } else { latest_text(session.game, session.seating) }
 }
 
+fn remarks() -> List<Text> {
+  if hints.reply is some(reply) { [reply_text(reply)] } else { [] }
+}
+
 pub view Turn() {
-  <Desk clerk={session.game.mover()} headline={headline()} detail={detail()}>
+  <Desk clerk={session.game.mover()} headline={headline()} detail={detail()} remarks={remarks()}>
     <button disabled={hand.held is none} on.click={hand.flip()}>
       <Icon name={icons.arrow_left_right}/>"Flip"
     </button>

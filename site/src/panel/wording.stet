@@ -3,6 +3,7 @@ import ../rules/ballroom { Slot, owner_of }
 import ../rules/effects { Effect, history }
 import ../rules/game { Game }
 import ../rules/gate { Gate, chute_letter }
+import ../rules/replies { Prospect, Reply }
 import ../rules/routes { comparisons }
 import ../rules/seating { Seating }
 
@@ -30,6 +31,13 @@ pub fn effect_text(effect: Effect) -> Text {
     "{outcome}, and {changes_text(effect)} below."
   }
 }
+
+pub fn reply_text(reply: Reply) -> Text {
+  if reply.gain <= 0 { return "No reply wins a point." }
+  "Best reply: {reply.gate.name()}, {signed(reply.gain)}."
+}
+
+pub fn keeps_text(prospect: Prospect) -> Text { "keeps {signed(prospect.keeps)}" }
 
 // What the gate in this place does, whichever way it faces, or else what's blocking the place.
 pub fn place_text(game: Game, place: Gate) -> Text? {

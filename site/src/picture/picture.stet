@@ -6,11 +6,12 @@ import ../state/commands
 import ../state/delivery
 import ../state/following
 import ../state/hand
+import ../state/hints
 import ../state/session
 import ../state/thinking
 import ./cabinet { Cabinet, Funnels }
 import ./confetti { Confetti }
-import ./gates { Face, Housing, Look }
+import ./gates { Face, Housing, Look, Outline }
 import ./invitations { Envelopes, ThreadEnds, Threads }
 import ./lamps { Lamps }
 import ./layout
@@ -53,6 +54,11 @@ pub view Picture() {
     <Cabinet/>
     if not session.game.is_over() { <Holes machine={hand.preview.machine}/> }
     if session.opponent_to_move is not none { <Lamps ratings={thinking.ratings}/> }
+
+    // This is behind everything that has a number.
+    if hints.reply is some(reply) and reply.gain > 0 {
+      <Outline gate={reply.gate} clerk={hand.preview.mover()}/>
+    }
     <Stars machine={hand.preview.machine}/>
     for gate in hand.preview.machine.gates key gate.name() {
       <Housing gate={gate} look={look_of(gate)}/>

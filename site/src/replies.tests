@@ -1,0 +1,83 @@
+import test_tabs { BrowserTab, css }
+import ./driving { against, arrivals, desk, open_game, saved_game, scores, socket }
+import ./rules/gate { Gate }
+import ./rules/samples { long_game }
+
+with test_tabs
+
+fn outlined(tab: BrowserTab) -> Text? {
+  if tab.count(css(".reply")) == 0 { none } else { tab.attribute(css(".reply"), "data-reply") }
+}
+
+// What the desk says after its account of the gate itself.
+fn remarks(tab: BrowserTab) -> List<Text> { desk(tab)[2..] }
+
+test "a tried gate's best reply is named and outlined, and changes no thread or score" {
+  tab = open_game(long_game(0))
+  tab.focus(css("#machine"))
+  tab.hover(socket("2 B←C"))
+  expect desk(tab)[1].ends_with("It wins 2 points.") and remarks(tab) == ["Best reply: 1 C←D, +9."]
+  expect outlined(tab) == "1 C←D"
+  expect tab.attribute(css(".reply.azure"), "transform") == "translate(330 112)"
+  expect tab.attribute(css(".reply .arrow"), "transform") == "translate(0 60) scale(-1 1)"
+  expect arrivals(tab) == "14738652" and tab.texts(css(".promised")) == ["→ 23", "→ 18"]
+  expect scores(tab) == ["21", "20"] and saved_game(tab) == long_game(0)
+
+  tab.press("space")
+  expect remarks(tab) == ["Best reply: 1 C←D, +7."]
+  tab.hover(socket("1 B←C"))
+  expect remarks(tab) == ["Best reply: 1 D→E, +4."] and outlined(tab) == "1 D→E"
+  expect tab.attribute(css(".reply .arrow"), "transform") == "translate(0 60) scale(1 1)"
+  tab.hover(socket("6 D→E"))
+  expect remarks(tab) == ["Best reply: 1 C←D, +3."]
+  tab.press("escape")
+  expect outlined(tab) is none and remarks(tab).is_empty()
+}
+
+test "each upset says what it keeps, and the switch hides that and the reply" {
+  tab = open_game(long_game(7))
+  expect tab.texts(css(".upsets :is(b, strong, .keeps)"))
+    == ["1 G←H", "+5", "keeps 0", "5 C←D", "+3", "keeps −5"]
+  expect tab.texts(css(".star")) == ["+5", "+3"]
+  tab.click("Try 5 C←D")
+  expect remarks(tab)[0].ends_with(", +8.") and tab.count(css(".reply.rose")) == 1
+
+  tab.click("Search for upsets")
+  tab.hover(socket("5 C←D"))
+  expect desk(tab)[0].starts_with("Gate 5 C←D") and remarks(tab).is_empty()
+  expect tab.count(css(".reply, .keeps")) == 0
+}
+
+test "a reply that wins nothing isn't outlined, and the twelfth gate has none" {
+  (turn, name, expected) = each((3, "6 F→G", "No reply wins a point."), (11, "4 F→G", ""))
+  tab = open_game(long_game(turn))
+  tab.hover(socket(name))
+  expect desk(tab)[0].starts_with("Gate {name}") and remarks(tab).join("") == expected
+  expect outlined(tab) is none
+}
+
+test "the outline takes no click, and goes when the gate is bolted on" {
+  tab = open_game(long_game(0), seating: against(:senior), has_touch: true)
+  tab.tap(socket("2 B←C"))
+  expect outlined(tab) == "1 C←D"
+  tab.tap(socket("1 C←D"))
+  expect desk(tab)[0] == "Gate 1 C←D"
+  tab.tap("Bolt it on")
+  expect saved_game(tab).machine.gates == [Gate(0, 2, :left)]
+  expect outlined(tab) is none and remarks(tab).is_empty()
+}
+
+test "the outline is behind every number, and the reply moves nothing on the desk" {
+  tab = open_game(long_game(7))
+  tab.resize(each(320, 1280), 900)
+  at_rest = tab.bounding_box(css(".desk"))
+  tab.click("Try 5 C←D")
+  expect tab.count(css(".reply ~ .gate")) == 8 and tab.count(css(".reply ~ .star")) == 1
+  expect tab.count(css(":is(.gate, .star, .arrival) ~ .reply")) == 0
+  expect tab.bounding_box(css(".desk")).height == at_rest.height
+
+  outline = tab.bounding_box(css(".reply"))
+  expect not tab.bounding_boxes(css("#machine :is(.height, .letter)"))
+    .any(it => it.overlaps(outline))
+  expect not tab.overflows_horizontally(css("html, .upsets button, .upsets button > *"))
+}
