@@ -3,6 +3,7 @@ import widgets/shortcuts
 import ./dialogs/help { Help }
 import ./dialogs/new_game { NewGame }
 import ./panel/ending { Ending }
+import ./panel/looking_back { LookingBack }
 import ./panel/notes { Notes }
 import ./panel/notice { LostGameNotice }
 import ./panel/scoreboard { Scoreboard }
@@ -12,6 +13,7 @@ import ./picture/picture { Picture }
 import ./state/commands
 import ./state/hand
 import ./state/hints
+import ./state/review
 import ./state/session
 import ./state/sound
 import ./state/thinking
@@ -36,7 +38,7 @@ view Page() {
     class="dark"
     on.pointerup={sound.wake()}
     on.keyup={sound.wake()}
-    on.keydown={if @listener.press(event, commands.anywhere) is some(id) { commands.run(id) }}
+    on.keydown={if @listener.press(event, commands.anywhere_now) is some(id) { commands.run(id) }}
   >
     <header>
       <h1>"Chutes " <em>"to the"</em> " Ballroom"</h1>
@@ -45,7 +47,13 @@ view Page() {
     </header>
     <Scoreboard/>
     <div class="stage"><Picture/></div>
-    if session.game.is_over() { <Ending/> } else { <Turn/> }
+    if review.is_on {
+      <LookingBack/>
+    } else if session.game.is_over() {
+      <Ending/>
+    } else {
+      <Turn/>
+    }
     <Notes/>
     match commands.open_dialog {
       some(:new_game) => <NewGame on.close={commands.close_dialog()}/>

@@ -38,3 +38,6 @@ pub fn saved_sitting(tab: BrowserTab) -> Sitting {
 }
 
 pub fn saved_game(tab: BrowserTab) -> Game { saved_sitting(tab).game }
+
+// The ledger's line for the gate with this name.
+pub fn line(name: Str) -> Text { css(".ledger button", showing: name) }

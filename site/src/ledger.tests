@@ -13,14 +13,14 @@ const line_parts = css(".ledger :is(.clerk, b, strong)")
 
 fn expect_whole_on_a_phone(tab: BrowserTab) {
   tab.resize(320, 640)
-  parts = tab.bounding_boxes(css(".ledger li > :not(:empty)"))
+  parts = tab.bounding_boxes(css(".ledger button > :not(:empty)"))
   expect parts.size >= 6
   for i, part in parts {
     expect part.x >= 0.0 and part.x + part.width <= 320.0
     expect not parts[..i].any(other => other.overlaps(part))
   }
 
-  expect not tab.overflows_horizontally(css("html, .ledger ol, .ledger li, .ledger li > *"))
+  expect not tab.overflows_horizontally(css("html, .ledger ol, .ledger li, .ledger li *"))
 }
 
 test "the ledger names you and the opponent" {
@@ -53,7 +53,7 @@ test "a full ledger fits a narrow phone, with any opponent as either clerk" {
   expect tab.texts(css(".ledger .{person.other().name} .clerk")) == List<Text>.filled(6, name)
 
   // The last gate has the longest kind of line.
-  expect tab.texts(css(".ledger li:first-child > :not(.clerk)"))
+  expect tab.texts(css(".ledger li:first-child button > :not(.clerk)"))
     == ["1 F→G", "changes 6 comparisons", "+13"]
   expect_whole_on_a_phone(tab)
 }

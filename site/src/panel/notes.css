@@ -9,7 +9,8 @@ header {
 
 h2 { margin: 0; color: var(--brass-light); font-size: 1.15rem; }
 p { margin: 0; color: var(--muted-foreground); font-size: 0.9rem; }
-ol { margin: 0; padding: 0; }
+ol { margin: 0; padding: 0; list-style: none; }
+li { margin: 0; border-top: 1px solid var(--border); }
 
 .primer {
   display: grid;
@@ -32,18 +33,20 @@ ol { margin: 0; padding: 0; }
 .entry small { color: var(--muted-foreground); }
 .entry :is(.clerk, b, strong) { color: var(--clerk, var(--brass-light)); }
 
-li.entry {
+.ledger .entry {
   grid-template-columns: 5rem 4.2rem 1fr auto;
-  margin: 0;
   padding: 0.2rem 0.75rem;
-  border-top: 1px solid var(--border);
+  border-radius: 0;
+  outline-offset: -2px;
 }
 
-li.entry small { padding-inline-end: 0.3rem; }
+.ledger .entry small { padding-inline-end: 0.3rem; }
+.ledger .entry:hover { background: var(--card); }
+.ledger .entry[aria-current="true"] { background: #d0a65030; box-shadow: inset 3px 0 var(--brass); }
 
 .keeps { min-width: 4.7rem; font-size: 0.85rem; text-align: end; }
 
-button.entry {
+.upsets .entry {
   grid-template-columns: 4rem 1fr auto auto;
   margin-top: 0.3rem;
   padding: 0.4rem 0.7rem;
@@ -52,7 +55,7 @@ button.entry {
   background: var(--card);
 }
 
-button.entry:is(:hover, [aria-pressed="true"]) { border-color: var(--brass); }
+.upsets .entry:is(:hover, [aria-pressed="true"]) { border-color: var(--brass); }
 
 /* Beside the machine, the ledger scrolls in whatever height is left. */
 @media (width >= 56rem) {

@@ -4,6 +4,7 @@ import ../rules/effects { Effect }
 import ../rules/replies { prospect_of }
 import ../state/hand
 import ../state/hints
+import ../state/review
 import ../state/session
 import ./wording { changes_text, keeps_text, signed }
 
@@ -16,6 +17,7 @@ pub view Notes() {
 
 fn why_no_upsets() -> Str {
   if not hints.are_on { return "Switched off, so you’re on your own." }
+  if review.is_on { return "The search starts again when you return to the game." }
   if not session.is_persons_turn { return "The search starts again on your turn." }
   "None just now. An upset wins points and changes what the gates below it compare."
 }
@@ -62,15 +64,34 @@ view Primer() {
 view Ledger() {
   <section class="ledger">
     <header><h2>"Ledger"</h2></header>
-    <ol reversed>
-      for effect in session.ledger.reversed() key effect.gate.name() {
-        <li class="entry {effect.clerk.name}" title={effect.clerk.label}>
-          <span class="clerk">{session.seating.name_of(effect.clerk)}</span>
-          <Summary effect={effect}/>
+    <ol reversed start={session.game.turn()}>
+      for turn, effect in reverse session.ledger key effect.gate.name() {
+        <li class={effect.clerk.name} title={effect.clerk.label}>
+          <Line gates={turn + 1}>
+            <span class="clerk">{session.seating.name_of(effect.clerk)}</span>
+            <Summary effect={effect}/>
+          </Line>
         </li>
       }
+      <li><Line gates={0}><span>"The deal"</span></Line></li>
     </ol>
   </section>
+}
+
+// Choosing a line looks back at the game as it stood with this many gates.
+view Line(gates: Int, children: view()) {
+  <button
+    class="plain entry"
+    aria-current={review.is_on and review.game.turn() == gates}
+    on.click={
+      review.look_at(gates)
+
+      // On a phone, the ledger can be a screen away from the machine.
+      Window.scroll_into_view("machine")
+    }
+  >
+    children()
+  </button>
 }
 
 view Summary(effect: Effect) {

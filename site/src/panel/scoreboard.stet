@@ -4,6 +4,7 @@ import ../rules/game { gates_each }
 import ../rules/timetable { points_landed }
 import ../state/delivery
 import ../state/hand
+import ../state/review
 import ../state/session
 
 pub view Scoreboard() {
@@ -17,17 +18,17 @@ pub view Scoreboard() {
 
 // At the end, the points are counted again as the invitations land.
 fn counted(clerk: Clerk) -> Int {
-  if not session.game.is_over() { return session.game.points(clerk) }
-  points_landed(clerk, session.game.bottom(), delivery.elapsed)
+  elapsed = delivery.shown_time else return review.game.points(clerk)
+  points_landed(clerk, session.game.bottom(), elapsed)
 }
 
 view Score(clerk: Clerk) {
   live promised = hand.preview.points(clerk)
-  live gates_left = session.game.gates_left(clerk)
+  live gates_left = review.game.gates_left(clerk)
 
   <div
     class="score {clerk.name}"
-    class.to-move={not session.game.is_over() and session.game.mover() == clerk}
+    class.to-move={not review.game.is_over() and review.game.mover() == clerk}
   >
     <header>
       <h2>{session.seating.name_of(clerk)}</h2>
@@ -35,7 +36,7 @@ view Score(clerk: Clerk) {
     </header>
     <p>
       <strong>"{counted(clerk)}"</strong>
-      if @promised != session.game.points(clerk) { <span class="promised">"→ {@promised}"</span> }
+      if @promised != review.game.points(clerk) { <span class="promised">"→ {@promised}"</span> }
     </p>
     <div class="stock" role="img" aria-label="{@gates_left.with_noun("gate", "gates")} left">
       for i in 0..gates_each { <i class.used={i >= @gates_left}></i> }

@@ -1,5 +1,6 @@
 // The whole machine, from back to front, as it would be with the held gate bolted on.
 import widgets/shortcuts
+import ../rules/effects { history }
 import ../rules/gate { Gate }
 import ../rules/routes { comparisons }
 import ../state/commands
@@ -7,6 +8,7 @@ import ../state/delivery
 import ../state/following
 import ../state/hand
 import ../state/hints
+import ../state/review
 import ../state/session
 import ../state/thinking
 import ./cabinet { Cabinet, Funnels }
@@ -19,22 +21,24 @@ import ./slots { Arrivals, Ballroom }
 import ./sockets { Holes, Marker, Stars, Targets }
 
 const label = "The sorting machine. The arrow keys move a gate, Space flips it and Enter bolts it. "
-  + "The keys 1 to 8 follow a thread."
+  + "The keys 1 to 8 follow a thread. While looking back, Left and Right step a gate."
 
 // The gates that the held gate would change are lit, or else those that the latest one did.
-live spotlight = if hand.effect is none { session.ledger.last() } else { hand.effect }
+live spotlight = if hand.effect is none { history(review.game).last() } else { hand.effect }
+
+live elapsed = delivery.shown_time else 0.0
 
 fn look_of(gate: Gate) -> Look {
   if hand.held == gate { return :held }
   if @spotlight is some(effect) and effect.changed.has(gate) { return :changed }
-  if session.game.machine.gates.last() == gate { :newest } else { :plain }
+  if review.game.machine.gates.last() == gate { :newest } else { :plain }
 }
 
 pub view Picture() {
   var listener = shortcuts.Listener()
 
   fn press(key: KeyEvent) {
-    action = @listener.press(key, commands.on_machine) else return
+    action = @listener.press(key, commands.on_machine_now) else return
 
     // A number key that's held down would pick its thread out and let it go, over and over.
     if not (key.repeat and action is :follow(_)) { commands.run(action) }
@@ -50,10 +54,10 @@ pub view Picture() {
     on.keydown={press(event)}
     on.blur={following.let_go_of_key()}
   >
-    <Ballroom bottom={hand.preview.bottom()} elapsed={delivery.elapsed}/>
+    <Ballroom bottom={hand.preview.bottom()} elapsed={@elapsed}/>
     <Cabinet/>
-    if not session.game.is_over() { <Holes machine={hand.preview.machine}/> }
-    if session.opponent_to_move is not none { <Lamps ratings={thinking.ratings}/> }
+    if not review.game.is_over() { <Holes machine={hand.preview.machine}/> }
+    if session.opponent_to_move is not none and not review.is_on { <Lamps ratings={thinking.ratings}/> }
 
     // This is behind everything that has a number.
     if hints.reply is some(reply) and reply.gain > 0 {
@@ -63,13 +67,19 @@ pub view Picture() {
     for gate in hand.preview.machine.gates key gate.name() {
       <Housing gate={gate} look={look_of(gate)}/>
     }
-    <Threads game={session.game} preview={hand.preview} followed={following.invitation}/>
+    <Threads game={review.game} preview={hand.preview} followed={following.invitation}/>
     <Funnels/>
     for turn, comparison in comparisons(hand.preview) key turn { <Face comparison={comparison}/> }
     if hand.marker is some(place) { <Marker place={place}/> }
     <Arrivals bottom={hand.preview.bottom()}/>
-    <Envelopes game={session.game} elapsed={delivery.elapsed}/>
-    if delivery.is_done { <Confetti winner={session.game.leader()}/> }
+    <Envelopes game={review.game} elapsed={@elapsed}/>
+
+    // If this were removed while looking back, it would fall again at each return.
+    if delivery.is_done {
+      <g visibility={if review.is_on { "hidden" } else { "visible" }}>
+        <Confetti winner={session.game.leader()}/>
+      </g>
+    }
     <Targets/>
     <ThreadEnds/>
   </svg>

@@ -92,6 +92,13 @@ pub fn Game.rewound_to(self, turn: Int) -> Game {
   Game { deal: @deal, machine: @machine.with_first(turn) }
 }
 
+// Whether this game once stood just as `earlier` does.
+pub fn Game.passed_through(self, earlier: Game) -> Bool {
+  claim result == any turn in 0..=@turn() { @rewound_to(turn) == earlier }
+
+  earlier.turn() <= @turn() and @rewound_to(earlier.turn()) == earlier
+}
+
 // The row that arrives at each height, and last of all the row that reaches the slots.
 pub fn Game.rows(self) -> List<Row> {
   claim result.size == height_count + 1 and result[0] == @deal

@@ -1,4 +1,4 @@
-import ./samples { game_of, random_game }
+import ./samples { game_of, long_game, random_game }
 
 test "the clerks take turns, starting with Rose" {
   start = game_of([])
@@ -28,4 +28,11 @@ test "a game ends after six gates each, and then takes no more" (seed: u16) {
 
 test "different seeds give different deals" {
   expect Set.of(List.filled_by(20, seed => fair_deal(seed))).size >= 19
+}
+
+test "a game has passed through its own positions, and no others" {
+  game = long_game(9)
+  expect every turn in 0..=12 { game.passed_through(long_game(turn)) == (turn <= 9) }
+  expect not game.passed_through(game_of([]))
+  expect not game.passed_through(long_game(3).after(Gate(1, 1, :left)))
 }

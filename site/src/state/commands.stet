@@ -3,6 +3,7 @@ import widgets/shortcuts { Command }
 import ../rules/gate { Gate, Height, Invitation, LeftChute, chute_count }
 import ./following
 import ./hand
+import ./review
 import ./session
 
 pub type Dialog = new_game | help
@@ -13,6 +14,8 @@ pub type Action =
   | bolt
   | put_down
   | follow(Invitation)
+  | step(gates: Int)
+  | return_to_game
   | undo
   | open(Dialog)
 
@@ -35,6 +38,19 @@ pub const on_machine: List<Command<Action>> = [
   Command { id: :put_down, label: "Put it down, and let the thread go", keys: "escape" },
 ] + List.filled_by(chute_count, i => follow_command(i + 1))
 
+// While a person is looking back, these come ahead of those above.
+pub const anywhere_looking_back: List<Command<Action>> = [
+  Command { id: :return_to_game, label: "Stop looking back", keys: "escape" },
+]
+
+pub const on_machine_looking_back: List<Command<Action>> = [
+  Command { id: :step(-1), label: "Looking back, go back a gate", keys: "left" },
+  Command { id: :step(1), label: "Looking back, go forward a gate", keys: "right" },
+]
+
+pub live anywhere_now = if review.is_on { anywhere_looking_back + anywhere } else { anywhere }
+pub live on_machine_now = if review.is_on { on_machine_looking_back + on_machine } else { on_machine }
+
 fn follow_command(number: Invitation) -> Command<Action> {
   Command { id: :follow(number), label: "Follow the {number}’s thread", keys: "{number}" }
 }
@@ -52,8 +68,11 @@ pub fn run(action: Action) {
     :put_down => {
       hand.pick(none)
       following.let_go_of_key()
+      review.end()
     }
     :follow(number) => following.toggle_key(number)
+    :step(gates) => review.step(gates)
+    :return_to_game => review.end()
     :undo => session.undo()
     :open(dialog) => @open_dialog = dialog
   }

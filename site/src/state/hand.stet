@@ -1,6 +1,7 @@
 // The gate that a person is trying out, before they bolt it on.
 import ../rules/effects { Effect, effect_of }
 import ../rules/gate { Gate }
+import ./review
 import ./session
 
 // This follows the mouse even when the gate can't be played, so that the desk can say why.
@@ -13,25 +14,30 @@ pub live place: Gate? = if @pointed is none { @picked } else { @pointed }
 pub live held: Gate? = if @place is some(gate) and can_play(gate) { gate } else { none }
 pub live effect: Effect? = @held.map(gate => effect_of(session.game, gate))
 
+// Whether the machine on show is one that's still taking gates.
+live has_places = not session.game.is_over() and not review.is_on
+
 // Where the arrows or a tap have got to, if no gate can be tried there. Which way it faces means
 // nothing.
-pub live marker: Gate? = if @pointed is none and @held is none and not session.game.is_over() {
+pub live marker: Gate? = if @pointed is none and @held is none and @has_places {
   @picked
 } else {
   none
 }
 
-// The game as it would be with the held gate bolted on.
-pub live preview = if @held is some(gate) { session.game.after(gate) } else { session.game }
+// The game on show, as it would be with the held gate bolted on.
+pub live preview = if @held is some(gate) { session.game.after(gate) } else { review.game }
 
-// When the game changes, a preview would hide what has just happened.
+// When the game on show changes, a preview would hide what has just happened.
 task put_down {
-  restart on session.game, session.seating
+  restart on session.game, session.seating, review.is_on
 
   pick(none)
 }
 
-pub fn can_play(gate: Gate) -> Bool { session.is_persons_turn and session.game.allows(gate) }
+pub fn can_play(gate: Gate) -> Bool {
+  session.is_persons_turn and not review.is_on and session.game.allows(gate)
+}
 
 // Whether the held gate is in this one's hole, whichever way it faces.
 fn is_held_at(gate: Gate) -> Bool { @held == gate or @held == gate.flipped() }
@@ -47,10 +53,13 @@ pub fn point_at(gate: Gate?) {
 pub fn pick(gate: Gate?) {
   // Until the game ends, the chosen place has either its gate or the marker, and never both. Under
   // a marker, what's drawn and scored is the game itself.
-  claim if gate is not none and not session.game.is_over() {
+  claim if gate is not none and not session.game.is_over() and not review.is_on {
     (@held == gate and @marker is none)
       or (@marker == gate and @held is none and @preview == session.game)
   }
+
+  // While looking back it has neither, and what's drawn and scored is the game as it stood.
+  claim if review.is_on { @held is none and @marker is none and @preview == review.game }
 
   @pointed = none
   @picked = gate
@@ -97,6 +106,8 @@ pub fn bolt() {
   claim before session.play(gate) {
     old @marker is none and (old @preview).machine.gates.last() == gate
   }
+
+  claim before session.play(_) { not old review.is_on }
 
   session.play(@held else return)
   session.dismiss_loss()

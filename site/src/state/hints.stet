@@ -3,6 +3,7 @@ import storage
 import ../rules/effects { Effect }
 import ../rules/replies { Reply, best_reply }
 import ./hand
+import ./review
 import ./session
 
 const most_shown = 3
@@ -10,7 +11,11 @@ const most_shown = 3
 live setting = storage.slot("hints", true)
 
 pub live are_on = @setting.value
-pub live upsets: List<Effect> = if @are_on and session.is_persons_turn { best_upsets() } else { [] }
+pub live upsets: List<Effect> = if @are_on and session.is_persons_turn and not review.is_on {
+  best_upsets()
+} else {
+  []
+}
 
 // The other clerk's best answer to the gate that's being tried.
 pub live reply: Reply? = if @are_on and hand.held is some(gate) {

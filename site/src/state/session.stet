@@ -6,6 +6,7 @@ import ../rules/game { Game, fair_deal }
 import ../rules/gate { Gate }
 import ../rules/opponent { Opponent }
 import ../rules/seating { Seating }
+import ./review
 
 pub data Sitting is Json { game: Game, seating: Seating }
 
@@ -51,15 +52,18 @@ pub fn play(gate: Gate) {
 pub fn undo() {
   turn = @seating.turn_to_undo(@game.turn()) else return
   @saved.set(Sitting { ..@saved.value, game: @game.rewound_to(turn) })
+  review.end()
 }
 
 pub fn start_over(players: Seating) {
   @saved.set(Sitting { game: Game(@game.deal), seating: players })
+  review.end()
   dismiss_loss()
 }
 
 pub fn deal_again(players: Seating) {
   @saved.set(Sitting { game: new_game(), seating: players })
+  review.end()
   dismiss_loss()
 }
 

@@ -1,0 +1,49 @@
+// Looking back at the game as it stood after an earlier gate.
+import ../rules/game { Game }
+import ./delivery
+import ./session { Sitting }
+
+// The whole position is kept, and not just its turn, so that another tab can't swap its gates.
+var chosen: Sitting? = none
+
+live past: Game? = if @chosen is some(then)
+  and then.seating == session.seating
+  and session.game.passed_through(then.game) {
+  then.game
+} else {
+  none
+}
+
+pub live is_on = @past is not none
+
+// The game that the machine and the scoreboard show.
+pub live game: Game = @past else session.game
+
+// Otherwise it would come back if another tab played the same gates again.
+task forget_lost_position {
+  run while @chosen is not none and not @is_on
+
+  end()
+}
+
+// Shows the game as it stood with this many gates.
+pub fn look_at(turn: Int) {
+  claim never uses Storage.set
+
+  if session.game.is_over() and not @is_on { delivery.skip_to_end() }
+  @chosen = Sitting { game: session.game.rewound_to(turn), seating: session.seating }
+}
+
+pub fn can_step(gates: Int) -> Bool { @is_on and 0 <= @game.turn() + gates <= session.game.turn() }
+
+pub fn step(gates: Int) {
+  claim never uses Storage.set
+
+  if can_step(gates) { look_at(@game.turn() + gates) }
+}
+
+pub fn end() {
+  claim never uses Storage.set
+
+  @chosen = none
+}
