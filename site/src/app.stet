@@ -21,10 +21,13 @@ import ./state/thinking
 // A gate is only ever played by a person's hand or by the opponent, which have their own claims.
 claim never uses session.play except [hand.bolt, thinking.take_turn]
 
+// Gates are only ever dropped by Undo and by "Play on from here".
+claim never uses session.go_back_to except [session.undo, review.play_on]
+
 // Nothing goes around them by writing to the saved game itself.
 claim never uses Storage.set except [
   session.play,
-  session.undo,
+  session.go_back_to,
   session.start_over,
   session.deal_again,
   hints.switch,

@@ -1,8 +1,9 @@
 import json
 import test_tabs { BrowserTab, css, open_tab, wait }
 import ./driving {
-  against, arrivals, bolted_count, desk, line, open_game, saved_game, scores, socket,
+  against, arrivals, bolted_count, desk, line, open_game, saved_game, saved_sitting, scores, socket,
 }
+import ./rules/ballroom { Clerk }
 import ./rules/game { Game }
 import ./rules/gate { Gate }
 import ./rules/samples { game_of, long_game }
@@ -12,6 +13,13 @@ import ./state/session { Sitting }
 with test_tabs
 
 fn headline(tab: BrowserTab) -> Text { desk(tab)[0] }
+
+// What the desk says of playing on, if it has the button for that.
+fn offer(tab: BrowserTab) -> Text? {
+  said = desk(tab).first_where(it => it.starts_with("Playing on"))
+  expect tab.is_visible("Play on from here") == (said is not none)
+  said
+}
 
 fn open_at_fourth_of_nine() -> BrowserTab {
   tab = open_game(long_game(9))
@@ -157,9 +165,12 @@ test "a thinking opponent still plays, and the view stays put" {
   expect bolted_count(tab) == 0 and scores(tab) == ["21", "20"]
   tab.click("Forward")
   expect headline(tab) == "Looking back: gate 1 of 2" and scores(tab) == ["17", "24"]
+  expect offer(tab) is none
   tab.click("Forward")
   expect headline(tab) == "Looking back: gate 2 of 2" and scores(tab) == ["14", "27"]
+  expect offer(tab) is none
   tab.click("The deal")
+  expect offer(tab) == "Playing on from here drops 2 gates for good."
   tab.click("Undo")
   expect headline(tab) == "Your turn" and saved_game(tab) == long_game(0)
 }
@@ -189,4 +200,52 @@ test "if the opponent ends the game meanwhile, the fall waits for the return" {
   expect headline(tab) == "Stand clear of the chutes!" and scores(tab) == ["0", "0"]
   wait(8s)
   expect headline(tab) == "Pip wins, 24 to 17"
+}
+
+test "playing on leaves just the gates on show, keeps the deal and the players, and is saved" {
+  (seating, turn, dropped) = each(
+    (Seating { person: :rose, opponent: none }, 7, "2 gates"),
+    (Seating { person: :rose, opponent: :senior }, 8, "1 gate"),
+    (Seating { person: :azure, opponent: :senior }, 1, "8 gates"),
+  )
+
+  // Against Rose, the opponent is thinking about the tenth gate, which mustn't come.
+  tab = open_game(long_game(9), seating: seating)
+  tab.click(line(long_game(9).machine.gates[turn - 1].name()))
+  expect offer(tab) == "Playing on from here drops {dropped} for good."
+  tab.click("Play on from here")
+  wait(3s)
+  expect saved_sitting(tab) == Sitting { game: long_game(turn), seating }
+  expect headline(tab).ends_with(" turn") and bolted_count(tab) == turn
+  tab.click(socket("6 G←H"))
+  expect saved_game(tab) == long_game(turn).after(Gate(5, 6, :left))
+}
+
+test "playing on is offered at just a person's turns, and never after the latest gate" {
+  person = each(Clerk.rose, Clerk.azure)
+  tab = open_game(long_game(12), seating: Seating { person, opponent: :apprentice })
+  tab.click("The deal")
+  for turn in 0..=12 {
+    expect (offer(tab) is not none) == (turn < 12 and turn % 2 == Int(person))
+    tab.press_in(css("#machine"), "right")
+  }
+}
+
+test "the second click of a double click doesn't drop any gates" {
+  tab = open_game(long_game(9))
+  tab.resize(320, 568)
+  tab.click("The deal")
+  button = tab.bounding_box("Play on from here")
+  tab.press("escape")
+  tab.scroll_by(css("#machine"), 0, 2000)
+  wait(1s)
+
+  // The first click scrolls the button to where its line was.
+  (x, y) = (button.x + button.width / 2.0, button.y + button.height / 2.0)
+  lines = tab.bounding_boxes(css(".ledger button"))
+  row = lines.find_where(it => it.y <= y < it.y + it.height) else panic("no line is there")
+  target = css(".ledger li:nth-child({row + 1}) button")
+  tab.point_at(target, x - lines[row].x, y - lines[row].y)
+  tab.double_click(target)
+  expect tab.bounding_box("Play on from here") == button and saved_game(tab) == long_game(9)
 }

@@ -15,8 +15,14 @@ fn detail() -> Text {
   latest_text(review.game, session.seating)
 }
 
+fn remarks() -> List<Text> {
+  if not review.can_play_on { return [] }
+  later = session.game.turn() - review.game.turn()
+  ["Playing on from here drops {later.with_noun("gate", "gates")} for good."]
+}
+
 pub view LookingBack() {
-  <Desk clerk={review.game.mover()} headline={headline()} detail={detail()}>
+  <Desk clerk={review.game.mover()} headline={headline()} detail={detail()} remarks={remarks()}>
     <button disabled={not review.can_step(-1)} on.click={review.step(-1)}>
       <Icon name={icons.step_back}/>"Back"
     </button>
@@ -24,5 +30,6 @@ pub view LookingBack() {
       <Icon name={icons.step_forward}/>"Forward"
     </button>
     <button class="main" on.click={review.end()}>"Return to the game"</button>
+    if review.can_play_on { <button on.click={review.play_on()}>"Play on from here"</button> }
   </Desk>
 }

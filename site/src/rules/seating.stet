@@ -1,7 +1,7 @@
 // Who plays each clerk.
 import json { Json }
 import ./ballroom { Clerk }
-import ./game { clerk_at }
+import ./game { Game, clerk_at }
 import ./opponent { Opponent }
 
 // With no opponent, two people share the screen.
@@ -32,4 +32,12 @@ pub fn Seating.turn_to_undo(self, turn: Int) -> Int? {
 
   latest = if @opponent_as(clerk_at(turn - 1)) is none { turn - 1 } else { turn - 2 }
   if latest >= 0 { latest } else { none }
+}
+
+// Whether the game can be taken up again from `earlier`, one of its own positions.
+pub fn Seating.can_play_on(self, earlier: Game, game: Game) -> Bool {
+  // There's a later gate to drop, and it's a person who gets to play in its place.
+  claim result == (earlier.turn() < game.turn() and (@opponent is none or earlier.mover() == @person))
+
+  earlier.turn() < game.turn() and @opponent_as(earlier.mover()) is none
 }

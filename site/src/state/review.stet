@@ -19,6 +19,8 @@ pub live is_on = @past is not none
 // The game that the machine and the scoreboard show.
 pub live game: Game = @past else session.game
 
+pub live can_play_on = session.seating.can_play_on(@game, session.game)
+
 // Otherwise it would come back if another tab played the same gates again.
 task forget_lost_position {
   run while @chosen is not none and not @is_on
@@ -46,4 +48,15 @@ pub fn end() {
   claim never uses Storage.set
 
   @chosen = none
+}
+
+pub fn play_on() {
+  // It leaves just the gates on show, with a person to move.
+  claim before session.go_back_to(turn) {
+    old @is_on
+      and (old session.game).rewound_to(turn) == old @game
+      and (old session.seating).opponent_as((old @game).mover()) is none
+  }
+
+  if @can_play_on { session.go_back_to(@game.turn()) }
 }

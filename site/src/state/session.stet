@@ -50,7 +50,11 @@ pub fn play(gate: Gate) {
 }
 
 pub fn undo() {
-  turn = @seating.turn_to_undo(@game.turn()) else return
+  go_back_to(@seating.turn_to_undo(@game.turn()) else return)
+}
+
+// Drops the later gates for good, and keeps the deal and the players.
+pub fn go_back_to(turn: Int) {
   @saved.set(Sitting { ..@saved.value, game: @game.rewound_to(turn) })
   review.end()
 }
