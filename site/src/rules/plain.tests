@@ -1,4 +1,4 @@
-// Replies, worked out the slow way on a machine that shares no code with the real one.
+// Replies and what they leave, worked out on a machine that shares no code with the real one.
 import ./gate { Gate, Row, Side }
 
 fn rose_points(deal: Row, gates: [Gate]) -> Int {
