@@ -36,6 +36,7 @@ test "the last gate lets the invitations go, and their points are counted as the
   expect desk(tab) == [
     "Azure wins, 26 to 15",
     "The winning invitations reached: Royal box 13, Dance floor 9, Terrace 4, Scullery 0.",
+    "The turning point was gate 1, 2 E→F, a slip of 8 points.",
   ]
   tab.click(socket("2 A←B"))
   expect bolted_count(tab) == 12
@@ -112,15 +113,21 @@ test "the result names the winner, whichever clerk a person plays" {
     (Side.right, Clerk.rose, "Pip wins, 26 to 15"),
     (Side.right, Clerk.azure, "You win, 26 to 15"),
   )
-  (color, slots) = match mark {
-    :left => ("rose", "Royal box 13, Dance floor 9, Orchestra 5, Cloakroom 1")
-    :right => ("azure", "Royal box 13, Dance floor 9, Terrace 4, Scullery 0")
+  (color, slots, turning_point) = match mark {
+    :left =>
+      ("rose", "Royal box 13, Dance floor 9, Orchestra 5, Cloakroom 1", "12, 1 F←G, a slip of 13")
+    :right =>
+      ("azure", "Royal box 13, Dance floor 9, Terrace 4, Scullery 0", "1, 2 E→F, a slip of 8")
   }
 
   game = game_of(all_but_one + [Gate(0, 5, mark)])
   tab = open_game(game, seating: Seating { person, opponent: :apprentice })
   tab.click("Skip to the result")
-  expect desk(tab) == [headline, "The winning invitations reached: {slots}."]
+  expect desk(tab) == [
+    headline,
+    "The winning invitations reached: {slots}.",
+    "The turning point was gate {turning_point} points.",
+  ]
   expect tab.count(css(".confetti.{color}, .desk.{color}")) == 2
 }
 

@@ -12,13 +12,23 @@
 h2 { margin: 0 0 0.2rem; color: var(--wax); font-size: 1.3rem; }
 
 /* There's room for the longest message, so that nothing jumps as the pointer moves. */
-[role="status"] { min-height: calc(4lh + 1.8rem); font-size: 0.95rem; line-height: 1.35; }
+[role="status"] { min-height: calc(4lh + 2rem); font-size: 0.95rem; line-height: 1.35; }
+.tall [role="status"] { min-height: calc(5lh + 2rem); }
 p { margin: 0; }
 .remark { font-weight: 600; }
 
 footer { display: grid; grid-template-columns: 1fr 1fr; gap: 0.5rem; margin-top: 0.4rem; }
-footer :global(button) { border: 1px solid var(--wax); background: none; color: var(--wax); }
+
+footer :global(button) {
+  padding-inline: 0.25rem;
+  border: 1px solid var(--wax);
+  background: none;
+  color: var(--wax);
+  white-space: normal;
+}
+
 footer :global(button:enabled:hover) { box-shadow: 0 0 0 2px var(--clerk); }
+footer :global(button.wide) { grid-column: 1 / -1; }
 footer :global(button.main) { background: var(--wax); color: white; }
 
 /* On a phone, the buttons go next to the machine so that both fit on the screen. */

@@ -1,8 +1,10 @@
 // The desk at the end of a game.
 import ../state/delivery
+import ../state/hindsight
+import ../state/review
 import ../state/session
 import ./desk { Desk }
-import ./wording { latest_text, verdict, winnings_text }
+import ./wording { latest_text, turning_point_text, verdict, winnings_text }
 
 fn headline() -> Text {
   if delivery.is_done {
@@ -20,9 +22,16 @@ fn detail() -> Text {
   }
 }
 
+fn remarks() -> List<Text> {
+  if delivery.is_done { [turning_point_text(hindsight.turning_point)] } else { [] }
+}
+
 pub view Ending() {
-  <Desk clerk={session.game.leader()} headline={headline()} detail={detail()}>
+  <Desk clerk={session.game.leader()} headline={headline()} detail={detail()} remarks={remarks()}>
     if delivery.is_done {
+      if hindsight.turning_point is some(slip) {
+        <button class="wide" on.click={review.look_at(slip.turn)}>"Show me"</button>
+      }
       <button on.click={delivery.play()}>"Watch again"</button>
       <button class="main" on.click={session.deal_again(session.seating)}>"Play again"</button>
     } else {

@@ -1,9 +1,10 @@
 // The desk while a person is looking back.
 import icons { Icon }
+import ../state/hindsight
 import ../state/review
 import ../state/session
 import ./desk { Desk }
-import ./wording { latest_text }
+import ./wording { latest_text, slip_text }
 
 fn headline() -> Text {
   if review.game.turn() == 0 { return "Looking back: the deal" }
@@ -16,13 +17,18 @@ fn detail() -> Text {
 }
 
 fn remarks() -> List<Text> {
-  if not review.can_play_on { return [] }
-  later = session.game.turn() - review.game.turn()
-  ["Playing on from here drops {later.with_noun("gate", "gates")} for good."]
+  var said = List<Text>()
+  if hindsight.slip_at(review.game.turn()) is some(slip) { said.push(slip_text(slip)) }
+  if review.can_play_on {
+    later = session.game.turn() - review.game.turn()
+    said.push("Playing on from here drops {later.with_noun("gate", "gates")} for good.")
+  }
+
+  said
 }
 
 pub view LookingBack() {
-  <Desk clerk={review.game.mover()} headline={headline()} detail={detail()} remarks={remarks()}>
+  <Desk clerk={review.game.mover()} headline={headline()} detail={detail()} remarks={remarks()} is_tall>
     <button disabled={not review.can_step(-1)} on.click={review.step(-1)}>
       <Icon name={icons.step_back}/>"Back"
     </button>

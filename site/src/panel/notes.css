@@ -40,6 +40,8 @@ li { margin: 0; border-top: 1px solid var(--border); }
   outline-offset: -2px;
 }
 
+.with-slips .entry { grid-template-columns: 4.6rem 3.8rem 1fr auto 3rem; padding-inline: 0.5rem; }
+.slip { color: var(--brass-light); font-size: 0.85rem; text-align: end; }
 .ledger .entry small { padding-inline-end: 0.3rem; }
 .ledger .entry:hover { background: var(--card); }
 .ledger .entry[aria-current="true"] { background: #d0a65030; box-shadow: inset 3px 0 var(--brass); }
@@ -56,6 +58,12 @@ li { margin: 0; border-top: 1px solid var(--border); }
 }
 
 .upsets .entry:is(:hover, [aria-pressed="true"]) { border-color: var(--brass); }
+
+/* There's no room for a fifth column on a narrow phone. */
+@media (width < 23rem) {
+  .with-slips .entry { grid-template-columns: 4.6rem 3.8rem 1fr auto; }
+  .slip { grid-column: 2 / -1; text-align: start; }
+}
 
 /* Beside the machine, the ledger scrolls in whatever height is left. */
 @media (width >= 56rem) {

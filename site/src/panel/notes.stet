@@ -2,7 +2,9 @@
 import ../picture/example { Example }
 import ../rules/effects { Effect }
 import ../rules/replies { prospect_of }
+import ../state/delivery
 import ../state/hand
+import ../state/hindsight
 import ../state/hints
 import ../state/review
 import ../state/session
@@ -62,7 +64,7 @@ view Primer() {
 }
 
 view Ledger() {
-  <section class="ledger">
+  <section class="ledger" class.with-slips={delivery.is_done}>
     <header><h2>"Ledger"</h2></header>
     <ol reversed start={session.game.turn()}>
       for turn, effect in reverse session.ledger key effect.gate.name() {
@@ -70,6 +72,7 @@ view Ledger() {
           <Line gates={turn + 1}>
             <span class="clerk">{session.seating.name_of(effect.clerk)}</span>
             <Summary effect={effect}/>
+            if hindsight.slip_at(turn) is some(slip) { <em class="slip">"slip {slip.points()}"</em> }
           </Line>
         </li>
       }

@@ -6,6 +6,7 @@ import ../rules/gate { Gate, chute_letter }
 import ../rules/replies { Prospect, Reply }
 import ../rules/routes { comparisons }
 import ../rules/seating { Seating }
+import ../rules/slips { Slip }
 
 pub fn signed(gain: Int) -> Text {
   if gain > 0 { "+{gain}" } else if gain < 0 { "−{-gain}" } else { "0" }
@@ -69,4 +70,15 @@ pub fn winnings_text(game: Game) -> Text {
   won = Slot.all.filter(slot => owner_of(game.bottom()[Int(slot)]) == game.leader())
   listed = won.sorted_by(slot => -slot.points).map(slot => "{slot.label} {slot.points}")
   "The winning invitations reached: {listed.join(", ")}."
+}
+
+pub fn slip_text(slip: Slip) -> Text {
+  "Next came a slip: {slip.played.gate.name()} {keeps_text(slip.played)} "
+    + "where {slip.best.gate.name()} {keeps_text(slip.best)}."
+}
+
+pub fn turning_point_text(point: Slip?) -> Text {
+  slip = point else return "No slip: the loser allowed for every reply."
+  "The turning point was gate {slip.turn + 1}, {slip.played.gate.name()}, "
+    + "a slip of {slip.points().with_noun("point", "points")}."
 }
