@@ -1,6 +1,6 @@
 import json
 import test_tabs { BrowserTab, css, open_blank_tab, open_tab, wait }
-import ./driving { against, arrivals, bolted_count, open_game, scores, socket }
+import ./driving { against, arrivals, bar, bolted_count, open_game, scores, socket }
 import ./rules/gate { Gate }
 import ./rules/samples { game_of, staircase }
 
@@ -22,7 +22,7 @@ test "pointing at a place previews its gate, and pointing away puts everything b
   expect arrivals(tab) == "52714386" and tab.count(css(".rerouted")) == 2
   expect scores(tab) == ["21", "20"] and tab.texts(css(".promised")) == ["→ 25", "→ 16"]
   expect tab.texts(css(".slot.rose .points")) == ["1", "6", "13", "5"]
-  expect (tab.attribute(css(".balance .rose"), "style") else "").contains(" 60%")
+  expect bar(tab) == [25, 16]
   tab.hover(css("h1"))
   expect arrivals(tab) == "52741386" and tab.count(css(".rerouted, .promised, #machine .gate")) == 0
 }

@@ -41,3 +41,12 @@ pub fn saved_game(tab: BrowserTab) -> Game { saved_sitting(tab).game }
 
 // The ledger's line for the gate with this name.
 pub fn line(name: Str) -> Text { css(".ledger button", showing: name) }
+
+// How many of the bar's 41 parts Rose and Azure have.
+pub fn bar(tab: BrowserTab) -> List<Int> {
+  ["rose", "azure"].map(color => {
+    style = tab.attribute(css(".balance .{color}"), "style") else ""
+    parts = List.filled_by(42, it => " {(F64(it) / 0.41).round_to(2)}%").find_where(it => style.contains(it))
+    parts else panic("that isn't a whole number of parts")
+  })
+}

@@ -1,9 +1,9 @@
 import test_tabs { BrowserTab, css, wait }
-import ./driving { against, bolted_count, desk, open_game, scores, socket }
+import ./driving { against, bar, bolted_count, desk, open_game, scores, socket }
 import ./picture/tracing { is_on_thread, origin_of, points_along }
 import ./rules/ballroom { Clerk }
 import ./rules/gate { Gate, Side }
-import ./rules/samples { all_but_one, crossroads, game_of }
+import ./rules/samples { all_but_one, crossroads, game_of, long_game }
 import ./rules/seating { Seating }
 
 with test_tabs
@@ -136,4 +136,30 @@ test "someone who asks for less motion gets the result without the fall" {
   tab.set_reduced_motion(true)
   wait(3s)
   expect desk(tab)[0] == "Pip wins, 26 to 15"
+}
+
+test "the bar starts empty, and fills from both ends as the points land" {
+  tab = open_game(long_game(11))
+  tab.set_frame_rate(10)
+  expect bar(tab) == [19, 22]
+  tab.click(socket("4 F→G"))
+  expect scores(tab) == ["0", "0"] and bar(tab) == [0, 0]
+  for _ in 0..17 {
+    wait(400ms)
+    expect bar(tab).map(it => "{it}") == scores(tab)
+  }
+
+  // All but the royal box have landed.
+  expect scores(tab) == ["17", "11"] and bar(tab) == [17, 11]
+  whole = tab.bounding_box(css(".balance"))
+  (rose, azure) =
+    (tab.bounding_box(css(".balance .rose")), tab.bounding_box(css(".balance .azure")))
+  expect rose.x == whole.x and (azure.x + azure.width - whole.x - whole.width).abs() < 0.1
+  expect rose.x + rose.width < azure.x
+  wait(1s)
+  expect bar(tab) == [17, 24]
+  tab.click("Watch again")
+  expect bar(tab) == [0, 0]
+  tab.click("The deal")
+  expect bar(tab) == [21, 20]
 }

@@ -40,17 +40,16 @@ strong { font-size: 2.6rem; line-height: 1.15; }
 .balance {
   grid-column: 1 / -1;
   position: relative;
+  display: flex;
+  justify-content: space-between;
   height: 0.5rem;
   border-radius: 1rem;
-  background: var(--clerk);
+  background: var(--border);
 }
 
-.balance div {
-  height: 100%;
-  border-radius: 1rem 0 0 1rem;
-  background: var(--clerk);
-  transition: width 0.3s;
-}
+.balance div { background: var(--clerk); transition: width 0.3s; }
+.balance .rose { border-radius: 1rem 0 0 1rem; }
+.balance .azure { border-radius: 0 1rem 1rem 0; }
 
 .balance::after {
   content: "";

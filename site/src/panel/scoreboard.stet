@@ -10,10 +10,19 @@ import ../state/session
 pub view Scoreboard() {
   <section class="scoreboard" aria-label="Score">
     for clerk in Clerk.all { <Score clerk={clerk}/> }
-    <div class="balance azure">
-      <div class="rose" style.width="{hand.preview.points(:rose) * 100 / total_points}%"></div>
+
+    // The key empties the bar at once as the fall begins, where it would otherwise slide.
+    <div class="balance" key={delivery.shown_time is not none and not delivery.is_done}>
+      for clerk in Clerk.all {
+        <div class={clerk.name} style.width="{percent_filled(clerk).round_to(2)}%"></div>
+      }
     </div>
   </section>
+}
+
+fn percent_filled(clerk: Clerk) -> F64 {
+  points = if hand.held is none { counted(clerk) } else { hand.preview.points(clerk) }
+  100.0 * F64(points) / F64(total_points)
 }
 
 // At the end, the points are counted again as the invitations land.
