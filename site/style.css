@@ -60,6 +60,25 @@ h1 em { font-size: 0.7em; font-weight: 400; }
   .stage { position: relative; top: 0; }
 }
 
+/* On a sideways phone, the machine is as tall as the screen, and the rest scrolls beside it. */
+@media (height < 32rem) and (width >= 40rem) {
+  main {
+    grid-template:
+      "stage header" auto
+      "stage score" auto
+      "stage desk" auto
+      "stage notes" 1fr
+      / minmax(0, calc((100dvh - 1rem) * 860 / 870)) minmax(19rem, 1fr);
+    gap: 0.5rem 1rem;
+    max-width: 56rem;
+    margin-inline: auto;
+    padding: 0.5rem;
+  }
+
+  h1 { font-size: 1.6rem; }
+  .stage { position: sticky; top: 0.5rem; }
+}
+
 @media (prefers-reduced-motion: reduce) {
   * { animation: none !important; transition: none !important; }
 }

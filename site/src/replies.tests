@@ -68,8 +68,9 @@ test "the outline takes no click, and goes when the gate is bolted on" {
 }
 
 test "the outline is behind every number, and the reply moves nothing on the desk" {
-  tab = open_game(long_game(7))
-  tab.resize(each(320, 1280), 900)
+  width = each(320, 1280)
+  tab = open_game(long_game(7), has_touch: width == 320)
+  tab.resize(width, 900)
   at_rest = tab.bounding_box(css(".desk"))
   tab.click("Try 5 C←D")
   expect tab.count(css(".reply ~ .gate")) == 8 and tab.count(css(".reply ~ .star")) == 1

@@ -98,8 +98,11 @@ fn expect_nothing_overlaps(tab: BrowserTab) {
 
 test "the result, the slips and looking back fit the screen, and Forward stays under the pointer" {
   set_time_limit(120s)
-  tab = open_game(long_game(12), seating: against(:senior))
-  tab.resize(each(320, 375, 1280), 1200)
+
+  // A touch screen gets larger type.
+  (width, height) = each((320, 640), (375, 812), (640, 360), (1280, 1200))
+  tab = open_game(long_game(12), seating: against(:senior), has_touch: width < 1280)
+  tab.resize(width, height)
   tab.click("Skip to the result")
   expect_nothing_overlaps(tab)
   tab.click("Show me")

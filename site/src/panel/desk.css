@@ -24,6 +24,7 @@ footer :global(button) {
   border: 1px solid var(--wax);
   background: none;
   color: var(--wax);
+  line-height: 1.15;
   white-space: normal;
 }
 
@@ -32,7 +33,7 @@ footer :global(button.wide) { grid-column: 1 / -1; }
 footer :global(button.main) { background: var(--wax); color: white; }
 
 /* On a phone, the buttons go next to the machine so that both fit on the screen. */
-@media (width < 56rem) {
+@media (width < 56rem) or (height < 32rem) {
   .desk { display: flex; flex-direction: column-reverse; padding: 0.75rem 0.9rem; }
   footer { margin: 0 0 0.5rem; }
   h2 { font-size: 1.15rem; }

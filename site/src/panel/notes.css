@@ -33,6 +33,8 @@ li { margin: 0; border-top: 1px solid var(--border); }
 .entry small { color: var(--muted-foreground); }
 .entry :is(.clerk, b, strong) { color: var(--clerk, var(--brass-light)); }
 
+.ledger { container-type: inline-size; }
+
 .ledger .entry {
   grid-template-columns: 5rem 4.2rem 1fr auto;
   padding: 0.2rem 0.75rem;
@@ -40,7 +42,7 @@ li { margin: 0; border-top: 1px solid var(--border); }
   outline-offset: -2px;
 }
 
-.with-slips .entry { grid-template-columns: 4.6rem 3.8rem 1fr auto 3rem; padding-inline: 0.5rem; }
+.with-slips .entry { grid-template-columns: 5.2em 4.3em 1fr auto 3rem; padding-inline: 0.5rem; }
 .slip { color: var(--brass-light); font-size: 0.85rem; text-align: end; }
 .ledger .entry small { padding-inline-end: 0.3rem; }
 .ledger .entry:hover { background: var(--card); }
@@ -60,13 +62,13 @@ li { margin: 0; border-top: 1px solid var(--border); }
 .upsets .entry:is(:hover, [aria-pressed="true"]) { border-color: var(--brass); }
 
 /* There's no room for a fifth column on a narrow phone. */
-@media (width < 23rem) {
-  .with-slips .entry { grid-template-columns: 4.6rem 3.8rem 1fr auto; }
+@container (width < 22rem) {
+  .with-slips .entry { grid-template-columns: 5.2em 4.3em 1fr auto; }
   .slip { grid-column: 2 / -1; text-align: start; }
 }
 
 /* Beside the machine, the ledger scrolls in whatever height is left. */
-@media (width >= 56rem) {
+@media (width >= 56rem) and (height >= 32rem) {
   .ledger { flex: 1; display: flex; flex-direction: column; }
   ol { flex: 1; min-height: 3.6rem; contain: size; overflow-y: auto; scrollbar-width: thin; }
 }

@@ -19,7 +19,7 @@
   filter: drop-shadow(0 0 10px #b07cff);
 }
 
-@media (width < 34rem) {
+@media (width < 34rem) or (height < 32rem) {
   .mark { scale: 1.25; }
 }
 

@@ -15,7 +15,7 @@
 .dimmed { opacity: 0.15; }
 .thread-end { fill: transparent; }
 
-@media (width < 34rem) {
+@media (width < 34rem) or (height < 32rem) {
   .seal { scale: 1.3; }
 }
 
