@@ -109,6 +109,18 @@ test "the rules say that Undo and a new game are final" {
   expect tab.has_text(role(:dialog, "How to play"), "There’s no way back from Undo or a new game.")
 }
 
+test "the rules explain replies, slips and looking back, and list the keys for that" {
+  tab = open_game(game_of([]))
+  for control in ["Rules", "Keys"] { tab.click(control) }
+  expect tab.texts(css("dialog p b")) == ["upset", "best reply", "keeps", "slip", "turning point"]
+  expect tab.has_text(
+    role(:dialog, "How to play"),
+    "“Play on from here” drops the later gates for good.",
+  )
+  labels = tab.texts(css(".shortcuts dt"))
+  expect labels[labels.size - 3..] == ["Go back a gate", "Go forward a gate", "Stop looking back"]
+}
+
 test "nothing that's clicked or typed at random breaks the page" {
   set_time_limit(120s)
   tab = open_game(game_of(each(staircase, all_but_one)), seating: against(:apprentice))

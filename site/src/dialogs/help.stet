@@ -7,6 +7,7 @@ import ../rules/game { gates_each }
 import ../state/commands
 
 const every_command = commands.on_machine + commands.anywhere
+const looking_back = commands.on_machine_looking_back + commands.anywhere_looking_back
 
 pub view Help(on.close) {
   <dialog.Dialog aria-label="How to play" on.close={on.close()}>
@@ -29,6 +30,17 @@ pub view Help(on.close) {
       "violet. If that wins points, it’s an " <b>"upset"</b> ", and the best three get a star. "
       "A gate that changes nothing can still block a hole, or guard a slot."
     </p>
+    <p>
+      "A gate’s " <b>"best reply"</b> " is the gate that would then gain the other clerk most. Ties "
+      "go to the highest, then the leftmost, then ←. It’s outlined while you try yours, if it wins "
+      "points. A gate " <b>"keeps"</b> " its gain less that reply’s, and the last gate keeps it "
+      "all. The Upsets switch hides the replies too."
+    </p>
+    <p>
+      "A gate’s " <b>"slip"</b> " is how much less it kept than the best gate that fitted. The "
+      "ledger gives the slips once the result is in. The loser’s largest, or the latest of equals, "
+      "is the " <b>"turning point"</b> ", and “Show me” goes to the position before it."
+    </p>
     <h3>"Controls"</h3>
     <p>
       "Point just left or right of a hole to try a gate that faces that way, and click to bolt it "
@@ -41,12 +53,19 @@ pub view Help(on.close) {
       "machine. The same key again lets it go, and so does Escape."
     </p>
     <p>
+      "To look back, choose a line of the ledger, or “The deal”. “Back” and “Forward” step one "
+      "gate, as do Left and Right on the machine. “Return to the game” or Escape ends it, with "
+      "nothing changed. At a person’s turn, “Play on from here” drops the later gates for good."
+    </p>
+    <p>
       "There’s no way back from Undo or a new game. There’s no Redo, and a new game replaces the "
       "one in progress for good."
     </p>
     <details>
       <summary>"Keys"</summary>
       <shortcuts.Sheet commands={every_command}/>
+      <h4>"While looking back"</h4>
+      <shortcuts.Sheet commands={looking_back}/>
     </details>
     <footer><button class="primary" on.click={on.close()}>"Back to the game"</button></footer>
   </dialog.Dialog>

@@ -44,8 +44,8 @@ pub const anywhere_looking_back: List<Command<Action>> = [
 ]
 
 pub const on_machine_looking_back: List<Command<Action>> = [
-  Command { id: :step(-1), label: "Looking back, go back a gate", keys: "left" },
-  Command { id: :step(1), label: "Looking back, go forward a gate", keys: "right" },
+  Command { id: :step(-1), label: "Go back a gate", keys: "left" },
+  Command { id: :step(1), label: "Go forward a gate", keys: "right" },
 ]
 
 pub live anywhere_now = if review.is_on { anywhere_looking_back + anywhere } else { anywhere }
