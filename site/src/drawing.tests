@@ -120,6 +120,25 @@ test "a preview shows just what bolting the gate on then does" {
     and scores(tab) == ["{next.points(:rose)}", "{next.points(:azure)}"]
 }
 
+test "looking back draws each position just as the page drew it at the time" {
+  set_time_limit(120s)
+  game = random_game(each(0..2), 12)
+  tab = open_game(game)
+  tab.click("The deal")
+  for turn in 0..=12 {
+    then = game_of(game.machine.gates[..turn], dealt: game.deal)
+    expect_threads(tab, then)
+    expect_gates(tab, then)
+    expect scores(tab) == ["{then.points(:rose)}", "{then.points(:azure)}"]
+    expect tab.count(css(".rerouted, .star")) == 0 and saved_game(tab) == game
+    if then.machine.gates.last() is some(gate) {
+      expect tab.count(css(".housing.newest{at_place(gate)}")) == 1
+    }
+
+    tab.press_in(css("#machine"), "right")
+  }
+}
+
 test "each half of each hole stands for the gate that faces that way" {
   tab = open_game(game_of([]))
   for gate in every_gate() {
