@@ -46,7 +46,9 @@ pub fn line(name: Str) -> Text { css(".ledger button", showing: name) }
 pub fn bar(tab: BrowserTab) -> List<Int> {
   ["rose", "azure"].map(color => {
     style = tab.attribute(css(".balance .{color}"), "style") else ""
-    parts = List.filled_by(42, it => " {(F64(it) / 0.41).round_to(2)}%").find_where(it => style.contains(it))
+    parts = List
+      .filled_by(42, it => " {(F64(it) / 0.41).round_to(2)}%")
+      .find_where(it => style.contains(it))
     parts else panic("that isn't a whole number of parts")
   })
 }

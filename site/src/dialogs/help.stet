@@ -31,7 +31,9 @@ pub view Help(on.close) {
       "A gate that changes nothing can still block a hole, or guard a slot."
     </p>
     <p>
-      "A gate’s " <b>"best reply"</b> " is the gate that would then gain the other clerk most. Ties "
+      "A gate’s "
+      <b>"best reply"</b>
+      " is the gate that would then gain the other clerk most. Ties "
       "go to the highest, then the leftmost, then ←. It’s outlined while you try yours, if it wins "
       "points. A gate " <b>"keeps"</b> " its gain less that reply’s, and the last gate keeps it "
       "all. The Upsets switch hides the replies too."

@@ -1,7 +1,14 @@
 // A card with a headline, a sentence or two, and the buttons that go with them.
 import ../rules/ballroom { Clerk }
 
-pub view Desk(clerk: Clerk, headline: Str, detail: Str, remarks: List<Text> = [], is_tall: Bool = false, children: view()) {
+pub view Desk(
+  clerk: Clerk,
+  headline: Str,
+  detail: Str,
+  remarks: List<Text> = [],
+  is_tall: Bool = false,
+  children: view(),
+) {
   <section class="desk {clerk.name}" class.tall={is_tall} aria-label="Desk" tabindex="-1">
     <div role="status">
       <h2>{headline}</h2>

@@ -28,7 +28,13 @@ fn remarks() -> List<Text> {
 }
 
 pub view LookingBack() {
-  <Desk clerk={review.game.mover()} headline={headline()} detail={detail()} remarks={remarks()} is_tall>
+  <Desk
+    clerk={review.game.mover()}
+    headline={headline()}
+    detail={detail()}
+    remarks={remarks()}
+    is_tall
+  >
     <button disabled={not review.can_step(-1)} on.click={review.step(-1)}>
       <Icon name={icons.step_back}/>"Back"
     </button>
@@ -36,6 +42,8 @@ pub view LookingBack() {
       <Icon name={icons.step_forward}/>"Forward"
     </button>
     <button class="main" on.click={review.end()}>"Return to the game"</button>
-    if review.can_play_on { <button on.click={review.play_on()}>"Play on from here"</button> }
+    if review.can_play_on {
+      <button on.click={review.play_on()}>"Play on from here"</button>
+    }
   </Desk>
 }

@@ -19,7 +19,10 @@ pub view Notes() {
 
 fn why_no_upsets() -> Str {
   if not hints.are_on { return "Switched off, so you’re on your own." }
-  if review.is_on { return "The search starts again when you return to the game." }
+  if review.is_on {
+    return "The search starts again when you return to the game."
+  }
+
   if not session.is_persons_turn { return "The search starts again on your turn." }
   "None just now. An upset wins points and changes what the gates below it compare."
 }
@@ -72,7 +75,9 @@ view Ledger() {
           <Line gates={turn + 1}>
             <span class="clerk">{session.seating.name_of(effect.clerk)}</span>
             <Summary effect={effect}/>
-            if hindsight.slip_at(turn) is some(slip) { <em class="slip">"slip {slip.points()}"</em> }
+            if hindsight.slip_at(turn) is some(slip) {
+              <em class="slip">"slip {slip.points()}"</em>
+            }
           </Line>
         </li>
       }

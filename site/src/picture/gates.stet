@@ -20,7 +20,11 @@ fn toward_mark(gate: Gate) -> Int {
 }
 
 view Arrow(gate: Gate) {
-  <path class="arrow" transform="translate(0 {arrow_y}) scale({toward_mark(gate)} 1)" d={arrow_path}/>
+  <path
+    class="arrow"
+    transform="translate(0 {arrow_y}) scale({toward_mark(gate)} 1)"
+    d={arrow_path}
+  />
 }
 
 // A gate that this clerk could answer with.

@@ -57,7 +57,9 @@ pub view Picture() {
     <Ballroom bottom={hand.preview.bottom()} elapsed={@elapsed}/>
     <Cabinet/>
     if not review.game.is_over() { <Holes machine={hand.preview.machine}/> }
-    if session.opponent_to_move is not none and not review.is_on { <Lamps ratings={thinking.ratings}/> }
+    if session.opponent_to_move is not none and not review.is_on {
+      <Lamps ratings={thinking.ratings}/>
+    }
 
     // This is behind everything that has a number.
     if hints.reply is some(reply) and reply.gain > 0 {

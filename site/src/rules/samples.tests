@@ -51,17 +51,14 @@ pub fn gates_named(names: Str) -> List<Gate> {
   })
 }
 
-const long_gates = gates_named(
-  "1 B←C, 6 D→E, 5 A→B, 2 B→C, 3 B←C, 4 B→C, 3 F←G, 1 G←H, 2 G→H, 5 C←D, 4 D→E, 4 F→G"
-)
+const long_gates =
+  gates_named("1 B←C, 6 D→E, 5 A→B, 2 B→C, 3 B←C, 4 B→C, 3 F←G, 1 G←H, 2 G→H, 5 C←D, 4 D→E, 4 F→G")
 
 // The first gates of a game that Azure wins, 24 to 17.
 pub fn long_game(turns: Int) -> Game { game_of(long_gates[..turns], dealt: second_deal) }
 
 // Azure wins this one 22 to 19, and neither clerk slips.
 pub const flawless_game = game_of(
-  gates_named(
-    "1 B←C, 6 D→E, 2 A→B, 1 G←H, 5 G→H, 6 A←B, 3 B→C, 5 B←C, 6 F←G, 2 F←G, 4 F→G, 4 A→B"
-  ),
+  gates_named("1 B←C, 6 D→E, 2 A→B, 1 G←H, 5 G→H, 6 A←B, 3 B→C, 5 B←C, 6 F←G, 2 F←G, 4 F→G, 4 A→B"),
   dealt: second_deal,
 )

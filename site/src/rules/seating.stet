@@ -37,7 +37,8 @@ pub fn Seating.turn_to_undo(self, turn: Int) -> Int? {
 // Whether the game can be taken up again from `earlier`, one of its own positions.
 pub fn Seating.can_play_on(self, earlier: Game, game: Game) -> Bool {
   // There's a later gate to drop, and it's a person who gets to play in its place.
-  claim result == (earlier.turn() < game.turn() and (@opponent is none or earlier.mover() == @person))
+  claim result
+    == (earlier.turn() < game.turn() and (@opponent is none or earlier.mover() == @person))
 
   earlier.turn() < game.turn() and @opponent_as(earlier.mover()) is none
 }

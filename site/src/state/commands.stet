@@ -49,7 +49,12 @@ pub const on_machine_looking_back: List<Command<Action>> = [
 ]
 
 pub live anywhere_now = if review.is_on { anywhere_looking_back + anywhere } else { anywhere }
-pub live on_machine_now = if review.is_on { on_machine_looking_back + on_machine } else { on_machine }
+
+pub live on_machine_now = if review.is_on {
+  on_machine_looking_back + on_machine
+} else {
+  on_machine
+}
 
 fn follow_command(number: Invitation) -> Command<Action> {
   Command { id: :follow(number), label: "Follow the {number}’s thread", keys: "{number}" }

@@ -8,7 +8,11 @@ pub var elapsed = 0.0
 pub live is_done = session.game.is_over() and @elapsed >= delivery_time
 
 // How much of the fall is on show. A position that's looked back at has none.
-pub live shown_time: F64? = if session.game.is_over() and not review.is_on { @elapsed } else { none }
+pub live shown_time: F64? = if session.game.is_over() and not review.is_on {
+  @elapsed
+} else {
+  none
+}
 
 task follow_game {
   restart on session.game

@@ -59,7 +59,9 @@ pub fn pick(gate: Gate?) {
   }
 
   // While looking back it has neither, and what's drawn and scored is the game as it stood.
-  claim if review.is_on { @held is none and @marker is none and @preview == review.game }
+  claim if review.is_on {
+    @held is none and @marker is none and @preview == review.game
+  }
 
   @pointed = none
   @picked = gate

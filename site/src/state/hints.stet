@@ -11,6 +11,7 @@ const most_shown = 3
 live setting = storage.slot("hints", true)
 
 pub live are_on = @setting.value
+
 pub live upsets: List<Effect> = if @are_on and session.is_persons_turn and not review.is_on {
   best_upsets()
 } else {

@@ -7,8 +7,8 @@ import ./session { Sitting }
 var chosen: Sitting? = none
 
 live past: Game? = if @chosen is some(then)
-  and then.seating == session.seating
-  and session.game.passed_through(then.game) {
+    and then.seating == session.seating
+    and session.game.passed_through(then.game) {
   then.game
 } else {
   none

@@ -49,9 +49,7 @@ pub fn play(gate: Gate) {
   @saved.set(Sitting { ..@saved.value, game: @game.after(gate) })
 }
 
-pub fn undo() {
-  go_back_to(@seating.turn_to_undo(@game.turn()) else return)
-}
+pub fn undo() { go_back_to(@seating.turn_to_undo(@game.turn()) else return) }
 
 // Drops the later gates for good, and keeps the deal and the players.
 pub fn go_back_to(turn: Int) {
