@@ -23,8 +23,10 @@ import ./sockets { Holes, Marker, Stars, Targets }
 const label = "The sorting machine. The arrow keys move a gate, Space flips it and Enter bolts it. "
   + "The keys 1 to 8 follow a thread. While looking back, Left and Right step a gate."
 
+live latest = history(review.game).last()
+
 // The gates that the held gate would change are lit, or else those that the latest one did.
-live spotlight = if hand.effect is none { history(review.game).last() } else { hand.effect }
+live spotlight = if hand.effect is none { @latest } else { hand.effect }
 
 live elapsed = delivery.shown_time else 0.0
 

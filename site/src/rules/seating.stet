@@ -34,11 +34,15 @@ pub fn Seating.turn_to_undo(self, turn: Int) -> Int? {
   if latest >= 0 { latest } else { none }
 }
 
-// Whether the game can be taken up again from `earlier`, one of its own positions.
+// Whether the game can be taken up again from `earlier`.
 pub fn Seating.can_play_on(self, earlier: Game, game: Game) -> Bool {
-  // There's a later gate to drop, and it's a person who gets to play in its place.
+  // It's one of the game's own positions, with a later gate to drop and a person to move.
   claim result
-    == (earlier.turn() < game.turn() and (@opponent is none or earlier.mover() == @person))
+    == (game.passed_through(earlier)
+      and earlier.turn() < game.turn()
+      and (@opponent is none or earlier.mover() == @person))
 
-  earlier.turn() < game.turn() and @opponent_as(earlier.mover()) is none
+  game.passed_through(earlier)
+    and earlier.turn() < game.turn()
+    and @opponent_as(earlier.mover()) is none
 }

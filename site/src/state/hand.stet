@@ -14,12 +14,12 @@ pub live place: Gate? = if @pointed is none { @picked } else { @pointed }
 pub live held: Gate? = if @place is some(gate) and can_play(gate) { gate } else { none }
 pub live effect: Effect? = @held.map(gate => effect_of(session.game, gate))
 
-// Whether the machine on show is one that's still taking gates.
-live has_places = not session.game.is_over() and not review.is_on
-
 // Where the arrows or a tap have got to, if no gate can be tried there. Which way it faces means
 // nothing.
-pub live marker: Gate? = if @pointed is none and @held is none and @has_places {
+pub live marker: Gate? = if not review.is_on
+    and @pointed is none
+    and @held is none
+    and not session.game.is_over() {
   @picked
 } else {
   none
@@ -36,7 +36,7 @@ task put_down {
 }
 
 pub fn can_play(gate: Gate) -> Bool {
-  session.is_persons_turn and not review.is_on and session.game.allows(gate)
+  not review.is_on and session.is_persons_turn and session.game.allows(gate)
 }
 
 // Whether the held gate is in this one's hole, whichever way it faces.
@@ -59,9 +59,11 @@ pub fn pick(gate: Gate?) {
   }
 
   // While looking back it has neither, and what's drawn and scored is the game as it stood.
-  claim if review.is_on {
-    @held is none and @marker is none and @preview == review.game
+  claim if gate is not none and not session.game.is_over() and review.is_on {
+    @held is none and @marker is none
   }
+
+  claim if review.is_on { @held is none and @preview == review.game }
 
   @pointed = none
   @picked = gate

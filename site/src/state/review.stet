@@ -6,34 +6,34 @@ import ./session { Sitting }
 // The whole position is kept, and not just its turn, so that another tab can't swap its gates.
 var chosen: Sitting? = none
 
-live past: Game? = if @chosen is some(then)
-    and then.seating == session.seating
-    and session.game.passed_through(then.game) {
-  then.game
-} else {
-  none
-}
-
-pub live is_on = @past is not none
+pub live is_on = @chosen is not none
 
 // The game that the machine and the scoreboard show.
-pub live game: Game = @past else session.game
+pub live game: Game = if @chosen is some(then) { then.game } else { session.game }
 
 pub live can_play_on = session.seating.can_play_on(@game, session.game)
 
-// Otherwise it would come back if another tab played the same gates again.
-task forget_lost_position {
-  run while @chosen is not none and not @is_on
+// Whatever either tab does, what's on show is a position of the game that's being played.
+tested claim session.game.passed_through(@game)
+
+// Another tab can take away a gate on show, or start a new game.
+task end_if_overtaken {
+  run while @chosen is some(then)
+    and (then.seating != session.seating or not session.game.passed_through(then.game))
 
   end()
 }
 
 // Shows the game as it stood with this many gates.
 pub fn look_at(turn: Int) {
+  claim @is_on and @game == (old session.game).rewound_to(turn)
   claim never uses Storage.set
 
+  then = Sitting { game: session.game.rewound_to(turn), seating: session.seating }
+
+  // A fall that's waiting for the looking back to end isn't skipped.
   if session.game.is_over() and not @is_on { delivery.skip_to_end() }
-  @chosen = Sitting { game: session.game.rewound_to(turn), seating: session.seating }
+  @chosen = then
 }
 
 pub fn can_step(gates: Int) -> Bool { @is_on and 0 <= @game.turn() + gates <= session.game.turn() }
