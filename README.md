@@ -22,7 +22,8 @@ It's written in Stet, whose pages are experimental. It has only been tried in Ch
   new one. Point at either end of a thread to follow it.
 - **Touch:** tap a hole to try a gate, tap again to flip it, and press "Bolt it on".
 - **Keys:** Tab to the machine. The arrows move a gate, Space flips it, Enter bolts it on and Escape
-  puts it down. The keys 1 to 8 follow that invitation's thread.
+  puts it down. The keys 1 to 8 follow that invitation's thread. Tab on to the ledger, and Enter
+  chooses a line.
 
 "New game" offers a friend on the same screen, or one of three opponents, who look one, two or four
 gates ahead. An opponent always answers the same position in the same way. Azure has the last gate,
@@ -122,8 +123,8 @@ These must always hold:
 **The marker and the keys**
 
 - Until the game ends, a place that the arrows or a tap choose gets either a tried gate or the
-  marker, never both. With the marker, the game that's handed over to be drawn and scored is the
-  unchanged one. While the mouse points at a hole, there's no marker.
+  marker, never both, or neither while looking back. With the marker, the game that's handed over to
+  be drawn and scored is the unchanged one. While the mouse points at a hole, there's no marker.
 - A person's gate is bolted on only if it's already in that preview, and there's no marker.
 - Of the machine's keys, only the one that bolts a gate can write to the browser's storage. A tap on
   a hole can't, and nor can pointing at a thread's end.
@@ -134,6 +135,25 @@ These must always hold:
   it's said to change are just those that get a different pair, and they're all below it.
 - The search lists only upsets, with the largest gain first. It leaves one out only for another
   that's as good and fills the slots in the same way, and never lists two such.
+
+**Replies and slips**
+
+- Every gate but the twelfth has a best reply. It fits, no gate that fits would gain more, and ties
+  go to the highest, then the leftmost, then ←. A gate keeps its gain less that reply's.
+- Each gate's slip is measured against the best gate that fitted, with ties as above. It's never
+  negative, and the better gate fitted and really keeps that much more.
+- Of the slips that it's given, the turning point is the loser's largest above 0, and the latest of
+  equals. There's none only if the loser has none.
+
+**Looking back**
+
+- Looking back at a gate hands over the deal and just the gates up to that one, to be drawn and
+  scored. No gate is held then, and a person can't bolt one on. That each line and button asks for
+  the right gate is only tested.
+- Starting it, stepping and ending it can't write to the browser's storage.
+- "Play on from here" is allowed just where the position is the game's own, a later gate exists and
+  a person is to move. It asks to go back to just the gates on show. Apart from a new game, only it
+  and Undo drop gates.
 
 **The opponent**
 
@@ -148,8 +168,8 @@ These must always hold:
 
 The proofs stop at the values that the rules give the page, and say nothing of what's drawn or
 stored. Apart from the opponent's answer and the row that reaches the slots, they're about calls
-that return. Those about the marker and what the page plays rely on Stet's model of a page, which is
-experimental.
+that return. Those about the marker, looking back and what the page plays rely on Stet's model of a
+page, which is experimental.
 
 ## What's checked as it runs
 
@@ -162,13 +182,19 @@ experimental.
 
 - That the page knows whose turn it is, that the opponent does move and moves just once, and that it
   starts again if the game or the players change while it's thinking.
-- That the page saves the first deal and each gate that's played, and that Undo and a new game save
-  the right game and players. Reloading, two tabs at once and full storage are tested too.
+- That the page saves the first deal and each gate that's played, and that Undo, a new game and
+  "Play on from here" save the right game and players. Reloading, two tabs at once and full storage
+  are tested too.
+- When looking back ends, and that the position on show stays one of the game's own. That's compared
+  with a plain model, over random steps in two tabs, and checked after each event of every test.
+- That the desk and the outline get the tried gate's reply, that the switch hides them, and that the
+  slips wait for the result.
 - That a save that can't be read gets the notice, that nothing else does, and when the notice goes.
-- What's drawn: the threads, gates, holes, marker, stars, lamps, labels and scores, which are read
-  back from the page, and the ledger and the desk's sentences. Cutting the upsets to three is only
-  tested.
-- That the marker hides no number, and that the ledger and the notice fit a screen 320 wide.
+- What's drawn: the threads, gates, holes, marker, outline, stars, lamps, labels, scores and bar,
+  which are read back from the page, and the ledger and the desk's sentences. Cutting the upsets to
+  three is only tested.
+- That the marker and the outline hide no number, that the desk, the upsets, the ledger and the
+  notice fit a screen 320 wide, and what fits a sideways phone.
 - That a falling invitation keeps to its thread, which is tried on every possible route, and the
   order in which they land.
 - What each slot is worth, and that Mrs. Quill usually beats Pip.
@@ -176,16 +202,17 @@ experimental.
 - When the marker and a picked-out thread go, and that the routes, scores and stars on the page stay
   as they were. These are compared with a plain model, over random mixes of keys and mouse.
 
-The upsets are also compared with a separate model of the machine, and the ratings with a plain
-search. A whole game is played with the sound on, but no test hears it, and none judges the colors.
-The notice is marked as an alert, but hasn't been tried with a screen reader.
+The upsets, replies and slips are also compared with a separate model of the machine, and the
+ratings with a plain search. A whole game is played with the sound on, but no test hears it, and
+none judges the colors. The notice is marked as an alert, but hasn't been tried with a screen
+reader.
 
 ## The code
 
 | In site/src | What it has |
 |-|-|
 | rules/ | The game, with its claims, and no vars or views |
-| state/ | The saved game, the gate in hand, the followed thread, the opponent's turn, the ending's clock and the sound |
+| state/ | The saved game, the gate in hand, the followed thread, looking back, the slips, the opponent's turn, the ending's clock and the sound |
 | picture/ | The machine, in SVG |
 | panel/, dialogs/ | The HTML around it |
 
@@ -194,6 +221,6 @@ It uses Stet's look, icons, dialog and shortcuts. It leaves out these parts:
 - extra/undo, since a game is already the list of its gates. Dropping the last ones works after a
   reload too.
 - extra/data_table, since the upsets are three buttons and the ledger is a short list in the order
-  of play, with nothing to sort, filter or select.
+  of play. Each line is one button, and there's nothing to sort, filter or tick.
 - Tooltips and toasts, which would cover the threads. One card beside the machine says it all, and
   the notice of a lost game has its own place under the toolbar.
