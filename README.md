@@ -15,6 +15,11 @@ slots in the same way, it shows only one that changes the most comparisons.
 
 It's written in Stet, whose pages are experimental. It has only been tried in Chromium.
 
+## Open question
+
+Should a person be able to play the better gate for an *opponent's* slip? For now that gate is named
+and outlined, but has no button, since an opponent only ever plays its own answer to a position.
+
 ## Playing
 
 - **Mouse:** point just left or right of a hole to try a gate that faces that way, and click to bolt
@@ -30,8 +35,8 @@ gates ahead. An opponent always answers the same position in the same way. Azure
 so every deal starts Rose a point ahead. Undo goes back to a person's last turn. The game is saved
 in the browser from the moment that it's dealt.
 
-There's no way back from Undo, a new game or "Play on from here". There's no Redo, and a new game
-replaces the one in progress for good.
+There's no way back from Undo, a new game or "Play on from here", nor to the gates that a better
+gate replaces. There's no Redo, and a new game replaces the one in progress for good.
 
 **Replies.** A gate's *best reply* is the gate that would then fit and gain the other clerk most.
 Ties go to the highest on the machine, then the leftmost, then ←. A gate *keeps* its gain less its
@@ -60,11 +65,22 @@ at the position before that gate, the desk names both gates and what each keeps.
 the slips away with the result, until its fall is over. The *turning point* is the loser's largest
 slip, the latest of equals. The result names it, and "Show me" looks back at the position before it.
 
+**The better gate.** While the desk names a slip's better gate, that gate is outlined in its clerk's
+color, whatever the Upsets switch says. Enter on the machine and a click on the outline do nothing.
+
+- If the slip was a person's, the desk has a button such as "Play 1 F←G instead". One press drops
+  the slip and all later gates for good, bolts on the better gate and ends the looking back. It
+  keeps the deal and the players, and is saved.
+- Play goes on from there. After a twelfth gate the invitations fall again, with a new result and
+  new slips.
+- Undo takes that gate back like any other, and doesn't restore those that were dropped.
+
 **The bar** under the scores has 41 parts, with Rose's from the left and Azure's from the right. In
 the fall it starts empty, and fills as the points land.
 
 **Small screens.** Nothing overlaps on a screen 320 wide. On a sideways phone, the whole machine,
-both scores and "Bolt it on" fit the first screen.
+both scores and "Bolt it on" fit the first screen. At 844 by 390, so do all the desk's buttons while
+looking back, and its warning of how many gates will be dropped.
 
 **The marker.** Where the arrows or a tap have chosen a place and no gate can be tried there, a
 marker shows the place. That's on a gate, beside one at the same height, or anywhere while the
@@ -76,7 +92,8 @@ mouse, and the rest are dimmed. A key's thread stays with its invitation while g
 bolted on and undone. The same key again lets it go, as do Escape and the machine losing the focus.
 The mouse's thread goes when the mouse leaves its end, and an earlier one doesn't come back.
 
-**The ledger** names each gate's clerk in words, as the scoreboard does.
+**The ledger** starts each line with its gate's number, from 1 in the order of play, and then names
+its clerk in words, as the scoreboard does. "The deal" has no number.
 
 **A lost game.** If the page opens on a save that it can't read, it deals again and says so, and
 keeps the old text in the browser's storage as "sitting.unread". The notice stays until it's
@@ -92,8 +109,11 @@ These must always hold:
 - The page never replaces a save that it couldn't read with a new deal of its own without saying so.
 - A best reply always fits, and no gate that fits would gain more. Its outline hides no number,
   takes no click, and changes no thread or score.
-- Looking back shows the game exactly as it stood, and never changes it or its save. Only "Play on
-  from here" does, leaving just the gates on show.
+- Looking back shows the game exactly as it stood, and never changes it or its save. Only two
+  buttons do. "Play on from here" leaves just the gates on show. "Play … instead" keeps every gate
+  on show, and bolts on just the gate that it names, which is the one that's outlined.
+- The better gate's outline hides no number, and changes no thread, score or save.
+- A double press of "Show me" never drops a gate.
 - A slip is never negative, and the better gate that's named really keeps that much more.
 
 ## What's proved
