@@ -30,6 +30,10 @@ pub fn arrivals(tab: BrowserTab) -> Text { tab.texts(css(".arrival")).join("") }
 
 pub fn bolted_count(tab: BrowserTab) -> Int { tab.count(css("#machine .housing:not(.held)")) }
 
+pub fn outlined(tab: BrowserTab) -> Text? {
+  if tab.count(css(".reply")) == 0 { none } else { tab.attribute(css(".reply"), "data-reply") }
+}
+
 // The desk's headline, and the sentences under it.
 pub fn desk(tab: BrowserTab) -> List<Text> { tab.texts(css(".desk h2, .desk p")) }
 

@@ -1,13 +1,9 @@
 import test_tabs { BrowserTab, css }
-import ./driving { against, arrivals, desk, open_game, saved_game, scores, socket }
+import ./driving { against, arrivals, desk, open_game, outlined, saved_game, scores, socket }
 import ./rules/gate { Gate }
 import ./rules/samples { long_game }
 
 with test_tabs
-
-fn outlined(tab: BrowserTab) -> Text? {
-  if tab.count(css(".reply")) == 0 { none } else { tab.attribute(css(".reply"), "data-reply") }
-}
 
 // What the desk says after its account of the gate itself.
 fn remarks(tab: BrowserTab) -> List<Text> { desk(tab)[2..] }

@@ -18,7 +18,7 @@ fn detail() -> Text {
 
 fn remarks() -> List<Text> {
   var said = List<Text>()
-  if hindsight.slip_at(review.game.turn()) is some(slip) { said.push(slip_text(slip)) }
+  if hindsight.next_slip is some(slip) { said.push(slip_text(slip)) }
   if review.can_play_on {
     later = session.game.turn() - review.game.turn()
     said.push("Playing on from here drops {later.with_noun("gate", "gates")} for good.")

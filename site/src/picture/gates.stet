@@ -27,7 +27,7 @@ view Arrow(gate: Gate) {
   />
 }
 
-// A gate that this clerk could answer with.
+// A gate that this clerk could answer with, or could have played in place of a slip.
 pub view Outline(gate: Gate, clerk: Clerk) {
   <g class="reply {clerk.name}" data-reply={gate.name()} transform={placement(gate)}>
     <rect x="-76" y="5" width="152" height="78" rx="13"/>

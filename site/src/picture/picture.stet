@@ -7,6 +7,7 @@ import ../state/commands
 import ../state/delivery
 import ../state/following
 import ../state/hand
+import ../state/hindsight
 import ../state/hints
 import ../state/review
 import ../state/session
@@ -63,10 +64,11 @@ pub view Picture() {
       <Lamps ratings={thinking.ratings}/>
     }
 
-    // This is behind everything that has a number.
+    // These are behind everything that has a number.
     if hints.reply is some(reply) and reply.gain > 0 {
       <Outline gate={reply.gate} clerk={hand.preview.mover()}/>
     }
+    if hindsight.better_gate is some(gate) { <Outline gate={gate} clerk={review.game.mover()}/> }
     <Stars machine={hand.preview.machine}/>
     for gate in hand.preview.machine.gates key gate.name() {
       <Housing gate={gate} look={look_of(gate)}/>

@@ -1,11 +1,18 @@
 // The slips, which are kept back until the result is shown.
+import ../rules/gate { Gate }
 import ../rules/slips { Slip }
 import ./delivery
+import ./review
 import ./session
 
 live found: List<Slip> = if delivery.is_done { slips.slips(session.game) } else { [] }
 
 pub live turning_point: Slip? = slips.turning_point(session.game, @found)
+
+// The slip that came just after the position that's being looked back at.
+pub live next_slip: Slip? = if review.is_on { slip_at(review.game.turn()) } else { none }
+
+pub live better_gate: Gate? = @next_slip.map(it => it.best.gate)
 
 // The slip of the gate that was played at this turn, if it's above 0.
 pub fn slip_at(turn: Int) -> Slip? {
