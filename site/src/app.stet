@@ -12,22 +12,27 @@ import ./panel/turn { Turn }
 import ./picture/picture { Picture }
 import ./state/commands
 import ./state/hand
+import ./state/hindsight
 import ./state/hints
 import ./state/review
 import ./state/session
 import ./state/sound
 import ./state/thinking
 
-// A gate is only ever played by a person's hand or by the opponent, which have their own claims.
+// A gate is only ever added by a person's hand or by the opponent, which have their own claims.
 claim never uses session.play except [hand.bolt, thinking.take_turn]
 
 // Gates are only ever dropped by Undo and by "Play on from here".
 claim never uses session.go_back_to except [session.undo, review.play_on]
 
+// The one exception to both is the button that plays a slip's better gate.
+claim never uses session.replace_from except [hindsight.play_better_gate]
+
 // Nothing goes around them by writing to the saved game itself.
 claim never uses Storage.set except [
   session.play,
   session.go_back_to,
+  session.replace_from,
   session.start_over,
   session.deal_again,
   hints.switch,

@@ -41,9 +41,18 @@ pub view LookingBack() {
     <button disabled={not review.can_step(1)} on.click={review.step(1)}>
       <Icon name={icons.step_forward}/>"Forward"
     </button>
-    <button class="main" on.click={review.end()}>"Return to the game"</button>
-    if review.can_play_on {
-      <button on.click={review.play_on()}>"Play on from here"</button>
-    }
+
+    // These stay below the row that takes the place of "Show me", since two of them drop gates.
+    <div class="ways-out">
+      <button class="main" on.click={review.end()}>"Return to the game"</button>
+      if review.can_play_on {
+        <button on.click={review.play_on()}>"Play on from here"</button>
+      }
+      if hindsight.playable_gate is some(gate) {
+        <button on.click={hindsight.play_better_gate()}>
+          <span><span class="unbroken">"Play {gate.name()}"</span> " instead"</span>
+        </button>
+      }
+    </div>
   </Desk>
 }

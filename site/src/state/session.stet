@@ -57,6 +57,14 @@ pub fn go_back_to(turn: Int) {
   review.end()
 }
 
+// Drops this turn's gate and all later ones, and bolts on another. It's one save, so that no other
+// tab sees the position in between.
+pub fn replace_from(turn: Int, gate: Gate) {
+  @saved.set(Sitting { ..@saved.value, game: @game.rewound_to(turn).after(gate) })
+  review.end()
+  dismiss_loss()
+}
+
 pub fn start_over(players: Seating) {
   @saved.set(Sitting { game: Game(@game.deal), seating: players })
   review.end()

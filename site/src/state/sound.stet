@@ -14,7 +14,7 @@ pub live is_on = @setting.value
 live filled_count = Slot.all.count(slot => is_filled(slot, delivery.elapsed))
 
 var audio: AudioContext? = none
-var gates_heard = session.game.turn()
+var game_heard = session.game
 
 pub fn toggle() {
   @setting.set(not @is_on)
@@ -29,8 +29,9 @@ pub fn wake() {
 task hear_gates {
   restart on session.game
 
-  is_new = session.game.turn() > @gates_heard
-  @gates_heard = session.game.turn()
+  // A better gate is new too, though it leaves the game no longer than it was.
+  is_new = not @game_heard.passed_through(session.game)
+  @game_heard = session.game
   if is_new and session.ledger.last() is some(latest) { clank(latest.changed.size) }
 }
 
