@@ -93,7 +93,8 @@ test "one press plays the better gate and saves it, and Undo doesn't restore wha
   for _ in 0..2 {
     expect bolted_count(tab) == 7 and arrivals(tab) == "71483562" and scores(tab) == ["19", "22"]
     expect desk(tab)[0] == "Azure’s turn" and tab.count(css(".reply, .slip, .held")) == 0
-    expect tab.texts(css(".ledger li:first-child button > :not(small)")) == ["Rose", "1 F←G", "+2"]
+    expect tab.texts(css(".ledger li:first-child button > :not(small)"))
+      == ["7", "Rose", "1 F←G", "+2"]
     expect saved_game(tab) == long_game(6).after(gates_named("1 F←G")[0])
     tab.reload()
   }

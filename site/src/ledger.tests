@@ -1,9 +1,9 @@
 import test_tabs { BrowserTab, css, wait }
-import ./driving { against, open_game, socket }
+import ./driving { against, line, open_game, socket }
 import ./rules/ballroom { Clerk }
 import ./rules/gate { Gate }
 import ./rules/opponent { Opponent }
-import ./rules/samples { all_but_one, game_of, second_deal }
+import ./rules/samples { all_but_one, game_of, long_game, second_deal }
 import ./rules/seating { Seating }
 
 with test_tabs
@@ -37,6 +37,17 @@ test "between friends, the ledger names the clerks by their colors" {
   expect tab.texts(line_parts) == ["Azure", "1 G←H", "+3", "Rose", "1 D→E", "−4"]
 }
 
+test "each line starts with its gate's number, in the order of play, and the deal has none" {
+  tab = open_game(long_game(12))
+  expect tab.texts(css(".ledger button > :first-child"))
+    == ["12", "11", "10", "9", "8", "7", "6", "5", "4", "3", "2", "1", "The deal"]
+  expect tab.texts(css(".ledger li:nth-child(6) :is(.turn, b)")) == ["7", "3 F←G"]
+  tab.click(line("3 F←G"))
+  expect tab.is_visible("Looking back: gate 7 of 12")
+  tab.click("Undo")
+  expect tab.texts(css(".ledger .turn"))[..2] == ["11", "10"]
+}
+
 test "a full ledger fits a narrow phone, with any opponent as either clerk" {
   (opponent, name) = each(
     (Opponent.apprentice, "Pip"),
@@ -54,6 +65,13 @@ test "a full ledger fits a narrow phone, with any opponent as either clerk" {
 
   // The last gate has the longest kind of line.
   expect tab.texts(css(".ledger li:first-child button > :not(.clerk)"))
-    == ["1 F→G", "changes 6 comparisons", "+13"]
+    == ["12", "1 F→G", "changes 6 comparisons", "+13"]
+  expect_whole_on_a_phone(tab)
+}
+
+test "the longest line fits a narrow phone in a touch screen's larger type" {
+  game = game_of(all_but_one + [Gate(0, 5, :right)])
+  tab = open_game(game, seating: against(:senior), has_touch: true)
+  tab.click("Skip to the result")
   expect_whole_on_a_phone(tab)
 }

@@ -36,13 +36,22 @@ li { margin: 0; border-top: 1px solid var(--border); }
 .ledger { container-type: inline-size; }
 
 .ledger .entry {
-  grid-template-columns: 5rem 4.2rem 1fr auto;
-  padding: 0.2rem 0.75rem;
+  grid-template-columns: 1.4em 5.1em 4.3em 1fr auto;
+  padding: 0.2rem 0.5rem;
   border-radius: 0;
   outline-offset: -2px;
 }
 
-.with-slips .entry { grid-template-columns: 5.2em 4.3em 1fr auto 3rem; padding-inline: 0.5rem; }
+.with-slips .entry { grid-template-columns: 1.4em 5.1em 4.3em 1fr auto 3rem; }
+
+.turn {
+  margin-inline-end: 0.6em;
+  color: var(--muted-foreground);
+  font-size: 0.8em;
+  text-align: end;
+}
+
+.deal { grid-column: 2 / -1; }
 .slip { color: var(--brass-light); font-size: 0.85rem; text-align: end; }
 .ledger .entry small { padding-inline-end: 0.3rem; }
 .ledger .entry:hover { background: var(--card); }
@@ -61,10 +70,10 @@ li { margin: 0; border-top: 1px solid var(--border); }
 
 .upsets .entry:is(:hover, [aria-pressed="true"]) { border-color: var(--brass); }
 
-/* There's no room for a fifth column on a narrow phone. */
+/* There's no room for a sixth column on a narrow phone. */
 @container (width < 22rem) {
-  .with-slips .entry { grid-template-columns: 5.2em 4.3em 1fr auto; }
-  .slip { grid-column: 2 / -1; text-align: start; }
+  .with-slips .entry { grid-template-columns: 1.4em 5.1em 4.3em 1fr auto; }
+  .slip { grid-column: 3 / -1; text-align: start; }
 }
 
 /* Beside the machine, the ledger scrolls in whatever height is left. */

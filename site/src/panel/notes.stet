@@ -73,6 +73,7 @@ view Ledger() {
       for turn, effect in reverse session.ledger key effect.gate.name() {
         <li class={effect.clerk.name} title={effect.clerk.label}>
           <Line gates={turn + 1}>
+            <span class="turn">"{turn + 1}"</span>
             <span class="clerk">{session.seating.name_of(effect.clerk)}</span>
             <Summary effect={effect}/>
             if hindsight.slip_at(turn) is some(slip) {
@@ -81,7 +82,7 @@ view Ledger() {
           </Line>
         </li>
       }
-      <li><Line gates={0}><span>"The deal"</span></Line></li>
+      <li><Line gates={0}><span class="deal">"The deal"</span></Line></li>
     </ol>
   </section>
 }
