@@ -38,3 +38,19 @@ footer :global(button.main) { background: var(--wax); color: white; }
   footer { margin: 0 0 0.5rem; }
   h2 { font-size: 1.15rem; }
 }
+
+/* On a sideways phone the words are smaller, and the warning goes first so that it's never cut. */
+@media (height < 32rem) and (width >= 40rem) {
+  .tall { padding-top: 0.6rem; }
+  .tall footer { margin-bottom: 0.25rem; }
+
+  .tall [role="status"] {
+    display: grid;
+    align-content: start;
+    font-size: 0.85rem;
+    line-height: 1.25;
+  }
+
+  .tall h2 { order: -2; margin: 0; font-size: 1rem; }
+  .caution { order: -1; }
+}

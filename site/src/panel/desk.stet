@@ -6,6 +6,7 @@ pub view Desk(
   headline: Str,
   detail: Str,
   remarks: List<Text> = [],
+  warning: Text? = none,
   is_tall: Bool = false,
   children: view(),
 ) {
@@ -14,6 +15,7 @@ pub view Desk(
       <h2>{headline}</h2>
       <p>{detail}</p>
       for remark in remarks { <p class="remark">{remark}</p> }
+      if warning is some(text) { <p class="remark caution">{text}</p> }
     </div>
     <footer>children()</footer>
   </section>

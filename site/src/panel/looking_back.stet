@@ -17,14 +17,13 @@ fn detail() -> Text {
 }
 
 fn remarks() -> List<Text> {
-  var said = List<Text>()
-  if hindsight.next_slip is some(slip) { said.push(slip_text(slip)) }
-  if review.can_play_on {
-    later = session.game.turn() - review.game.turn()
-    said.push("Playing on from here drops {later.with_noun("gate", "gates")} for good.")
-  }
+  if hindsight.next_slip is some(slip) { [slip_text(slip)] } else { [] }
+}
 
-  said
+fn warning() -> Text? {
+  if not review.can_play_on { return none }
+  later = session.game.turn() - review.game.turn()
+  "Playing on from here drops {later.with_noun("gate", "gates")} for good."
 }
 
 pub view LookingBack() {
@@ -33,6 +32,7 @@ pub view LookingBack() {
     headline={headline()}
     detail={detail()}
     remarks={remarks()}
+    warning={warning()}
     is_tall
   >
     <button disabled={not review.can_step(-1)} on.click={review.step(-1)}>
