@@ -1,5 +1,9 @@
 .notes { grid-area: notes; display: flex; flex-direction: column; gap: 0.7rem; }
 
+/* "Show me" makes the desk taller. If the browser scrolled to keep the ledger still, the buttons
+   that drop gates would slide up under the pointer. */
+.notes:has(.with-slips) { overflow-anchor: none; }
+
 header {
   display: flex;
   align-items: center;
