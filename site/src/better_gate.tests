@@ -1,12 +1,13 @@
 import sim { always }
-import test_tabs { BrowserTab, css, wait }
+import test_tabs { BrowserTab, css, open_tab, wait }
 import ./driving {
   against, arrivals, bolted_count, desk, line, open_game, outlined, saved_game, saved_sitting,
   scores, socket,
 }
 import ./rules/ballroom { Clerk }
 import ./rules/game { Game }
-import ./rules/samples { game_of, gates_named, long_game, second_deal }
+import ./rules/plain { plain_best, plain_keeps }
+import ./rules/samples { game_of, gates_named, long_game, random_game, second_deal }
 import ./rules/seating { Seating }
 
 with test_tabs
@@ -152,6 +153,50 @@ test "every slip's better gate is outlined, but only a person's can be played" {
       == if turn % 2 == Int(person) { outlined(tab).map(it => "Play {it} instead") } else { none }
     tab.press_in(css("#machine"), "right")
   }
+}
+
+test "the gate that's outlined, named and bolted on is a plain model's best, in random games" {
+  set_time_limit(120s)
+  game = random_game(each(0..2), 12)
+  (turn, gates) = (each(0, 5, 10, 11), game.machine.gates)
+  best = plain_best(game.deal, gates[..turn])
+  is_slip = plain_keeps(game.deal, gates[..turn] + [best]) > plain_keeps(game.deal, gates[..=turn])
+  tab = open_game(game)
+  tab.click(if turn == 0 { "The deal" } else { line(gates[turn - 1].name()) })
+  if is_slip {
+    expect outlined(tab) == best.name() and saved_game(tab) == game
+    tab.click("Play {best.name()} instead")
+    expect saved_game(tab) == game_of(gates[..turn] + [best], dealt: game.deal)
+  } else {
+    expect outlined(tab) is none and offer(tab) is none
+  }
+}
+
+test "when one tab plays a better gate, another's offer goes, and so does a view of dropped gates" {
+  (name, headline) = each(
+    ("6 D→E", "Looking back: gate 2 of 7"),
+    ("4 B→C", "Looking back: gate 6 of 7"),
+    ("3 F←G", "Azure’s turn"),
+  )
+  tab = open_game(long_game(12))
+  other = open_tab("/")
+  other.click(line(name))
+  expect offer(other) is not none
+  for control in ["Skip to the result", "Show me", "Play 1 F←G instead"] { tab.click(control) }
+  expect desk(other)[0] == headline and outlined(other) is none and offer(other) is none
+  expect other.texts(css(".ledger b"))[..2] == ["1 F←G", "4 B→C"]
+}
+
+test "a better twelfth gate from another tab puts the offer away until its own result" {
+  tab = open_game(long_game_with("6 B→C", 11))
+  other = open_tab("/")
+  tab.click(line("4 D→E"))
+  other.click(line("4 B→C"))
+  expect offer(other) is not none
+  tab.click("Play 4 F→G instead")
+  expect desk(other)[0] == "Looking back: gate 6 of 12" and offer(other) is none
+  other.press("escape")
+  expect desk(other)[0] == "Stand clear of the chutes!"
 }
 
 test "on a sideways phone, the desk's five buttons and its warning fit the first screen" {

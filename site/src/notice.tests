@@ -2,7 +2,7 @@ import json
 import test_tabs { BrowserTab, css, open_blank_tab, open_tab, role, wait }
 import ./driving { arrivals, bolted_count, open_game, saved_game, scores, socket }
 import ./rules/gate { Gate }
-import ./rules/samples { game_of, staircase }
+import ./rules/samples { game_of, long_game, staircase }
 
 with test_tabs
 
@@ -50,6 +50,15 @@ test "the notice goes for good when it's dismissed, a gate is bolted on or a gam
   expect not has_notice(tab)
   tab.press("ctrl+z")
   expect not has_notice(tab) and tab.stored(:local, "sitting.unread") == "junk"
+}
+
+test "a better gate counts as one that's bolted on" {
+  tab = open_on_save("junk")
+  tab.store(:local, "sitting", save_with(long_game(12).machine.gates))
+  for control in ["Skip to the result", "Show me"] { tab.click(control) }
+  expect has_notice(tab)
+  tab.click("Play 1 F←G instead")
+  expect not has_notice(tab)
 }
 
 test "the notice outlasts everything short of that, and the keys can play under it" {

@@ -49,3 +49,17 @@ pub fn plain_reply(deal: Row, gates: [Gate]) -> (Gate, Int)? {
 pub fn plain_keeps(deal: Row, gates: [Gate]) -> Int {
   plain_gain(deal, gates) - (plain_reply(deal, gates).map(it => it.1) else 0)
 }
+
+// Of the gates that fit after these, the one that keeps most, and then gains most.
+pub fn plain_best(deal: Row, gates: [Gate]) -> Gate {
+  var best: Gate? = none, most = (-99, -99)
+  for gate in fitting(gates) {
+    tried = gates + [gate]
+    worth = (plain_keeps(deal, tried), plain_gain(deal, tried))
+    if worth <= most { continue }
+    best = gate
+    most = worth
+  }
+
+  best else panic("no gate fits")
+}

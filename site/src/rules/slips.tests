@@ -1,4 +1,4 @@
-import ./plain { fitting, plain_gain, plain_keeps }
+import ./plain { plain_best, plain_keeps }
 import ./samples { flawless_game, long_game, random_game }
 
 test "the turning point is the loser's largest slip, and the latest of equals" {
@@ -21,15 +21,8 @@ test "each slip and its better gate match a plain model" {
   game = random_game(each(0..6), 12)
   (deal, gates) = (game.deal, game.machine.gates)
   for turn, slip in slips(game) {
-    var best = gates[turn], most = (-99, -99)
-    for gate in fitting(gates[..turn]) {
-      tried = gates[..turn] + [gate]
-      worth = (plain_keeps(deal, tried), plain_gain(deal, tried))
-      if worth <= most { continue }
-      best = gate
-      most = worth
-    }
-
-    expect slip.best.gate == best and slip.points() == most.0 - plain_keeps(deal, gates[..=turn])
+    best = plain_best(deal, gates[..turn])
+    most = plain_keeps(deal, gates[..turn] + [best])
+    expect slip.best.gate == best and slip.points() == most - plain_keeps(deal, gates[..=turn])
   }
 }
