@@ -121,6 +121,14 @@ test "the rules explain replies, slips and looking back, and list the keys for t
   expect labels[labels.size - 3..] == ["Go back a gate", "Go forward a gate", "Stop looking back"]
 }
 
+test "the rules explain the better gate's outline and its button" {
+  tab = open_game(game_of([]))
+  tab.click("Rules")
+  for words in ["the better gate is outlined", "“Play 1 F←G instead” drops it and all later"] {
+    expect tab.has_text(role(:dialog, "How to play"), words)
+  }
+}
+
 test "nothing that's clicked or typed at random breaks the page" {
   set_time_limit(120s)
   tab = open_game(game_of(each(staircase, all_but_one)), seating: against(:apprentice))

@@ -43,6 +43,11 @@ pub view Help(on.close) {
       "ledger gives the slips once the result is in. The loser’s largest, or the latest of equals, "
       "is the " <b>"turning point"</b> ", and “Show me” goes to the position before it."
     </p>
+    <p>
+      "Just before a slip, the better gate is outlined. If the slip was a person’s, a button such "
+      "as “Play 1 F←G instead” drops it and all later gates for good, and bolts on the better one. "
+      "Undo takes that gate back, but doesn’t restore the others."
+    </p>
     <h3>"Controls"</h3>
     <p>
       "Point just left or right of a hole to try a gate that faces that way, and click to bolt it "
@@ -55,7 +60,8 @@ pub view Help(on.close) {
       "machine. The same key again lets it go, and so does Escape."
     </p>
     <p>
-      "To look back, choose a line of the ledger, or “The deal”. “Back” and “Forward” step one "
+      "The ledger numbers the gates in the order of play. "
+      "To look back, choose one of its lines, or “The deal”. “Back” and “Forward” step one "
       "gate, as do Left and Right on the machine. “Return to the game” or Escape ends it, with "
       "nothing changed. At a person’s turn, “Play on from here” drops the later gates for good."
     </p>
