@@ -155,9 +155,9 @@ test "every slip's better gate is outlined, but only a person's can be played" {
   }
 }
 
-test "the gate that's outlined, named and bolted on is a plain model's best, in random games" {
+test "the gate that's outlined, named and bolted on is a plain model's best" {
   set_time_limit(120s)
-  game = random_game(each(0..2), 12)
+  game = each(random_game(0, 12), random_game(1, 12), long_game(12))
   (turn, gates) = (each(0, 5, 10, 11), game.machine.gates)
   best = plain_best(game.deal, gates[..turn])
   is_slip = plain_keeps(game.deal, gates[..turn] + [best]) > plain_keeps(game.deal, gates[..=turn])
