@@ -12,7 +12,6 @@ import ./panel/turn { Turn }
 import ./picture/picture { Picture }
 import ./state/commands
 import ./state/hand
-import ./state/hindsight
 import ./state/hints
 import ./state/review
 import ./state/session
@@ -26,7 +25,8 @@ claim never uses session.play except [hand.bolt, thinking.take_turn]
 claim never uses session.go_back_to except [session.undo, review.play_on]
 
 // The one exception to both is the button that plays a slip's better gate.
-claim never uses session.replace_from except [hindsight.play_better_gate]
+claim never uses session.replace_from except [review.play_instead]
+claim never uses review.play_instead except [LookingBack]
 
 // Nothing goes around them by writing to the saved game itself.
 claim never uses Storage.set except [

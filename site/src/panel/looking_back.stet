@@ -48,8 +48,10 @@ pub view LookingBack() {
       if review.can_play_on {
         <button on.click={review.play_on()}>"Play on from here"</button>
       }
-      if hindsight.playable_gate is some(gate) {
-        <button on.click={hindsight.play_better_gate()}>
+
+      // An opponent only ever plays its own answer, so its better gate can be seen but not played.
+      if review.can_play_on and hindsight.better_gate is some(gate) {
+        <button on.click={review.play_instead(gate)}>
           <span><span class="unbroken">"Play {gate.name()}"</span> " instead"</span>
         </button>
       }

@@ -14,14 +14,7 @@ pub live next_slip: Slip? = if review.is_on { slip_at(review.game.turn()) } else
 
 pub live better_gate: Gate? = @next_slip.map(it => it.best.gate)
 
-// An opponent only ever plays its own answer, so its better gate can be seen but not played.
-pub live playable_gate: Gate? = if review.can_play_on { @better_gate } else { none }
-
 // The slip of the gate that was played at this turn, if it's above 0.
 pub fn slip_at(turn: Int) -> Slip? {
   @found.first_where(it => it.turn == turn and it.points() > 0)
-}
-
-pub fn play_better_gate() {
-  session.replace_from(review.game.turn(), @playable_gate else return)
 }

@@ -1,5 +1,6 @@
 // Looking back at the game as it stood after an earlier gate.
-import ../rules/game { Game }
+import ../rules/game { Game, clerk_at }
+import ../rules/gate { Gate }
 import ./delivery
 import ./session { Sitting }
 
@@ -59,4 +60,19 @@ pub fn play_on() {
   }
 
   if @can_play_on { session.go_back_to(@game.turn()) }
+}
+
+// Plays on from here with this gate.
+pub fn play_instead(gate: Gate) {
+  // It keeps just the gates on show, and bolts on just the one that it's given.
+  claim before session.replace_from(turn, played) {
+    old @is_on and (old session.game).rewound_to(turn) == old @game and played == gate
+  }
+
+  // It always takes the place of a person's gate, so nobody moves for the opponent.
+  claim before session.replace_from(turn, _) {
+    turn < (old session.game).turn() and (old session.seating).opponent_as(clerk_at(turn)) is none
+  }
+
+  if @can_play_on { session.replace_from(@game.turn(), gate) }
 }
