@@ -135,8 +135,8 @@ These must always hold:
   all have landed.
 - The turn that's found for Undo is the latest that a person played, and there's none only if they
   haven't played. Going back to it keeps the deal and the earlier gates.
-- The page plays a gate in just two ways. A person's is the one that they're trying, if it fits and
-  the opponent isn't to move. The other is the opponent's answer.
+- The page plays a gate in just three ways. One is the gate that a person is trying, if it fits and
+  the opponent isn't to move. Another is the opponent's answer. The third is "Play … instead".
 - While a gate is being tried, a click can't bolt on any other. Nor can a click in one hole bolt on
   a gate in another.
 
@@ -168,12 +168,15 @@ These must always hold:
 **Looking back**
 
 - Looking back at a gate hands over the deal and just the gates up to that one, to be drawn and
-  scored. No gate is held then, and a person can't bolt one on. That each line and button asks for
-  the right gate is only tested.
+  scored. No gate is held then, and a person can't bolt one on by hand. That each line and button
+  asks for the right gate is only tested.
 - Starting it, stepping and ending it can't write to the browser's storage.
 - "Play on from here" is allowed just where the position is the game's own, a later gate exists and
-  a person is to move. It asks to go back to just the gates on show. Apart from a new game, only it
-  and Undo drop gates.
+  a person is to move. It asks to go back to just the gates on show.
+- "Play … instead" asks to keep just the gates on show, and to add just the gate that its button
+  hands over. That always takes the place of a person's gate, never the opponent's. That it's the
+  slip's better gate, and the one that's named and outlined, is only tested.
+- Apart from a new game, only those two and Undo drop gates.
 
 **The opponent**
 
@@ -202,13 +205,16 @@ page, which is experimental.
 
 - That the page knows whose turn it is, that the opponent does move and moves just once, and that it
   starts again if the game or the players change while it's thinking.
-- That the page saves the first deal and each gate that's played, and that Undo, a new game and
-  "Play on from here" save the right game and players. Reloading, two tabs at once and full storage
-  are tested too.
+- That the page saves the first deal and each gate that's played, and that Undo, a new game,
+  "Play on from here" and "Play … instead" save the right game and players. Reloading, two tabs at
+  once and full storage are tested too.
 - When looking back ends, and that the position on show stays one of the game's own. That's compared
   with a plain model, over random steps in two tabs, and checked after each event of every test.
 - That the desk and the outline get the tried gate's reply, that the switch hides them, and that the
   slips wait for the result.
+- When the better gate is outlined and offered, that its outline changes no thread, score or save,
+  and that a better twelfth gate starts the fall again.
+- That a double press of "Show me" drops no gate, on a desktop and on a phone either way up.
 - That a save that can't be read gets the notice, that nothing else does, and when the notice goes.
 - What's drawn: the threads, gates, holes, marker, outline, stars, lamps, labels, scores and bar,
   which are read back from the page, and the ledger and the desk's sentences. Cutting the upsets to
@@ -222,9 +228,9 @@ page, which is experimental.
 - When the marker and a picked-out thread go, and that the routes, scores and stars on the page stay
   as they were. These are compared with a plain model, over random mixes of keys and mouse.
 
-The upsets, replies and slips are also compared with a separate model of the machine, and the
-ratings with a plain search. A whole game is played with the sound on, but no test hears it, and
-none judges the colors. The notice is marked as an alert, but hasn't been tried with a screen
+The upsets, replies, slips and better gates are also compared with a separate model of the machine,
+and the ratings with a plain search. A whole game is played with the sound on, but no test hears it,
+and none judges the colors. The notice is marked as an alert, but hasn't been tried with a screen
 reader.
 
 ## The code
