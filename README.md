@@ -118,6 +118,10 @@ These must always hold:
 
 ## What's proved
 
+The proofs cover the rules, and what the page's commands may do. Three things are only tested, for
+every rule below: what's drawn, what ends up in the save, and which command a key, a hole or a
+button runs. So nothing here rules out a press that lands on the wrong button.
+
 **The machine**
 
 - Every invitation reaches exactly one slot.
@@ -133,21 +137,22 @@ These must always hold:
   each, and the score is never level.
 - The points that are counted as the invitations land never pass a clerk's score, and equal it once
   all have landed.
-- The turn that's found for Undo is the latest that a person played, and there's none only if they
-  haven't played. Going back to it keeps the deal and the earlier gates.
-- The page plays a gate in just three ways. One is the gate that a person is trying, if it fits and
-  the opponent isn't to move. Another is the opponent's answer. The third is "Play … instead".
-- While a gate is being tried, a click can't bolt on any other. Nor can a click in one hole bolt on
-  a gate in another.
+- The gate that Undo picks to take back is the latest that a person played, and there's none only if
+  they haven't played. Going back to before it keeps the deal and the earlier gates.
+- The page plays a gate in just three ways: a person bolts on the one that they're trying, the
+  opponent answers, or "Play … instead" replaces one.
+- A person can bolt on only a gate that fits, and never while the opponent is to move.
+- While a gate is being tried, a click on the machine can't bolt on any other. With none being
+  tried, a click may bolt one on at once, but only in the hole that was clicked.
 
 **The marker and the keys**
 
-- Until the game ends, a place that the arrows or a tap choose gets either a tried gate or the
-  marker, never both, or neither while looking back. With the marker, the game that's handed over to
-  be drawn and scored is the unchanged one. While the mouse points at a hole, there's no marker.
-- A person's gate is bolted on only if it's already in that preview, and there's no marker.
-- Of the machine's keys, only the one that bolts a gate can write to the browser's storage. A tap on
-  a hole can't, and nor can pointing at a thread's end.
+- During play, a place that the arrows or a tap choose gets either a tried gate or the marker, and
+  never both. With the marker there, the routes and scores are those of the game as it stands.
+- Moving the mouse over a hole takes the marker away.
+- While there's a marker, a person can't bolt a gate on.
+- Of the keys' commands, only bolting a gate on and Undo can write to the browser's storage. A tap
+  on a hole can't, and nor can pointing at a thread's end.
 
 **Upsets**
 
@@ -160,39 +165,39 @@ These must always hold:
 
 - Every gate but the twelfth has a best reply. It fits, no gate that fits would gain more, and ties
   go to the highest, then the leftmost, then ←. A gate keeps its gain less that reply's.
-- Each gate's slip is measured against the best gate that fitted, with ties as above. It's never
-  negative, and the better gate fitted and really keeps that much more.
-- Of the slips that it's given, the turning point is the loser's largest above 0, and the latest of
-  equals. There's none only if the loser has none.
+- Each gate's slip is measured against the best gate that fitted, with ties as under "Slips". It's
+  never negative, and the better gate fitted and really keeps that much more.
+- The turning point is the loser's largest slip above 0, and the latest of equals. There's none only
+  if the loser has none. That the page picks it from all of this game's slips is only tested.
 
 **Looking back**
 
-- Looking back at a gate hands over the deal and just the gates up to that one, to be drawn and
-  scored. No gate is held then, and a person can't bolt one on by hand. That each line and button
-  asks for the right gate is only tested.
-- Starting it, stepping and ending it can't write to the browser's storage.
-- "Play on from here" is allowed just where the position is the game's own, a later gate exists and
-  a person is to move. It asks to go back to just the gates on show.
-- "Play … instead" asks to keep just the gates on show, and to add just the gate that its button
-  hands over. That always takes the place of a person's gate, never the opponent's. That it's the
-  slip's better gate, and the one that's named and outlined, is only tested.
-- Apart from a new game, only those two and Undo drop gates.
+- Looking back at a gate gives the game as it stood: the same deal, and just the gates up to that
+  one.
+- Meanwhile a person can't bolt a gate on, and the arrows or a tap can't try one. That the mouse
+  can't try one is only tested.
+- Looking back, stepping and returning to the game can't write to the browser's storage.
+- "Play on from here" is allowed just where a later gate exists and a person is to move. It goes
+  back to just the gates on show.
+- "Play … instead" goes back to just the gates on show, and adds one in place of a person's gate,
+  never the opponent's. That it's the better gate, which is named and outlined, is only tested.
+- Only those two and Undo take a game back to an earlier turn. When a new game replaces it is only
+  tested.
 
 **The opponent**
 
 - It scores a placement by where the whole machine then delivers: its rating is exactly the lead
   that it can be sure of at the end of its lookahead, whatever the other clerk does.
-- Its answer is rated as well as any gate that fits. Of those, it has the best lead right now. So it
-  never throws away a lead that it could be sure of at the end of its lookahead.
+- Its answer is rated as well as any gate that fits. Of those, it has the best lead right now. So
+  it never throws away a lead that's sure at the end of its lookahead, but it may lose one later.
 - The three opponents look one, two and four gates ahead. Working out an answer always ends, and
   can't panic unless the stack runs out.
 - Any gate that the page plays for the opponent is its answer to the position at the start of that
   turn. That depends on nothing else, so Undo can't be used to fish for another.
 
-The proofs stop at the values that the rules give the page, and say nothing of what's drawn or
-stored. Apart from the opponent's answer and the row that reaches the slots, they're about calls
-that return. Those about the marker, looking back and what the page plays rely on Stet's model of a
-page, which is experimental.
+The proofs don't rule out a crash or a hang, except in working out the opponent's answer and where
+the invitations land. Those about the marker, looking back and what the page plays rely on Stet's
+model of a page, which is experimental.
 
 ## What's checked as it runs
 
