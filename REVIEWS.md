@@ -60,3 +60,57 @@ The *long game* is the one in TICKET.md, between friends.
   notice.
 
 I didn't try a real phone, a screen reader, the sound or another browser.
+
+## 2027-01-08, second review, of 96f8d89
+
+I drove the built page in headless Chromium, and looked where the first review didn't: the sound,
+the opponents, the keys' focus, the dialogs, other screens and the browser's settings. I found one
+small bug, and no wrong route, score or hint. The code is the same as at the first review, so its
+two bugs are still open.
+
+### Bugs
+
+**1. A fall's eight chimes can sound all at once, in the next game, five times as loud as a gate.**
+
+- *Input.* With the sound on, open the page afresh on the finished long game. Before any click, and
+  before the first invitation lands, press Shift or Escape. Just letting go of Alt, Ctrl or Enter
+  does it too, as a person might on switching to the page. Let the fall end, press "Play again",
+  and click any hole.
+- *Right answer.* The gate's clank alone, as happens when no key was pressed. A chime belongs to an
+  invitation's landing, and nothing is landing.
+- *What it did.* The fall was silent. Then all eight chimes played together with the new game's
+  first clank, for each of those five keys. The output peaked at 0.93 of full scale, against 0.18
+  without the key. I measured this in the page's audio, and didn't listen to it.
+
+### For the owner to decide
+
+- **Two presses of Enter on "New game" replace the game for good.** With eight gates played, presses
+  0.1, 0.2 or 0.4 s apart left a new deal and no gates. So does N and then Enter on the machine,
+  where N is next to Space and Enter usually bolts a gate on. The dialog doesn't say that a game
+  will be lost. Holding Enter down is safe.
+- **Clearing the browser's data for the site swaps an open game at once, and says nothing.** Eight
+  gates between friends became an empty machine against Pip. That deal isn't saved until a gate is
+  played, so a reload dealt again. README.md has an open page go on when its save is damaged, but
+  doesn't cover one that's removed.
+- **A screen reader isn't given an upset's numbers.** In Chromium's accessibility tree, the button's
+  name is just "Try 2 G→H", without the gain or what it keeps. The ledger's names have their gains.
+- **High contrast (forced colors) hides the bar and each clerk's remaining gates.** In its light
+  theme, "Sound" is also cream on white while it's on, and the chosen ledger line is barely legible.
+- **At 640 by 280,** a sideways phone less its browser's bars, the last 5 pixels of "Bolt it on" are
+  off the first screen. It and the machine fit at 667 by 331, 712 by 327, 780 by 280 and 802 by 293.
+
+### Tried, and found right
+
+- Twelve whole games by mouse, against each opponent as each clerk, compared with my own model: 72
+  answers, 72 lists of upsets, 360 previews with their replies and lit gates, and each result.
+- Old Brass's time: at most 2.4 s a gate, or 4.8 s with the processor slowed 6 times.
+- Every position of six finished games, at twelve touch and eight mouse sizes from 320 to 1920 wide.
+  No button's text overflows, and Back and Forward stay put. Unscrolled, no button that drops gates
+  takes the place of either, or of "Show me".
+- A tap outside a dialog, over Undo, "Play again" or "Play on from here", only closes the dialog.
+- Enter and Space again and again on the looking-back buttons, and Escape once they're disabled.
+  Ctrl+Shift+Z and Ctrl+Y don't undo, and Ctrl+Z does with Caps Lock or a Russian layout.
+- The sounds of a gate, a fall and a skip, and silence for Undo, looking back and the sound off.
+- Blocked storage, where the game plays and warns that it isn't saved, and damaged settings.
+
+I didn't try a real phone, a real screen reader or another browser.
