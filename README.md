@@ -15,11 +15,6 @@ slots in the same way, it shows only one that changes the most comparisons.
 
 It's written in Stet, whose pages are experimental. It has only been tried in Chromium.
 
-## Open question
-
-Should a person be able to play the better gate for an *opponent's* slip? For now that gate is named
-and outlined, but has no button, since an opponent only ever plays its own answer to a position.
-
 ## Playing
 
 - **Mouse:** point just left or right of a hole to try a gate that faces that way, and click to bolt
@@ -71,6 +66,7 @@ color, whatever the Upsets switch says. Enter on the machine and a click on the 
 - If the slip was a person's, the desk has a button such as "Play 1 F←G instead". One press drops
   the slip and all later gates for good, bolts on the better gate and ends the looking back. It
   keeps the deal and the players, and is saved.
+- An opponent's slip has its better gate named and outlined, but no button.
 - Play goes on from there. After a twelfth gate the invitations fall again, with a new result and
   new slips.
 - Undo takes that gate back like any other, and doesn't restore those that were dropped.
@@ -112,6 +108,7 @@ These must always hold:
 - Looking back shows the game exactly as it stood, and never changes it or its save. Only two
   buttons do. "Play on from here" leaves just the gates on show. "Play … instead" keeps every gate
   on show, and bolts on just the gate that it names, which is the one that's outlined.
+- A person never plays the better gate for an opponent's slip.
 - The better gate's outline hides no number, and changes no thread, score or save.
 - A double press of "Show me" never drops a gate.
 - A slip is never negative, and the better gate that's named really keeps that much more.
