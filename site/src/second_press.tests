@@ -1,0 +1,67 @@
+// Choosing a ledger line can scroll the page, and leave another button where the line was.
+import test_tabs { BrowserTab, css, wait }
+import ./driving { arrivals, desk, open_game, saved_game, scores }
+import ./rules/samples { long_game }
+
+with test_tabs
+
+// A point of the screen, whatever scrolls under it.
+data Spot { x: F64, y: F64 }
+
+fn middle_of(tab: BrowserTab, target: Str) -> Spot {
+  box = tab.bounding_box(target)
+  Spot { x: box.x + box.width / 2.0, y: box.y + box.height / 2.0 }
+}
+
+fn tap_at(tab: BrowserTab, spot: Spot) {
+  page = tab.bounding_box(css("html"))
+  tab.finger_down(css("html"), spot.x - page.x, spot.y - page.y)
+  tab.finger_up()
+}
+
+fn line_number(number: Int, gates: Int) -> Text {
+  css(".ledger li:nth-child({gates - number + 1}) button")
+}
+
+fn open_at_foot(gates: Int, width: Int, height: Int) -> BrowserTab {
+  tab = open_game(long_game(gates), has_touch: true)
+  tab.set_frame_rate(5)
+  tab.resize(width, height)
+  if gates == 12 { tab.tap("Skip to the result") }
+  tab.scroll_by(css("#machine"), 0, 2000)
+  wait(1s)
+  tab
+}
+
+test "a second tap on line 5 leaves the page looking back, and the game whole" {
+  set_time_limit(120s)
+  tab = open_at_foot(12, 390, 664)
+  spot = middle_of(tab, line_number(5, 12))
+  tap_at(tab, spot)
+  wait(each(200ms, 600ms, 900ms))
+  tap_at(tab, spot)
+  expect saved_game(tab) == long_game(12) and desk(tab)[0] == "Looking back: gate 5 of 12"
+  expect arrivals(tab) == "41783652" and scores(tab) == ["22", "19"]
+  tab.reload()
+  expect saved_game(tab) == long_game(12)
+}
+
+test "nor does it drop gates on a taller phone, or in an unfinished game" {
+  set_time_limit(120s)
+  (gates, height, number) = each((12, 844, 9), (8, 664, 5), (8, 664, 6))
+  tab = open_at_foot(gates, 390, height)
+  spot = middle_of(tab, line_number(number, gates))
+  tap_at(tab, spot)
+  wait(600ms)
+  tap_at(tab, spot)
+  expect saved_game(tab) == long_game(gates)
+}
+
+test "two seconds later, one tap plays on from there" {
+  tab = open_at_foot(12, 390, 664)
+  tap_at(tab, middle_of(tab, line_number(5, 12)))
+  wait(2s)
+  tab.tap("Play on from here")
+  expect saved_game(tab) == long_game(5) and scores(tab) == ["22", "19"]
+  expect desk(tab)[0] == "Azure’s turn"
+}
