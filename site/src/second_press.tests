@@ -1,4 +1,5 @@
 // Choosing a ledger line can scroll the page, and leave another button where the line was.
+import random
 import test_tabs { BrowserTab, css, wait }
 import ./driving { arrivals, desk, open_game, saved_game, scores }
 import ./rules/samples { long_game }
@@ -17,6 +18,13 @@ fn tap_at(tab: BrowserTab, spot: Spot) {
   page = tab.bounding_box(css("html"))
   tab.finger_down(css("html"), spot.x - page.x, spot.y - page.y)
   tab.finger_up()
+}
+
+fn click_at(tab: BrowserTab, spot: Spot) {
+  page = tab.bounding_box(css("html"))
+  tab.point_at(css("html"), spot.x - page.x, spot.y - page.y)
+  tab.pointer_down()
+  tab.pointer_up()
 }
 
 fn line_number(number: Int, gates: Int) -> Text {
@@ -64,4 +72,44 @@ test "two seconds later, one tap plays on from there" {
   tab.tap("Play on from here")
   expect saved_game(tab) == long_game(5) and scores(tab) == ["22", "19"]
   expect desk(tab)[0] == "Azure’s turn"
+}
+
+test "no second press on a line's spot changes the game, at any screen, scroll or pace" {
+  set_time_limit(120s)
+  (width, height, gates, has_touch) = each(
+    (320, 568, 12, true),
+    (390, 664, 8, true),
+    (390, 844, 12, true),
+    (412, 732, 9, false),
+    (700, 900, 12, false),
+    (844, 390, 12, true),
+    (1280, 800, 8, false),
+  )
+  var rng = random.new(width + height)
+  tab = open_game(long_game(gates), has_touch: has_touch)
+  tab.set_frame_rate(5)
+  tab.resize(width, height)
+  if gates == 12 { tab.click("Skip to the result") }
+  for _ in 0..12 {
+    tab.scroll_by(css("html"), 0, 2000)
+    tab.scroll_by(css("html"), 0, -F64(rng.below(2) * rng.below(120)))
+    wait(1s)
+    in_sight = tab.bounding_boxes(css(".ledger button"))
+      .filter(it => it.y >= 0.0 and it.y + it.height <= F64(height - 20))
+    line = rng.choice(in_sight) else panic("no line is in sight")
+    first = Spot {
+      x: line.x + line.width * (0.1 + 0.8 * rng.float()),
+      y: line.y + line.height / 2.0,
+    }
+
+    // No finger comes down on quite the same pixel.
+    second = Spot { x: first.x + F64(rng.below(21) - 10), y: first.y + F64(rng.below(21) - 10) }
+    for (spot, pause) in [(first, Duration.from_ms(400 + rng.below(550))), (second, 1s)] {
+      if has_touch { tap_at(tab, spot) } else { click_at(tab, spot) }
+      wait(pause)
+      expect saved_game(tab) == long_game(gates) and desk(tab)[0].starts_with("Looking back")
+    }
+
+    tab.press("escape")
+  }
 }
