@@ -52,6 +52,9 @@ there are no upsets, lamps or marker. Threads can still be followed.
   game, the fall waits until the looking back ends.
 - Where a person is to move and later gates exist, "Play on from here" drops those gates for good.
   It keeps the deal and the players, and is saved.
+- Choosing a line can scroll a button to where the line was. So for one second, a tap or click that
+  begins within 24 pixels of that spot does nothing on "Play on from here", "Play … instead",
+  "Return to the game" or Undo. Elsewhere, later or by the keys, each takes one press.
 
 **Slips.** A gate's *slip* is how much less it kept than the best gate that fitted. Of gates that
 keep as much, the best is the one that gains most, and then as for replies. Once the fall is over or
@@ -110,7 +113,8 @@ These must always hold:
   on show, and bolts on just the gate that it names, which is the one that's outlined.
 - A person never plays the better gate for an opponent's slip.
 - The better gate's outline hides no number, and changes no thread, score or save.
-- A double press of "Show me" never drops a gate.
+- A double press of "Show me" never drops a gate, and nor does a second press on a ledger line's
+  spot within a second.
 - A slip is never negative, and the better gate that's named really keeps that much more.
 
 ## What's proved
@@ -178,6 +182,8 @@ button runs. So nothing here rules out a press that lands on the wrong button.
   back to just the gates on show.
 - "Play … instead" goes back to just the gates on show, and adds one in place of a person's gate,
   never the opponent's. That it's the better gate, which is named and outlined, is only tested.
+- Neither button drops a gate for a press that the page has judged to repeat the choice of a line.
+  The judging is only tested.
 - Only those two and Undo take a game back to an earlier turn. When a new game replaces it is only
   tested.
 
@@ -217,6 +223,8 @@ model of a page, which is experimental.
 - When the better gate is outlined and offered, that its outline changes no thread, score or save,
   and that a better twelfth gate starts the fall again.
 - That a double press of "Show me" drops no gate, on a desktop and on a phone either way up.
+- Which presses repeat the choice of a ledger line, and that they drop no gate. That's tried at
+  random spots, paces and scrolls, on seven screens.
 - That a save that can't be read gets the notice, that nothing else does, and when the notice goes.
 - What's drawn: the threads, gates, holes, marker, outline, stars, lamps, labels, scores and bar,
   which are read back from the page, and the ledger and the desk's sentences. Cutting the upsets to
@@ -240,7 +248,7 @@ reader.
 | In site/src | What it has |
 |-|-|
 | rules/ | The game, with its claims, and no vars or views |
-| state/ | The saved game, the gate in hand, the followed thread, looking back, the slips, the opponent's turn, the ending's clock and the sound |
+| state/ | The saved game, the gate in hand, the followed thread, looking back, stray presses, the slips, the opponent's turn, the ending's clock and the sound |
 | picture/ | The machine, in SVG |
 | panel/, dialogs/ | The HTML around it |
 

@@ -10,6 +10,7 @@ import ./panel/scoreboard { Scoreboard }
 import ./panel/toolbar { Toolbar }
 import ./panel/turn { Turn }
 import ./picture/picture { Picture }
+import ./state/aim
 import ./state/commands
 import ./state/hand
 import ./state/hints
@@ -23,6 +24,7 @@ claim never uses session.play except [hand.bolt, thinking.take_turn]
 
 // Gates are only ever dropped by Undo and by "Play on from here".
 claim never uses session.go_back_to except [session.undo, review.play_on]
+claim never uses review.play_on except [LookingBack]
 
 // The one exception to both is the button that plays a slip's better gate.
 claim never uses session.replace_from except [review.play_instead]
@@ -44,6 +46,7 @@ view Page() {
 
   <main
     class="dark"
+    on.pointerdown={aim.note_press(event)}
     on.pointerup={sound.wake()}
     on.keyup={sound.wake()}
     on.keydown={if @listener.press(event, commands.anywhere_now) is some(id) { commands.run(id) }}

@@ -14,9 +14,13 @@ fn middle_of(tab: BrowserTab, target: Str) -> Spot {
   Spot { x: box.x + box.width / 2.0, y: box.y + box.height / 2.0 }
 }
 
-fn tap_at(tab: BrowserTab, spot: Spot) {
+fn put_finger_on(tab: BrowserTab, spot: Spot) {
   page = tab.bounding_box(css("html"))
   tab.finger_down(css("html"), spot.x - page.x, spot.y - page.y)
+}
+
+fn tap_at(tab: BrowserTab, spot: Spot) {
+  put_finger_on(tab, spot)
   tab.finger_up()
 }
 
@@ -72,6 +76,48 @@ test "two seconds later, one tap plays on from there" {
   tab.tap("Play on from here")
   expect saved_game(tab) == long_game(5) and scores(tab) == ["22", "19"]
   expect desk(tab)[0] == "Azure’s turn"
+}
+
+// Chooses line 6, and gives a spot of it that the button with this label is now on.
+fn choose_over(tab: BrowserTab, label: Str) -> Spot {
+  tab.click(line_number(6, 12))
+  spot = middle_of(tab, label)
+  tab.press("escape")
+  tab.scroll_by(css("html"), 0, 2000)
+  wait(1s)
+  tab.scroll_by(css("html"), 0, middle_of(tab, line_number(6, 12)).y - spot.y)
+  wait(1s)
+  tap_at(tab, spot)
+  expect middle_of(tab, label) == spot
+  spot
+}
+
+test "the better gate's button refuses a press that begins within the second, and takes the next" {
+  set_time_limit(120s)
+  tab = open_at_foot(12, 390, 664)
+  spot = choose_over(tab, "Play 1 F←G instead")
+  wait(900ms)
+  put_finger_on(tab, spot)
+  wait(200ms)
+  tab.finger_up()
+  expect saved_game(tab) == long_game(12)
+  tap_at(tab, spot)
+  expect saved_game(tab).turn() == 7
+}
+
+test "within the second, a button still takes one press somewhere else, or by a key" {
+  set_time_limit(120s)
+  tab = open_at_foot(12, 390, 664)
+  spot = choose_over(tab, "Play 1 F←G instead")
+  wait(600ms)
+  tap_at(tab, spot)
+  if each(false, true) {
+    tab.tap("Play on from here")
+    expect saved_game(tab) == long_game(6)
+  } else {
+    tab.press_in("Play 1 F←G instead", "enter")
+    expect saved_game(tab).turn() == 7
+  }
 }
 
 test "no second press on a line's spot changes the game, at any screen, scroll or pace" {

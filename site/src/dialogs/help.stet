@@ -63,7 +63,8 @@ pub view Help(on.close) {
       "The ledger numbers the gates in the order of play. "
       "To look back, choose one of its lines, or “The deal”. “Back” and “Forward” step one "
       "gate, as do Left and Right on the machine. “Return to the game” or Escape ends it, with "
-      "nothing changed. At a person’s turn, “Play on from here” drops the later gates for good."
+      "nothing changed. At a person’s turn, “Play on from here” drops the later gates for good. "
+      "For a second after you choose a line, another press on the same spot can’t drop a gate."
     </p>
     <p>
       "There’s no way back from Undo or a new game. There’s no Redo, and a new game replaces the "

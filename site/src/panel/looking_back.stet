@@ -1,5 +1,6 @@
 // The desk while a person is looking back.
 import icons { Icon }
+import ../state/aim
 import ../state/hindsight
 import ../state/review
 import ../state/session
@@ -27,6 +28,10 @@ fn warning() -> Text? {
 }
 
 pub view LookingBack() {
+  // No gate is dropped for a press that only repeats the choice of a ledger line.
+  claim before session.go_back_to(_) { aim.is_meant returned true }
+  claim before session.replace_from(_, _) { aim.is_meant returned true }
+
   <Desk
     clerk={review.game.mover()}
     headline={headline()}
@@ -44,14 +49,18 @@ pub view LookingBack() {
 
     // These stay below the row that takes the place of "Show me", since two of them drop gates.
     <div class="ways-out">
-      <button class="main" on.click={review.end()}>"Return to the game"</button>
+      <button class="main" on.click={if aim.is_meant(event) { review.end() }}>
+        "Return to the game"
+      </button>
       if review.can_play_on {
-        <button on.click={review.play_on()}>"Play on from here"</button>
+        <button on.click={if aim.is_meant(event) { review.play_on() }}>
+          "Play on from here"
+        </button>
       }
 
       // An opponent only ever plays its own answer, so its better gate can be seen but not played.
       if review.can_play_on and hindsight.better_gate is some(gate) {
-        <button on.click={review.play_instead(gate)}>
+        <button on.click={if aim.is_meant(event) { review.play_instead(gate) }}>
           <span><span class="unbroken">"Play {gate.name()}"</span> " instead"</span>
         </button>
       }

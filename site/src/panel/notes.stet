@@ -2,6 +2,7 @@
 import ../picture/example { Example }
 import ../rules/effects { Effect }
 import ../rules/replies { prospect_of }
+import ../state/aim
 import ../state/delivery
 import ../state/hand
 import ../state/hindsight
@@ -94,6 +95,7 @@ view Line(gates: Int, children: view()) {
     aria-current={review.is_on and review.game.turn() == gates}
     on.click={
       review.look_at(gates)
+      aim.note_choice(event)
 
       // On a phone, the ledger can be a screen away from the machine.
       Window.scroll_into_view("machine")

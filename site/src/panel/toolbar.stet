@@ -1,4 +1,5 @@
 import icons { Icon }
+import ../state/aim
 import ../state/commands
 import ../state/session
 import ../state/sound
@@ -10,7 +11,7 @@ pub view Toolbar() {
       icon={icons.undo_2}
       label="Undo"
       disabled={not session.can_undo}
-      on.click={commands.run(:undo)}
+      on.click={if aim.is_meant(event) { commands.run(:undo) }}
     />
     <Tool icon={icons.book_open} label="Rules" on.click={commands.run(:open(:help))}/>
     <Tool
