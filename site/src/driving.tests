@@ -6,7 +6,7 @@ import ./rules/opponent { Opponent }
 import ./rules/seating { Seating }
 import ./state/session { Sitting }
 
-const friends = Seating { person: :rose, opponent: none }
+pub const friends = Seating { person: :rose, opponent: none }
 
 pub fn against(opponent: Opponent) -> Seating { Seating { person: :rose, opponent } }
 
@@ -19,6 +19,14 @@ pub fn open_game(game: Game, seating: Seating = friends, has_touch: Bool = false
   // Sound would move every test to Chromium.
   tab.store(:local, "sound", "false")
   tab
+}
+
+// Holds down keys such as "ctrl+z" while the last of them repeats, and then lets them go.
+pub fn hold(tab: BrowserTab, chord: Str, repeats: Int) {
+  keys = chord.split_text("+")
+  for key in keys { tab.key_down(key) }
+  for _ in 0..repeats { tab.key_repeat(keys[keys.size - 1]) }
+  for key in reverse keys { tab.key_up(key) }
 }
 
 pub fn socket(name: Str) -> Text { css("[data-target='{name}']") }

@@ -1,6 +1,8 @@
+import json
 import test_tabs { BrowserTab, css, wait }
-import ./driving { open_game, saved_game, scores }
+import ./driving { against, friends, hold, open_game, saved_game, saved_sitting, scores }
 import ./rules/samples { long_game, second_deal }
+import ./state/session { Sitting }
 
 with test_tabs
 
@@ -38,4 +40,35 @@ test "with no gates there's no warning, and Enter deals at once" {
   expect warnings(tab).is_empty()
   tab.press("enter")
   expect saved_game(tab).deal != second_deal and tab.count(css("dialog")) == 0
+}
+
+type Idle = enter | space | n | shift | hold_enter | pause
+
+test "no keys that choose nothing lose a gate, even one that came while the dialog was open" (
+  keys: [Idle; 8],
+) {
+  set_time_limit(120s)
+  (seating, at_opening, gates) = each(
+    (friends, 1, 1),
+    (friends, 12, 12),
+    (against(:senior), 8, 8),
+    (friends, 0, 1),
+    (against(:apprentice), 0, 2),
+    (friends, 5, 2),
+  )
+  tab = open_game(long_game(at_opening), seating: seating)
+  tab.set_frame_rate(2)
+  tab.press_in("New game", "enter")
+  sitting = Sitting { game: long_game(gates), seating }
+  tab.store(:local, "sitting", json.encode(sitting))
+  for key in keys {
+    match key {
+      :hold_enter => hold(tab, "enter", repeats: 3)
+      :pause => wait(2s)
+      else => tab.press(key.name)
+    }
+
+    expect saved_sitting(tab) == sitting
+    expect warnings(tab) == ["A new game drops {gates.with_noun("gate", "gates")} for good."]
+  }
 }
