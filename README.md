@@ -33,6 +33,11 @@ in the browser from the moment that it's dealt.
 There's no way back from Undo, a new game or "Play on from here", nor to the gates that a better
 gate replaces. There's no Redo, and a new game replaces the one in progress for good.
 
+While the game has any gate, finished or not, "New game" says how many it would drop, as in "A new
+game drops 8 gates for good." Enter and Space then start no game until the person has chosen
+something in the dialog or moved the focus there. With no gates, Enter deals at once. "Play again"
+never asks.
+
 **Replies.** A gate's *best reply* is the gate that would then fit and gain the other clerk most.
 Ties go to the highest on the machine, then the leftmost, then ←. A gate *keeps* its gain less its
 best reply's gain. The twelfth has no reply, and keeps its whole gain. While a gate is tried, the
@@ -114,7 +119,7 @@ These must always hold:
 - A person never plays the better gate for an opponent's slip.
 - The better gate's outline hides no number, and changes no thread, score or save.
 - A double press of "Show me" never drops a gate, and nor does a second press on a ledger line's
-  spot within a second.
+  spot within a second, or Enter again on opening "New game".
 - A slip is never negative, and the better gate that's named really keeps that much more.
 
 ## What's proved
@@ -225,6 +230,7 @@ model of a page, which is experimental.
 - That a double press of "Show me" drops no gate, on a desktop and on a phone either way up.
 - Which presses repeat the choice of a ledger line, and that they drop no gate. That's tried at
   random spots, paces and scrolls, on seven screens.
+- That "New game" counts the gates, and that keys which choose nothing there never start a game.
 - That a save that can't be read gets the notice, that nothing else does, and when the notice goes.
 - What's drawn: the threads, gates, holes, marker, outline, stars, lamps, labels, scores and bar,
   which are read back from the page, and the ledger and the desk's sentences. Cutting the upsets to

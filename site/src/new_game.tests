@@ -1,7 +1,9 @@
 import json
+import random
 import test_tabs { BrowserTab, css, wait }
 import ./driving { against, friends, hold, open_game, saved_game, saved_sitting, scores }
 import ./rules/samples { long_game, second_deal }
+import ./rules/seating { Seating }
 import ./state/session { Sitting }
 
 with test_tabs
@@ -42,11 +44,27 @@ test "with no gates there's no warning, and Enter deals at once" {
   expect saved_game(tab).deal != second_deal and tab.count(css("dialog")) == 0
 }
 
+test "once a person has chosen something, Enter deals" {
+  tab = open_game(long_game(8))
+  for control in ["New game", "Mrs. Quill"] { tab.click(control) }
+  tab.press("enter")
+  expect saved_game(tab).turn() == 0 and saved_sitting(tab).seating == against(:senior)
+}
+
+test "the opponent's first gate brings the warning, but doesn't take a focus that's been moved" {
+  tab = open_game(long_game(0), seating: Seating { person: :azure, opponent: :apprentice })
+  tab.click("New game")
+  has_moved = each(false, true)
+  if has_moved { tab.press("tab") }
+  wait(3s)
+  expect warnings(tab) == ["A new game drops 1 gate for good."]
+  tab.press("enter")
+  expect saved_game(tab).turn() == if has_moved { 0 } else { 1 }
+}
+
 type Idle = enter | space | n | shift | hold_enter | pause
 
-test "no keys that choose nothing lose a gate, even one that came while the dialog was open" (
-  keys: [Idle; 8],
-) {
+test "no keys that choose nothing lose a gate, even one that came while the dialog was open" {
   set_time_limit(120s)
   (seating, at_opening, gates) = each(
     (friends, 1, 1),
@@ -61,7 +79,9 @@ test "no keys that choose nothing lose a gate, even one that came while the dial
   tab.press_in("New game", "enter")
   sitting = Sitting { game: long_game(gates), seating }
   tab.store(:local, "sitting", json.encode(sitting))
-  for key in keys {
+  var rng = random.new(gates + at_opening + each(0, 100))
+  for _ in 0..12 {
+    key = Idle.all[rng.below(Idle.all.size)]
     match key {
       :hold_enter => hold(tab, "enter", repeats: 3)
       :pause => wait(2s)

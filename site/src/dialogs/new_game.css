@@ -1,3 +1,4 @@
+.caution { outline: none; color: var(--foreground); font-weight: 600; }
 fieldset { display: grid; gap: 0.3rem; }
 fieldset:disabled { opacity: 0.45; }
 

@@ -11,6 +11,8 @@ table advantage(clerk: Clerk) -> Str {
 
 pub view NewGame(on.close) {
   var seating = session.seating
+  var has_acted = false
+  live gates = session.game.turn()
 
   <dialog.Dialog aria-label="New game" on.close={on.close()}>
     <form
@@ -18,8 +20,18 @@ pub view NewGame(on.close) {
         session.deal_again(@seating)
         on.close()
       }
+      on.click={@has_acted = true}
+      on.keydown={if event.key == "Tab" { @has_acted = true }}
     >
       <h2>"New game"</h2>
+
+      // Enter on a choice starts the game, so the focus waits here until the person moves it. The
+      // first gate can come while the dialog is open, from the opponent or another tab.
+      if @gates > 0 {
+        <p class="caution" tabindex="-1" autofocus={not @has_acted}>
+          "A new game drops {@gates.with_noun("gate", "gates")} for good."
+        </p>
+      }
       <fieldset>
         <legend>"Who’s the other clerk?"</legend>
         for opponent in Opponent.all {
