@@ -1,0 +1,34 @@
+import test_tabs { css, wait }
+import ./driving { against, desk, hold, open_game, saved_game, scores }
+import ./rules/samples { game_of, gates_named, long_game, second_deal }
+
+with test_tabs
+
+test "holding the Undo keys takes back one gate, and the next press takes back another" {
+  keys = each("ctrl+z", "meta+z")
+  tab = open_game(long_game(12))
+  hold(tab, keys, repeats: 30)
+  expect saved_game(tab) == long_game(11) and scores(tab) == ["19", "22"]
+  expect desk(tab)[0] == "Azure’s turn"
+  tab.press(keys)
+  expect saved_game(tab) == long_game(10) and scores(tab) == ["16", "25"]
+  expect desk(tab)[0] == "Rose’s turn"
+}
+
+test "against an opponent, holding them goes back one of a person's turns" {
+  gates = gates_named("1 F←G, 1 C←D, 2 C→D, 3 C←D, 6 C→D, 4 B←C, 4 D→E, 5 D←E, 5 B→C, 2 F→G")
+  last_round = gates_named("4 F←G, 3 G←H")
+  tab = open_game(game_of(gates + last_round, dealt: second_deal), seating: against(:senior))
+  hold(tab, "ctrl+z", repeats: 30)
+  wait(2s)
+  expect saved_game(tab) == game_of(gates, dealt: second_deal)
+  expect scores(tab) == ["21", "20"] and desk(tab)[0] == "Your turn"
+}
+
+test "a held arrow still steps all the way back to the deal" {
+  tab = open_game(long_game(12))
+  tab.click(css(".ledger li:first-child button"))
+  tab.focus(css("#machine"))
+  hold(tab, "left", repeats: 30)
+  expect desk(tab)[0] == "Looking back: the deal" and saved_game(tab) == long_game(12)
+}
