@@ -1,6 +1,7 @@
 import test_tabs { css, wait }
-import ./driving { against, desk, hold, open_game, saved_game, scores }
+import ./driving { against, desk, friends, hold, line, open_game, saved_game, scores }
 import ./rules/samples { game_of, gates_named, long_game, second_deal }
+import ./state/commands
 
 with test_tabs
 
@@ -27,8 +28,36 @@ test "against an opponent, holding them goes back one of a person's turns" {
 
 test "a held arrow still steps all the way back to the deal" {
   tab = open_game(long_game(12))
-  tab.click(css(".ledger li:first-child button"))
+  tab.click(line("4 F→G"))
   tab.focus(css("#machine"))
   hold(tab, "left", repeats: 30)
   expect desk(tab)[0] == "Looking back: the deal" and saved_game(tab) == long_game(12)
+}
+
+test "held down, any of the page's keys leaves the save that one press does" {
+  set_time_limit(120s)
+  (focused, is_looking_back) =
+    each((css("#machine"), false), (css("#machine"), true), ("Undo", false))
+  seating = each(friends, against(:apprentice))
+  tab = open_game(long_game(8), seating: seating)
+  tab.click("Search for upsets")
+  saved = tab.stored(:local, "sitting")
+  for command in commands.anywhere + commands.on_machine {
+    keys = command.keys.replace("mod", "ctrl")
+    saves = [0, 3].map(repeats => {
+      tab.store(:local, "sitting", saved)
+      if is_looking_back { tab.press_in(line("2 B→C"), "enter") }
+      tab.focus(focused)
+      hold(tab, keys, repeats: repeats)
+      tab.press("escape")
+      saved_game(tab)
+    })
+
+    expect saves[1] == saves[0]
+    if command.id is :undo {
+      tab.store(:local, "sitting", saved)
+      tab.click("Undo")
+      expect saves[1] == saved_game(tab)
+    }
+  }
 }
