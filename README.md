@@ -23,7 +23,7 @@ It's written in Stet, whose pages are experimental. It has only been tried in Ch
 - **Touch:** tap a hole to try a gate, tap again to flip it, and press "Bolt it on".
 - **Keys:** Tab to the machine. The arrows move a gate, Space flips it, Enter bolts it on and Escape
   puts it down. The keys 1 to 8 follow that invitation's thread. Tab on to the ledger, and Enter
-  chooses a line.
+  chooses a line. Ctrl+Z or Cmd+Z is one Undo, however long it's held. A held arrow repeats.
 
 "New game" offers a friend on the same screen, or one of three opponents, who look one, two or four
 gates ahead. An opponent always answers the same position in the same way. Azure has the last gate,
@@ -120,6 +120,7 @@ These must always hold:
 - The better gate's outline hides no number, and changes no thread, score or save.
 - A double press of "Show me" never drops a gate, and nor does a second press on a ledger line's
   spot within a second, or Enter again on opening "New game".
+- One press of the Undo keys takes back just what one click on Undo does.
 - A slip is never negative, and the better gate that's named really keeps that much more.
 
 ## What's proved
@@ -159,6 +160,8 @@ button runs. So nothing here rules out a press that lands on the wrong button.
 - While there's a marker, a person can't bolt a gate on.
 - Of the keys' commands, only bolting a gate on and Undo can write to the browser's storage. A tap
   on a hole can't, and nor can pointing at a thread's end.
+- A command that's run for a held key's repeat never takes a gate back. That the page passes on
+  which keys are repeats is only tested.
 
 **Upsets**
 

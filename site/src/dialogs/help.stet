@@ -69,7 +69,8 @@ pub view Help(on.close) {
     <p>
       "There’s no way back from Undo or a new game. There’s no Redo, and a new game replaces the "
       "one in progress for good. “New game” says how many gates that drops, and if there are any, "
-      "Enter does nothing there until you choose something or move the focus."
+      "Enter does nothing there until you choose something or move the focus. One press of the "
+      "Undo keys is one Undo, however long it’s held."
     </p>
     <details>
       <summary>"Keys"</summary>

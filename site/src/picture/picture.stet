@@ -42,9 +42,7 @@ pub view Picture() {
 
   fn press(key: KeyEvent) {
     action = @listener.press(key, commands.on_machine_now) else return
-
-    // A number key that's held down would pick its thread out and let it go, over and over.
-    if not (key.repeat and action is :follow(_)) { commands.run(action) }
+    commands.run_by_key(action, key)
   }
 
   <svg

@@ -60,6 +60,14 @@ fn follow_command(number: Invitation) -> Command<Action> {
   Command { id: :follow(number), label: "Follow the {number}’s thread", keys: "{number}" }
 }
 
+pub fn run_by_key(action: Action, key: KeyEvent) {
+  // However long it's held, a key takes back no more than it did when it went down.
+  claim if key.repeat { session.go_back_to never called }
+
+  // Held down, Undo would erase the game, and a number would make its thread flicker.
+  if not (key.repeat and action is :undo | :follow(_)) { run(action) }
+}
+
 pub fn run(action: Action) {
   // Only Enter and Undo can touch the saved game.
   claim never uses Storage.set except [hand.bolt, session.undo]
