@@ -1,5 +1,5 @@
 import test_tabs { BrowserTab, css }
-import ./driving { open_game, saved_game, socket }
+import ./driving { against, open_game, saved_game, socket }
 import ./rules/samples { long_game }
 
 with test_tabs
@@ -24,4 +24,25 @@ test "a gate can be tried and bolted on without scrolling, on the smallest sidew
   expect_on_first_screen(tab, width, height)
   tab.tap("Bolt it on")
   expect saved_game(tab).turn() == 9
+}
+
+// These are on both sides of each size at which the styles change.
+const widths = [568, 600, 639, 640, 667, 740, 895, 896, 1024, 1200]
+const heights = [280, 284, 300, 319, 320, 360, 430, 511, 512, 540]
+
+test "it all fits any sideways phone that's at least 568 by 320 or 640 by 280" {
+  set_time_limit(120s)
+  tab = open_game(long_game(8), seating: against(:senior), has_touch: true)
+  tab.tap(socket("1 D←E"))
+  for height in heights {
+    for width in widths {
+      is_phone = height < 512 or 9 * width >= 16 * height
+      if not is_phone or (width < 640 and height < 320) { continue }
+      tab.resize(width, height)
+      expect_on_first_screen(tab, width, height)
+
+      // The machine doesn't get there by being too small to play on.
+      expect tab.bounding_box(css("#machine")).height >= 240.0
+    }
+  }
 }
