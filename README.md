@@ -82,9 +82,10 @@ color, whatever the Upsets switch says. Enter on the machine and a click on the 
 **The bar** under the scores has 41 parts, with Rose's from the left and Azure's from the right. In
 the fall it starts empty, and fills as the points land.
 
-**Small screens.** Nothing overlaps on a screen 320 wide. On a sideways phone, the whole machine,
-both scores and "Bolt it on" fit the first screen. At 844 by 390, so do all the desk's buttons while
-looking back, and its warning of how many gates will be dropped.
+**Small screens.** Nothing overlaps on a screen 320 wide. On a sideways phone that's at least 568 by
+320, or at least 640 by 280, the whole machine, both scores and "Bolt it on" fit the first screen.
+On the lowest of those, the notice of a lost game takes the title's place. At 844 by 390, all the
+desk's buttons fit while looking back, and so does its warning of how many gates will be dropped.
 
 **The marker.** Where the arrows or a tap have chosen a place and no gate can be tried there, a
 marker shows the place. That's on a gate, beside one at the same height, or anywhere while the
@@ -232,7 +233,7 @@ model of a page, which is experimental.
   and that a better twelfth gate starts the fall again.
 - That a double press of "Show me" drops no gate, on a desktop and on a phone either way up.
 - Which presses repeat the choice of a ledger line, and that they drop no gate. That's tried at
-  random spots, paces and scrolls, on seven screens.
+  random spots, paces and scrolls, on eight screens.
 - That "New game" counts the gates, and that keys which choose nothing there never start a game.
 - That a save that can't be read gets the notice, that nothing else does, and when the notice goes.
 - What's drawn: the threads, gates, holes, marker, outline, stars, lamps, labels, scores and bar,

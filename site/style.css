@@ -60,8 +60,11 @@ h1 em { font-size: 0.7em; font-weight: 400; }
   .stage { position: relative; top: 0; }
 }
 
-/* On a sideways phone, the machine is as tall as the screen, and the rest scrolls beside it. */
-@media (height < 32rem) and (width >= 40rem) {
+/* On a sideways phone, the machine is as tall as there's room for, and the rest scrolls beside it.
+   A taller phone is told from a small window by its touch screen. */
+@media (height < 32rem) and (width >= 35.5rem),
+  (pointer: coarse) and (orientation: landscape) and (width >= 35.5rem)
+    and ((width < 56rem) or (height < 36rem)) {
   main {
     grid-template:
       "stage header" auto
@@ -77,6 +80,15 @@ h1 em { font-size: 0.7em; font-weight: 400; }
 
   h1 { font-size: 1.6rem; }
   .stage { position: sticky; top: 0.5rem; }
+}
+
+@media (orientation: landscape) and (35.5rem <= width < 40rem) {
+  main { column-gap: 0.5rem; }
+}
+
+/* The lowest screens have room for the title or the notice of a lost game, but not both. */
+@media (height < 24rem) and (width >= 35.5rem) {
+  header:has(.notice) h1 { display: none; }
 }
 
 @media (prefers-reduced-motion: reduce) {

@@ -5,7 +5,8 @@ import ./rules/samples { long_game }
 with test_tabs
 
 fn expect_on_first_screen(tab: BrowserTab, width: Int, height: Int) {
-  parts = tab.bounding_boxes(css("#machine, h1, nav button, .score, .balance, .desk button"))
+  parts =
+    tab.bounding_boxes(css("#machine, h1, nav button, .notice, .score, .balance, .desk button"))
   for i, part in parts {
     expect part.x >= 0.0 and part.x + part.width <= F64(width)
     expect part.y >= 0.0 and part.y + part.height <= F64(height)
@@ -28,16 +29,21 @@ test "a gate can be tried and bolted on without scrolling, on the smallest sidew
 
 // These are on both sides of each size at which the styles change.
 const widths = [568, 600, 639, 640, 667, 740, 895, 896, 1024, 1200]
-const heights = [280, 284, 300, 319, 320, 360, 430, 511, 512, 540]
+const heights = [280, 300, 320, 351, 352, 383, 384, 511, 512, 575, 576]
 
 test "it all fits any sideways phone that's at least 568 by 320 or 640 by 280" {
   set_time_limit(120s)
   tab = open_game(long_game(8), seating: against(:senior), has_touch: true)
-  tab.tap(socket("1 D←E"))
+  if each(false, true) {
+    tab.store(:local, "sitting", "junk")
+    tab.reload()
+    expect tab.count(css(".notice")) == 1
+  }
+
+  tab.tap(socket("6 F←G"))
   for height in heights {
     for width in widths {
-      is_phone = height < 512 or 9 * width >= 16 * height
-      if not is_phone or (width < 640 and height < 320) { continue }
+      if width <= height or (width < 640 and height < 320) { continue }
       tab.resize(width, height)
       expect_on_first_screen(tab, width, height)
 

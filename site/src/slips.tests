@@ -100,7 +100,7 @@ test "the result, the slips and looking back fit the screen, and Forward stays u
   set_time_limit(120s)
 
   // A touch screen gets larger type.
-  (width, height) = each((320, 640), (375, 812), (640, 360), (1280, 1200))
+  (width, height) = each((320, 640), (375, 812), (568, 320), (640, 360), (1280, 1200))
   tab = open_game(long_game(12), seating: against(:senior), has_touch: width < 1280)
   tab.resize(width, height)
   tab.click("Skip to the result")

@@ -40,7 +40,7 @@ footer :global(button.main) { background: var(--wax); color: white; }
 }
 
 /* On a sideways phone the words are smaller, and the warning goes first so that it's never cut. */
-@media (height < 32rem) and (width >= 40rem) {
+@media (height < 32rem) and (width >= 35.5rem) {
   .tall { padding-top: 0.6rem; }
   .tall footer { margin-bottom: 0.25rem; }
 
