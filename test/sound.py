@@ -1,0 +1,83 @@
+#!/usr/bin/env python3
+"""Listens to the built page. A page test can't hear it, or have the browser refuse it sound."""
+import json
+import sys
+import time
+
+sys.dont_write_bytecode = True
+from support.chromium import Chromium
+
+LONG_GAME = "1 B←C, 6 D→E, 5 A→B, 2 B→C, 3 B←C, 4 B→C, 3 F←G, 1 G←H, 2 G→H, 5 C←D, 4 D→E, 4 F→G"
+GATES = LONG_GAME.split(", ")
+
+# Notes each tone, with how many invitations were drawn as landed just before it.
+LISTEN = """
+const tones = [];
+const landed = () => document.querySelectorAll(".slot.filled").length;
+const { start, stop } = OscillatorNode.prototype;
+OscillatorNode.prototype.start = function (time) {
+  this.note = { start: time, pitch: this.frequency.value, landed: landed(), is_heard: false };
+  tones.push(this.note);
+  this.onended = () => { this.note.is_heard = true; };
+  start.call(this, time);
+};
+OscillatorNode.prototype.stop = function (time) {
+  this.note.seconds = time - this.note.start;
+  stop.call(this, time);
+};
+"""
+
+
+def open_game(page, gate_count):
+    gates = [
+        {
+            "height": int(name[0]) - 1,
+            "left": "ABCDEFG".index(name[2]),
+            "mark": "left" if name[3] == "←" else "right",
+        }
+        for name in GATES[:gate_count]
+    ]
+    game = {"deal": [1, 7, 4, 3, 8, 6, 5, 2], "machine": {"gates": gates}}
+    save = json.dumps({"game": game, "seating": {"person": "rose"}})
+    page.open(f"localStorage.sitting = {json.dumps(save)}; {LISTEN}")
+
+
+def bolt(page, name):
+    page.click(f"[data-target='{name}']")
+
+
+def heard(page):
+    """Waits for silence, and gives the clanks since it was last asked, and when each chime came."""
+    page.wait_until("tones.every(it => it.is_heard)")
+    tones = page.evaluate("tones.splice(0)")
+    clanks = sum(tone["pitch"] == 147 for tone in tones)
+    return clanks, [tone["landed"] for tone in tones if tone["seconds"] > 1]
+
+
+def expect(found, wanted):
+    assert found == wanted, f"heard {found}, and not {wanted}"
+
+
+def a_silent_fall_stays_out_of_the_next_game(page, key):
+    open_game(page, 12)
+    page.press(key)
+    page.wait_until("landed() == 8")
+    page.click(".desk .main")
+    time.sleep(0.6)
+    bolt(page, GATES[0])
+    expect(heard(page), (1, []))
+
+    for name in GATES[1:]:
+        bolt(page, name)
+    page.wait_until("landed() == 8")
+    expect(heard(page), (11, list(range(8))))
+
+
+def run(test, *arguments):
+    print(test.__name__, *arguments, flush=True)
+    with Chromium() as page:
+        test(page, *arguments)
+
+
+for key in ["Shift", "Escape"]:
+    run(a_silent_fall_stays_out_of_the_next_game, key)
