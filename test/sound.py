@@ -13,10 +13,13 @@ GATES = LONG_GAME.split(", ")
 # Notes each tone, with how many invitations were drawn as landed just before it.
 LISTEN = """
 const tones = [];
+let audio;
 const landed = () => document.querySelectorAll(".slot.filled").length;
 const { start, stop } = OscillatorNode.prototype;
 OscillatorNode.prototype.start = function (time) {
   this.note = { start: time, pitch: this.frequency.value, landed: landed(), is_heard: false };
+  this.note.is_saved_up = this.context.state != "running";
+  audio = this.context;
   tones.push(this.note);
   this.onended = () => { this.note.is_heard = true; };
   start.call(this, time);
@@ -48,6 +51,7 @@ def bolt(page, name):
 
 def heard(page):
     """Waits for silence, and gives the clanks since it was last asked, and when each chime came."""
+    assert not page.evaluate("tones.some(it => it.is_saved_up)"), "a tone waits on a stopped clock"
     page.wait_until("tones.every(it => it.is_heard)")
     tones = page.evaluate("tones.splice(0)")
     clanks = sum(tone["pitch"] == 147 for tone in tones)
@@ -73,11 +77,46 @@ def a_silent_fall_stays_out_of_the_next_game(page, key):
     expect(heard(page), (11, list(range(8))))
 
 
+def the_press_that_allows_sound_gets_its_clank(page, key):
+    open_game(page, 0)
+    if key:
+        page.press(key)
+    bolt(page, GATES[0])
+    expect(heard(page), (1, []))
+
+
+def only_the_landings_after_sound_is_allowed_chime(page, key):
+    open_game(page, 12)
+    page.press(key)
+    page.wait_until("landed() >= 2")
+    page.evaluate("addEventListener('pointerup', () => { window.missed = landed(); })")
+    page.click("h1")
+    page.wait_until("landed() == 8")
+    expect(heard(page), (0, list(range(page.evaluate("missed"), 8))))
+
+
+def sound_that_the_browser_stops_is_lost_until_the_next_press(page):
+    open_game(page, 11)
+    bolt(page, GATES[11])
+    page.evaluate("audio.suspend().then(() => tones.splice(0))")
+    page.wait_until("landed() == 8")
+    expect(heard(page), (0, []))
+    page.click(".desk .main")
+    time.sleep(0.6)
+    bolt(page, GATES[0])
+    expect(heard(page), (1, []))
+
+
 def run(test, *arguments):
     print(test.__name__, *arguments, flush=True)
     with Chromium() as page:
         test(page, *arguments)
 
 
+for key in ["Control", "Alt"]:
+    run(only_the_landings_after_sound_is_allowed_chime, key)
+for key in [None, "Shift"]:
+    run(the_press_that_allows_sound_gets_its_clank, key)
+run(sound_that_the_browser_stops_is_lost_until_the_next_press)
 for key in ["Shift", "Escape"]:
     run(a_silent_fall_stays_out_of_the_next_game, key)
