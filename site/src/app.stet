@@ -49,7 +49,11 @@ view Page() {
     on.pointerdown={aim.note_press(event)}
     on.pointerup={sound.wake()}
     on.keyup={sound.wake()}
-    on.keydown={if @listener.press(event, commands.anywhere_now) is some(id) { commands.run_by_key(id, event) }}
+    on.keydown={
+      if @listener.press(event, commands.anywhere_now) is some(id) {
+        commands.run_by_key(id, event)
+      }
+    }
   >
     <header>
       <h1>"Chutes " <em>"to the"</em> " Ballroom"</h1>

@@ -215,7 +215,8 @@ test "on a sideways phone, the desk's five buttons and its warning fit the first
 
 test "a double press on any part of Show me drops no gate" {
   set_time_limit(120s)
-  (width, height, scrolled) = each((1280, 800, 0), (320, 640, 0), (320, 640, 560), (568, 320, 0), (844, 390, 0))
+  (width, height, scrolled) =
+    each((1280, 800, 0), (320, 640, 0), (320, 640, 560), (568, 320, 0), (844, 390, 0))
   tab = open_game(long_game(12), has_touch: width < 1280)
   tab.set_frame_rate(5)
   tab.resize(width, height)

@@ -128,7 +128,8 @@ test "no second press on a line's spot changes the game, at any screen, scroll o
     (390, 844, 12, true),
     (412, 732, 9, false),
     (700, 900, 12, false),
-    (568, 320, 12, true), (844, 390, 12, true),
+    (568, 320, 12, true),
+    (844, 390, 12, true),
     (1280, 800, 8, false),
   )
   var rng = random.new(width + height)
