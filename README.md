@@ -9,9 +9,9 @@ A gate that wins points and changes what the gates below it compare is an *upset
 for these on your turn and stars the best three, unless you switch that off. Of upsets that fill the
 slots in the same way, it shows only one that changes the most comparisons.
 
-    stet run --watch    # serves the page, and prints its address
-    stet prove          # proves the claims
-    stet test           # runs the tests, some of which need Chromium
+    stet run --watch       # serves the page, and prints its address
+    stet prove             # proves the claims
+    stet test --scripts    # runs the tests, some of which need Chromium and Python
 
 It's written in Stet, whose pages are experimental. It has only been tried in Chromium.
 
@@ -82,6 +82,9 @@ color, whatever the Upsets switch says. Enter on the machine and a click on the 
 **The bar** under the scores has 41 parts, with Rose's from the left and Azure's from the right. In
 the fall it starts empty, and fills as the points land.
 
+**Sound.** A gate clanks as it's bolted on, and an invitation chimes as it lands. A sound is heard
+then or never, so a fall may be silent until the browser allows sound, as it does after a click.
+
 **Small screens.** Nothing overlaps on a screen 320 wide. On a sideways phone that's at least 568 by
 320, or at least 640 by 280, the whole machine, both scores and "Bolt it on" fit the first screen.
 On the lowest of those, the notice of a lost game takes the title's place. At 844 by 390, all the
@@ -122,6 +125,7 @@ These must always hold:
 - A double press of "Show me" never drops a gate, and nor does a second press on a ledger line's
   spot within a second, or Enter again on opening "New game".
 - One press of the Undo keys takes back just what one click on Undo does.
+- No sound is saved up and played later.
 - A slip is never negative, and the better gate that's named really keeps that much more.
 
 ## What's proved
@@ -249,9 +253,9 @@ model of a page, which is experimental.
   as they were. These are compared with a plain model, over random mixes of keys and mouse.
 
 The upsets, replies, slips and better gates are also compared with a separate model of the machine,
-and the ratings with a plain search. A whole game is played with the sound on, but no test hears it,
-and none judges the colors. The notice is marked as an alert, but hasn't been tried with a screen
-reader.
+and the ratings with a plain search. test/sound.py checks which tones the built page plays in
+Chromium and when, also while the browser refuses sound. No test judges how they sound, or the
+colors. The notice is marked as an alert, but hasn't been tried with a screen reader.
 
 ## The code
 

@@ -3,6 +3,7 @@
 import json
 import sys
 import time
+from concurrent.futures import ThreadPoolExecutor
 
 sys.dont_write_bytecode = True
 from support.chromium import Chromium
@@ -107,16 +108,24 @@ def sound_that_the_browser_stops_is_lost_until_the_next_press(page):
     expect(heard(page), (1, []))
 
 
-def run(test, *arguments):
-    print(test.__name__, *arguments, flush=True)
+CASES = [
+    (a_silent_fall_stays_out_of_the_next_game, "Shift"),
+    (a_silent_fall_stays_out_of_the_next_game, "Escape"),
+    (only_the_landings_after_sound_is_allowed_chime, "Control"),
+    (only_the_landings_after_sound_is_allowed_chime, "Alt"),
+    (the_press_that_allows_sound_gets_its_clank, None),
+    (the_press_that_allows_sound_gets_its_clank, "Shift"),
+    (sound_that_the_browser_stops_is_lost_until_the_next_press,),
+]
+
+
+def run(case):
+    test, *arguments = case
     with Chromium() as page:
         test(page, *arguments)
+    print("passed:", test.__name__, *arguments, flush=True)
 
 
-for key in ["Control", "Alt"]:
-    run(only_the_landings_after_sound_is_allowed_chime, key)
-for key in [None, "Shift"]:
-    run(the_press_that_allows_sound_gets_its_clank, key)
-run(sound_that_the_browser_stops_is_lost_until_the_next_press)
-for key in ["Shift", "Escape"]:
-    run(a_silent_fall_stays_out_of_the_next_game, key)
+# A fall takes seven real seconds, so the cases run side by side.
+with ThreadPoolExecutor(3) as pool:
+    list(pool.map(run, CASES))

@@ -72,6 +72,10 @@ pub view Help(on.close) {
       "Enter does nothing there until you choose something or move the focus. One press of the "
       "Undo keys is one Undo, however long it’s held."
     </p>
+    <p>
+      "A gate clanks as it’s bolted on, and an invitation chimes as it lands. A fall may be silent "
+      "until a click or a tap lets the browser play sound."
+    </p>
     <details>
       <summary>"Keys"</summary>
       <shortcuts.Sheet commands={every_command}/>

@@ -21,9 +21,24 @@ pub fn toggle() {
   wake()
 }
 
-// A browser allows sound only after a click or a key press, so those call this.
+// A browser allows sound only after a click or some kinds of key press, so each of those calls
+// this.
 pub fn wake() {
-  if @is_on and @audio is none and window.supports("AudioContext") { @audio = AudioContext() }
+  if not @is_on or not window.supports("AudioContext") { return }
+  if @audio is some(context) {
+    if context.state == :running { return }
+
+    // Resuming it would play whatever it still holds, and come too late for this press's clank.
+    discard(context)
+  }
+
+  @audio = AudioContext()
+}
+
+action discard(context: AudioContext) {
+  overlap if running
+
+  if context.state != :closed { await context.close() }
 }
 
 task hear_gates {
@@ -51,6 +66,9 @@ fn clank(changed_count: Int) {
 fn ring(frequency: F64, seconds: F64 = 0.4, delay: F64 = 0.0) {
   if not @is_on or not Window.is_visible() { return }
   context = @audio else return
+
+  // A stopped context would keep the tone, and play it whenever it started.
+  if context.state != :running { return }
   start = context.current_time + delay
   tone = OscillatorNode(context, frequency: frequency, type: :triangle)
   volume = GainNode(context)
