@@ -109,6 +109,17 @@ test "the rules say that Undo and a new game are final" {
   expect tab.has_text(role(:dialog, "How to play"), "There’s no way back from Undo or a new game.")
 }
 
+test "the rules say which presses can't lose a game, and that a fall may be silent" {
+  tab = open_game(game_of([]))
+  tab.click("Rules")
+  for words in [
+    "another press on the same spot can’t drop a gate", "“New game” says how many gates that drops",
+    "one Undo, however long it’s held", "A fall may be silent",
+  ] {
+    expect tab.has_text(role(:dialog, "How to play"), words)
+  }
+}
+
 test "the rules explain replies, slips and looking back, and list the keys for that" {
   tab = open_game(game_of([]))
   for control in ["Rules", "Keys"] { tab.click(control) }
