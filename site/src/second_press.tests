@@ -122,18 +122,19 @@ test "within the second, a button still takes one press somewhere else, or by a 
 
 test "Undo refuses it too, if the page scrolls on to put Undo there" {
   set_time_limit(120s)
-  tab = open_game(long_game(8), has_touch: true)
+  tab = open_game(long_game(11), has_touch: true)
   tab.set_frame_rate(5)
   tab.resize(844, 390)
   spot = middle_of(tab, "Undo")
-  tab.scroll_by(css("html"), 0, middle_of(tab, line_number(8, 8)).y - spot.y)
+  tab.scroll_by(css("html"), 0, middle_of(tab, line_number(11, 11)).y - spot.y)
   wait(1s)
   tap_at(tab, spot)
+  expect desk(tab)[0] == "Looking back: gate 11 of 11"
   tab.scroll_by(css("html"), 0, -2000)
   wait(600ms)
   expect middle_of(tab, "Undo") == spot
   tap_at(tab, spot)
-  expect saved_game(tab) == long_game(8)
+  expect saved_game(tab) == long_game(11)
 }
 
 test "no second press on a line's spot changes the game, at any screen, scroll or pace" {
