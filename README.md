@@ -74,10 +74,10 @@ color, whatever the Upsets switch says. Enter on the machine and a click on the 
 - If the slip was a person's, the desk has a button such as "Play 1 F←G instead". One press drops
   the slip and all later gates for good, bolts on the better gate and ends the looking back. It
   keeps the deal and the players, and is saved.
-- An opponent's slip has its better gate named and outlined, but no button.
 - Play goes on from there. After a twelfth gate the invitations fall again, with a new result and
   new slips.
 - Undo takes that gate back like any other, and doesn't restore those that were dropped.
+- An opponent's slip has its better gate named and outlined, but no button.
 
 **The bar** under the scores has 41 parts, with Rose's from the left and Azure's from the right. In
 the fall it starts empty, and fills as the points land.
@@ -239,12 +239,13 @@ model of a page, which is experimental.
 - Which presses repeat the choice of a ledger line, and that they drop no gate. That's tried at
   random spots, paces and scrolls, on eight screens.
 - That "New game" counts the gates, and that keys which choose nothing there never start a game.
+- That any key, held down, leaves the save that one press does, and that a held arrow repeats.
 - That a save that can't be read gets the notice, that nothing else does, and when the notice goes.
 - What's drawn: the threads, gates, holes, marker, outline, stars, lamps, labels, scores and bar,
   which are read back from the page, and the ledger and the desk's sentences. Cutting the upsets to
   three is only tested.
 - That the marker and the outline hide no number, that the desk, the upsets, the ledger and the
-  notice fit a screen 320 wide, and what fits a sideways phone.
+  notice fit a screen 320 wide, and what fits a sideways phone, at about ninety sizes.
 - That a falling invitation keeps to its thread, which is tried on every possible route, and the
   order in which they land.
 - What each slot is worth, and that Mrs. Quill usually beats Pip.

@@ -113,8 +113,10 @@ test "the rules say which presses can't lose a game, and that a fall may be sile
   tab = open_game(game_of([]))
   tab.click("Rules")
   for words in [
-    "another press on the same spot can’t drop a gate", "“New game” says how many gates that drops",
-    "one Undo, however long it’s held", "A fall may be silent",
+    "another press on the same spot can’t drop a gate",
+    "“New game” says how many gates that drops",
+    "one Undo, however long it’s held",
+    "A fall may be silent",
   ] {
     expect tab.has_text(role(:dialog, "How to play"), words)
   }

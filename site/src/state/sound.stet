@@ -21,8 +21,7 @@ pub fn toggle() {
   wake()
 }
 
-// A browser allows sound only after a click or some kinds of key press, so each of those calls
-// this.
+// Every click and key calls this, since a browser allows sound only after certain ones.
 pub fn wake() {
   if not @is_on or not window.supports("AudioContext") { return }
   if @audio is some(context) {
