@@ -1,6 +1,6 @@
 import json
 import test_tabs { BrowserTab, css, open_blank_tab, open_tab, wait }
-import ./driving { against, arrivals, bar, bolted_count, open_game, scores, socket }
+import ./tests/driving { against, arrivals, bar, bolted_count, open_game, scores, socket }
 import ./rules/gate { Gate }
 import ./rules/samples { game_of, staircase }
 

@@ -1,8 +1,8 @@
 import test_tabs { BrowserTab, css, wait }
 import ./driving { against, bolted_count, desk, open_game, saved_game, scores, socket }
-import ./picture/tracing { origin_of }
-import ./rules/gate { Gate }
-import ./rules/samples { all_but_one, game_of, staircase, two_gates_in }
+import ../picture/tracing { origin_of }
+import ../rules/gate { Gate }
+import ../rules/samples { all_but_one, game_of, staircase, two_gates_in }
 
 with test_tabs
 

@@ -4,11 +4,11 @@ import ./driving {
   against, arrivals, bolted_count, desk, line, open_game, outlined, saved_game, saved_sitting,
   scores, socket,
 }
-import ./rules/ballroom { Clerk }
-import ./rules/game { Game }
-import ./rules/plain { plain_best, plain_keeps }
-import ./rules/samples { game_of, gates_named, long_game, random_game, second_deal }
-import ./rules/seating { Seating }
+import ../rules/ballroom { Clerk }
+import ../rules/game { Game }
+import ../rules/plain { plain_best, plain_keeps }
+import ../rules/samples { game_of, gates_named, long_game, random_game, second_deal }
+import ../rules/seating { Seating }
 
 with test_tabs
 

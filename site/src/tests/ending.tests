@@ -1,10 +1,10 @@
 import test_tabs { BrowserTab, css, wait }
 import ./driving { against, bar, bolted_count, desk, open_game, scores, socket }
-import ./picture/tracing { is_on_thread, origin_of, points_along }
-import ./rules/ballroom { Clerk }
-import ./rules/gate { Gate, Side }
-import ./rules/samples { all_but_one, crossroads, game_of, long_game }
-import ./rules/seating { Seating }
+import ../picture/tracing { is_on_thread, origin_of, points_along }
+import ../rules/ballroom { Clerk }
+import ../rules/gate { Gate, Side }
+import ../rules/samples { all_but_one, crossroads, game_of, long_game }
+import ../rules/seating { Seating }
 
 with test_tabs
 

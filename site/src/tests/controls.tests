@@ -1,7 +1,7 @@
 import test_tabs { BrowserTab, css, wait }
 import ./driving { against, arrivals, bolted_count, desk, open_game, saved_game, scores, socket }
-import ./rules/gate { Gate }
-import ./rules/samples { game_of, long_game, staircase }
+import ../rules/gate { Gate }
+import ../rules/samples { game_of, long_game, staircase }
 
 with test_tabs
 

@@ -1,10 +1,10 @@
 // Steps and questions that the page tests share.
 import json
 import test_tabs { BrowserTab, css, open_blank_tab }
-import ./rules/game { Game }
-import ./rules/opponent { Opponent }
-import ./rules/seating { Seating }
-import ./state/session { Sitting }
+import ../rules/game { Game }
+import ../rules/opponent { Opponent }
+import ../rules/seating { Seating }
+import ../state/session { Sitting }
 
 pub const friends = Seating { person: :rose, opponent: none }
 

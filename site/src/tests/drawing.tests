@@ -3,14 +3,14 @@
 import json
 import test_tabs { BrowserTab, css, wait }
 import ./driving { against, bolted_count, open_game, saved_game, scores, socket }
-import ./picture/tracing { Point, origin_of, points_along }
-import ./rules/effects { effect_of, upsets }
-import ./rules/game { Game }
-import ./rules/gate { Gate, every_gate }
-import ./rules/opponent { rate }
-import ./rules/routes { route }
-import ./rules/samples { crossroads, game_of, random_game }
-import ./state/session { Sitting }
+import ../picture/tracing { Point, origin_of, points_along }
+import ../rules/effects { effect_of, upsets }
+import ../rules/game { Game }
+import ../rules/gate { Gate, every_gate }
+import ../rules/opponent { rate }
+import ../rules/routes { route }
+import ../rules/samples { crossroads, game_of, random_game }
+import ../state/session { Sitting }
 
 with test_tabs
 

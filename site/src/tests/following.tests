@@ -1,8 +1,8 @@
 import test_tabs { BrowserTab, css, wait }
 import ./driving { against, bolted_count, desk, open_game, socket }
-import ./picture/tracing { points_along }
-import ./rules/gate { Gate }
-import ./rules/samples { all_but_one, game_of, staircase, two_gates_in }
+import ../picture/tracing { points_along }
+import ../rules/gate { Gate }
+import ../rules/samples { all_but_one, game_of, staircase, two_gates_in }
 
 with test_tabs
 

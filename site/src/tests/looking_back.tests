@@ -3,12 +3,12 @@ import test_tabs { BrowserTab, css, open_tab, wait }
 import ./driving {
   against, arrivals, bolted_count, desk, line, open_game, saved_game, saved_sitting, scores, socket,
 }
-import ./rules/ballroom { Clerk }
-import ./rules/game { Game }
-import ./rules/gate { Gate }
-import ./rules/samples { game_of, long_game }
-import ./rules/seating { Seating }
-import ./state/session { Sitting }
+import ../rules/ballroom { Clerk }
+import ../rules/game { Game }
+import ../rules/gate { Gate }
+import ../rules/samples { game_of, long_game }
+import ../rules/seating { Seating }
+import ../state/session { Sitting }
 
 with test_tabs
 

@@ -1,7 +1,7 @@
 import test_tabs { css, wait }
 import ./driving { against, desk, friends, hold, line, open_game, saved_game, scores }
-import ./rules/samples { game_of, gates_named, long_game, second_deal }
-import ./state/commands
+import ../rules/samples { game_of, gates_named, long_game, second_deal }
+import ../state/commands
 
 with test_tabs
 

@@ -1,8 +1,8 @@
 import json
 import test_tabs { BrowserTab, css, open_blank_tab, open_tab, role, wait }
 import ./driving { arrivals, bolted_count, open_game, saved_game, scores, socket }
-import ./rules/gate { Gate }
-import ./rules/samples { game_of, long_game, staircase }
+import ../rules/gate { Gate }
+import ../rules/samples { game_of, long_game, staircase }
 
 with test_tabs
 

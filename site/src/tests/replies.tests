@@ -1,7 +1,7 @@
 import test_tabs { BrowserTab, css }
 import ./driving { against, arrivals, desk, open_game, outlined, saved_game, scores, socket }
-import ./rules/gate { Gate }
-import ./rules/samples { long_game }
+import ../rules/gate { Gate }
+import ../rules/samples { long_game }
 
 with test_tabs
 

@@ -1,6 +1,6 @@
 import test_tabs { BrowserTab, css }
 import ./driving { against, open_game, saved_game, socket }
-import ./rules/samples { long_game }
+import ../rules/samples { long_game }
 
 with test_tabs
 

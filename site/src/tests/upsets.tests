@@ -1,8 +1,8 @@
 import test_tabs { css }
 import ./driving { arrivals, desk, open_game, scores, socket }
-import ./rules/effects
-import ./rules/gate { Gate }
-import ./rules/samples { game_of, random_game, staircase }
+import ../rules/effects
+import ../rules/gate { Gate }
+import ../rules/samples { game_of, random_game, staircase }
 
 with test_tabs
 

@@ -2,9 +2,9 @@ import json
 import random
 import test_tabs { BrowserTab, css, wait }
 import ./driving { against, friends, hold, open_game, saved_game, saved_sitting, scores }
-import ./rules/samples { long_game, second_deal }
-import ./rules/seating { Seating }
-import ./state/session { Sitting }
+import ../rules/samples { long_game, second_deal }
+import ../rules/seating { Seating }
+import ../state/session { Sitting }
 
 with test_tabs
 

@@ -2,7 +2,7 @@
 import random
 import test_tabs { BrowserTab, css, wait }
 import ./driving { arrivals, desk, open_game, saved_game, scores }
-import ./rules/samples { long_game }
+import ../rules/samples { long_game }
 
 with test_tabs
 

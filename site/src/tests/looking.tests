@@ -3,9 +3,9 @@
 import random
 import test_tabs { BrowserTab, css }
 import ./driving { open_game, saved_game, scores, socket }
-import ./rules/game { Game }
-import ./rules/gate { Gate, every_gate }
-import ./rules/samples { random_game }
+import ../rules/game { Game }
+import ../rules/gate { Gate, every_gate }
+import ../rules/samples { random_game }
 
 with test_tabs
 

@@ -3,9 +3,9 @@
 import random
 import test_tabs { css, open_tab }
 import ./driving { arrivals, bolted_count, desk, line, open_game, saved_game, socket }
-import ./rules/gate { Gate }
-import ./rules/plain { fitting }
-import ./rules/samples { game_of, long_game, second_deal }
+import ../rules/gate { Gate }
+import ../rules/plain { fitting }
+import ../rules/samples { game_of, long_game, second_deal }
 
 with test_tabs
 

@@ -1,9 +1,9 @@
 import test_tabs { BrowserTab, css, open_tab, wait }
 import ./driving { against, bolted_count, desk, open_game, saved_game, scores, socket }
-import ./rules/gate { Gate }
-import ./rules/opponent { Opponent, choose, rate }
-import ./rules/samples { crossroads, game_of, random_game, staircase }
-import ./rules/seating { Seating }
+import ../rules/gate { Gate }
+import ../rules/opponent { Opponent, choose, rate }
+import ../rules/samples { crossroads, game_of, random_game, staircase }
+import ../rules/seating { Seating }
 
 with test_tabs
 

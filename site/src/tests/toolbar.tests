@@ -1,11 +1,11 @@
 import test_tabs { css, open_tab, role, wait }
 import ./driving { against, arrivals, bolted_count, desk, open_game, saved_sitting, scores, socket }
-import ./rules/ballroom { Clerk }
-import ./rules/gate { Gate }
-import ./rules/opponent { Opponent }
-import ./rules/samples { all_but_one, deal, game_of, staircase }
-import ./rules/seating { Seating }
-import ./state/session { Sitting }
+import ../rules/ballroom { Clerk }
+import ../rules/gate { Gate }
+import ../rules/opponent { Opponent }
+import ../rules/samples { all_but_one, deal, game_of, staircase }
+import ../rules/seating { Seating }
+import ../state/session { Sitting }
 
 with test_tabs
 

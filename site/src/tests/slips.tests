@@ -1,6 +1,6 @@
 import test_tabs { BrowserTab, css, wait }
 import ./driving { against, bolted_count, desk, line, open_game, saved_game, scores, socket }
-import ./rules/samples { flawless_game, long_game }
+import ../rules/samples { flawless_game, long_game }
 
 with test_tabs
 
