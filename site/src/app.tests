@@ -1,8 +1,9 @@
 import json
 import test_tabs { BrowserTab, css, open_blank_tab, open_tab, wait }
-import ./tests/driving { against, arrivals, bar, bolted_count, open_game, scores, socket }
 import ./rules/gate { Gate }
 import ./rules/samples { game_of, staircase }
+import ./tests/support/driving { against, foot_y, open_game, socket, thread_end, top_y }
+import ./tests/support/reading { arrivals, bar, bolted_count, bright, scores }
 
 with test_tabs
 
@@ -182,9 +183,9 @@ test "the game goes on when the browser can't save it" {
 
 test "pointing at either end of a thread dims the others" {
   tab = open_game(game_of([Gate(0, 0, :left)]))
-  (y, number) = each((42, "5"), (722, "2"))
-  tab.hover(css(".thread-end[cx='80'][cy='{y}']"))
-  expect tab.attribute(css("g:not(.dimmed) > .thread"), "data-invitation") == number
+  (y, number) = each((top_y, "5"), (foot_y, "2"))
+  tab.hover(thread_end(0, y))
+  expect bright(tab) == number
   tab.hover(css("h1"))
   expect tab.count(css(".dimmed")) == 0
 }
@@ -192,15 +193,15 @@ test "pointing at either end of a thread dims the others" {
 test "the foot of a thread follows the gate that's being tried" {
   tab = open_game(game_of(staircase))
   tab.click("Try 1 F→G")
-  tab.hover(css(".thread-end[cx='380'][cy='722']"))
-  expect tab.attribute(css("g:not(.dimmed) > .thread"), "data-invitation") == "8"
+  tab.hover(thread_end(3, foot_y))
+  expect bright(tab) == "8"
 }
 
 test "pointing at the royal box follows the invitation that the opponent sends there" {
   tab = open_game(game_of(staircase), seating: against(:apprentice))
-  tab.hover(css(".thread-end[cx='380'][cy='722']"))
-  expect tab.attribute(css("g:not(.dimmed) > .thread"), "data-invitation") == "7"
+  tab.hover(thread_end(3, foot_y))
+  expect bright(tab) == "7"
   wait(3s)
   expect arrivals(tab) == "52784136"
-  expect tab.attribute(css("g:not(.dimmed) > .thread"), "data-invitation") == "8"
+  expect bright(tab) == "8"
 }

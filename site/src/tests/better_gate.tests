@@ -1,14 +1,14 @@
 import sim { always }
 import test_tabs { BrowserTab, css, open_tab, wait }
-import ./driving {
-  against, arrivals, bolted_count, desk, line, open_game, outlined, saved_game, saved_sitting,
-  scores, socket,
-}
 import ../rules/ballroom { Clerk }
 import ../rules/game { Game }
 import ../rules/plain { plain_best, plain_keeps }
 import ../rules/samples { game_of, gates_named, long_game, random_game, second_deal }
 import ../rules/seating { Seating }
+import ./support/driving { against, line, open_game, socket }
+import ./support/reading {
+  arrivals, bolted_count, desk, headline, outlined, saved_game, saved_sitting, scores,
+}
 
 with test_tabs
 
@@ -20,7 +20,9 @@ fn long_game_with(name: Str, turn: Int) -> Game {
 }
 
 // The label of the button that plays the better gate, if there is one.
-fn offer(tab: BrowserTab) -> Text? { tab.texts(css(".desk button", showing: "instead")).first() }
+fn instead_button(tab: BrowserTab) -> Text? {
+  tab.texts(css(".desk button", showing: "instead")).first()
+}
 
 test "the better gate is outlined whatever the switch says, and can't be played on the machine" {
   tab = open_game(long_game(11))
@@ -40,12 +42,12 @@ test "the better gate is outlined whatever the switch says, and can't be played 
   }
 
   tab.click("Back")
-  expect desk(tab)[0] == "Looking back: gate 5 of 12"
+  expect headline(tab) == "Looking back: gate 5 of 12"
     and outlined(tab) is none
-    and offer(tab) is none
+    and instead_button(tab) is none
   tab.click("Forward")
   tab.press("escape")
-  expect desk(tab)[0] == "Azure wins, 24 to 17" and outlined(tab) is none
+  expect headline(tab) == "Azure wins, 24 to 17" and outlined(tab) is none
   expect tab.stored(:local, "sitting") == saved
 }
 
@@ -56,15 +58,15 @@ test "the winner's better gate is outlined behind every number, and can be playe
   expect tab.count(css(".reply ~ .gate")) == 9
     and tab.count(css(":is(.gate, .arrival, .invitation) ~ .reply")) == 0
   tab.click("Play 4 F→G instead")
-  expect bolted_count(tab) == 10 and scores(tab) == ["17", "24"] and desk(tab)[0] == "Rose’s turn"
+  expect bolted_count(tab) == 10 and scores(tab) == ["17", "24"] and headline(tab) == "Rose’s turn"
 }
 
 test "there's no better gate before the result" {
   tab = open_game(long_game(11))
   tab.click(line("2 G→H"))
-  expect desk(tab)[0] == "Looking back: gate 9 of 11"
+  expect headline(tab) == "Looking back: gate 9 of 11"
     and outlined(tab) is none
-    and offer(tab) is none
+    and instead_button(tab) is none
 }
 
 test "the first gate's better gate is outlined on the empty machine, and can be played" {
@@ -72,7 +74,7 @@ test "the first gate's better gate is outlined on the empty machine, and can be 
   for control in ["Skip to the result", "The deal"] { tab.click(control) }
   expect outlined(tab) == "1 B←C" and bolted_count(tab) == 0 and scores(tab) == ["21", "20"]
   tab.click("Play 1 B←C instead")
-  expect bolted_count(tab) == 1 and scores(tab) == ["23", "18"] and desk(tab)[0] == "Azure’s turn"
+  expect bolted_count(tab) == 1 and scores(tab) == ["23", "18"] and headline(tab) == "Azure’s turn"
 }
 
 type Means = mouse | touch | keys
@@ -93,7 +95,7 @@ test "one press plays the better gate and saves it, and Undo doesn't restore wha
 
   for _ in 0..2 {
     expect bolted_count(tab) == 7 and arrivals(tab) == "71483562" and scores(tab) == ["19", "22"]
-    expect desk(tab)[0] == "Azure’s turn" and tab.count(css(".reply, .slip, .held")) == 0
+    expect headline(tab) == "Azure’s turn" and tab.count(css(".reply, .slip, .held")) == 0
     expect tab.texts(css(".ledger li:first-child button > :not(small)"))
       == ["7", "Rose", "1 F←G", "+2"]
     expect saved_game(tab) == long_game(6).after(gates_named("1 F←G")[0])
@@ -108,13 +110,13 @@ test "a better twelfth gate makes the invitations fall again, to a new result an
   tab = open_game(long_game_with("6 B→C", 11))
   tab.set_frame_rate(5)
   tab.click("Skip to the result")
-  expect desk(tab)[0] == "Rose wins, 21 to 20" and tab.has_text(line("6 B→C"), "slip 4")
+  expect headline(tab) == "Rose wins, 21 to 20" and tab.has_text(line("6 B→C"), "slip 4")
   tab.click(line("4 D→E"))
   always(() => not tab.has_text(css(".desk"), "Azure wins"), () => tab.click("Play 4 F→G instead"))
-  expect desk(tab)[0] == "Stand clear of the chutes!" and scores(tab) == ["0", "0"]
+  expect headline(tab) == "Stand clear of the chutes!" and scores(tab) == ["0", "0"]
   expect saved_game(tab) == long_game(12) and tab.count(css(".slip, .reply, .confetti")) == 0
   wait(8s)
-  expect desk(tab)[0] == "Azure wins, 24 to 17"
+  expect headline(tab) == "Azure wins, 24 to 17"
   expect desk(tab)[2] == "The turning point was gate 7, 3 F←G, a slip of 2 points."
   expect tab.count(css(".slip")) == 5 and not tab.has_text(line("4 F→G"), "slip")
 }
@@ -131,12 +133,12 @@ test "the opponent answers the better gate, and Undo takes both back" {
   expect tab.texts(css(".ledger .azure b")).reversed()
     == ["1 C←D", "3 C←D", "4 B←C", "5 D←E", "2 F→G", "3 G←H"]
   tab.click("Skip to the result")
-  expect desk(tab)[0] == "Mrs. Quill wins, 23 to 18"
+  expect headline(tab) == "Mrs. Quill wins, 23 to 18"
   for control in ["Show me", "Play 3 A→B instead"] { tab.click(control) }
-  expect scores(tab) == ["23", "18"] and desk(tab)[0] == "Mrs. Quill is thinking…"
+  expect scores(tab) == ["23", "18"] and headline(tab) == "Mrs. Quill is thinking…"
   wait(2s)
   expect tab.texts(css(".ledger b"))[..2] == ["2 F→G", "3 A→B"] and bolted_count(tab) == 8
-  expect scores(tab) == ["21", "20"] and desk(tab)[0] == "Your turn"
+  expect scores(tab) == ["21", "20"] and headline(tab) == "Your turn"
   expect saved_sitting(tab).seating == against(:senior)
   tab.click("Undo")
   expect bolted_count(tab) == 6 and scores(tab) == ["16", "25"]
@@ -149,7 +151,7 @@ test "every slip's better gate is outlined, but only a person's can be played" {
   for turn in 0..=12 {
     expect (outlined(tab) is not none) == [2, 3, 6, 7, 9].has(turn)
     if outlined(tab) is some(name) { expect tab.has_text(css(".desk"), "where {name} keeps") }
-    expect offer(tab)
+    expect instead_button(tab)
       == if turn % 2 == Int(person) { outlined(tab).map(it => "Play {it} instead") } else { none }
     tab.press_in(css("#machine"), "right")
   }
@@ -168,12 +170,12 @@ test "the gate that's outlined, named and bolted on is a plain model's best" {
     tab.click("Play {best.name()} instead")
     expect saved_game(tab) == game_of(gates[..turn] + [best], dealt: game.deal)
   } else {
-    expect outlined(tab) is none and offer(tab) is none
+    expect outlined(tab) is none and instead_button(tab) is none
   }
 }
 
 test "when one tab plays a better gate, another's offer goes, and so does a view of dropped gates" {
-  (name, headline) = each(
+  (name, expected) = each(
     ("6 D→E", "Looking back: gate 2 of 7"),
     ("4 B→C", "Looking back: gate 6 of 7"),
     ("3 F←G", "Azure’s turn"),
@@ -181,9 +183,9 @@ test "when one tab plays a better gate, another's offer goes, and so does a view
   tab = open_game(long_game(12))
   other = open_tab("/")
   other.click(line(name))
-  expect offer(other) is not none
+  expect instead_button(other) is not none
   for control in ["Skip to the result", "Show me", "Play 1 F←G instead"] { tab.click(control) }
-  expect desk(other)[0] == headline and outlined(other) is none and offer(other) is none
+  expect headline(other) == expected and outlined(other) is none and instead_button(other) is none
   expect other.texts(css(".ledger b"))[..2] == ["1 F←G", "4 B→C"]
 }
 
@@ -192,11 +194,11 @@ test "a better twelfth gate from another tab puts the offer away until its own r
   other = open_tab("/")
   tab.click(line("4 D→E"))
   other.click(line("4 B→C"))
-  expect offer(other) is not none
+  expect instead_button(other) is not none
   tab.click("Play 4 F→G instead")
-  expect desk(other)[0] == "Looking back: gate 6 of 12" and offer(other) is none
+  expect headline(other) == "Looking back: gate 6 of 12" and instead_button(other) is none
   other.press("escape")
-  expect desk(other)[0] == "Stand clear of the chutes!"
+  expect headline(other) == "Stand clear of the chutes!"
 }
 
 test "on a sideways phone, the desk's five buttons and its warning fit the first screen" {
@@ -228,7 +230,7 @@ test "a double press on any part of Show me drops no gate" {
     for down in [0.05, 0.95] {
       tab.point_at("Show me", across * button.width, down * button.height)
       tab.double_click("Show me")
-      expect saved_game(tab) == long_game(12) and desk(tab)[0] == "Looking back: gate 6 of 12"
+      expect saved_game(tab) == long_game(12) and headline(tab) == "Looking back: gate 6 of 12"
 
       // However slow the second press is, neither button that drops gates is there to take it.
       for label in ["Play on from here", "Play 1 F←G instead"] {
@@ -247,5 +249,5 @@ test "nor does a double press of it by the keys" {
   key = each("enter", "space")
   tab.press_in("Show me", key)
   tab.press(key)
-  expect saved_game(tab) == long_game(12) and desk(tab)[0] == "Looking back: gate 6 of 12"
+  expect saved_game(tab) == long_game(12) and headline(tab) == "Looking back: gate 6 of 12"
 }

@@ -1,7 +1,8 @@
 import test_tabs { BrowserTab, css, wait }
-import ./driving { against, arrivals, bolted_count, desk, open_game, saved_game, scores, socket }
 import ../rules/gate { Gate }
 import ../rules/samples { game_of, long_game, staircase }
+import ./support/driving { against, click_without_moving, hide_stars, open_game, socket }
+import ./support/reading { arrivals, bolted_count, headline, saved_game, scores }
 
 with test_tabs
 
@@ -11,18 +12,13 @@ fn open_on_phone() -> BrowserTab {
   tab
 }
 
-fn click_without_moving(tab: BrowserTab) {
-  tab.pointer_down()
-  tab.pointer_up()
-}
-
 test "a finger tries a gate, flips it with a second tap, and bolts it with the button" {
   tab = open_on_phone()
   expect tab.is_disabled("Bolt it on") and tab.is_disabled("Flip")
   tab.tap(socket("6 D→E"))
-  expect desk(tab)[0] == "Gate 6 D←E"
+  expect headline(tab) == "Gate 6 D←E"
   tab.tap(socket("6 D→E"))
-  expect desk(tab)[0] == "Gate 6 D→E" and bolted_count(tab) == 0
+  expect headline(tab) == "Gate 6 D→E" and bolted_count(tab) == 0
   tab.tap("Flip")
   tab.tap("Bolt it on")
   expect scores(tab) == ["25", "16"] and tab.is_disabled("Bolt it on")
@@ -60,10 +56,10 @@ test "the keys move a gate as far as the edges, flip it and bolt it" {
   tab = open_game(game_of([]))
   tab.focus(css("#machine"))
   for key in ["up", "up", "left", "left", "left", "left"] { tab.press(key) }
-  expect desk(tab)[0] == "Gate 1 A←B"
+  expect headline(tab) == "Gate 1 A←B"
   tab.press("escape")
   tab.press("enter")
-  expect desk(tab)[0] == "Rose’s turn" and bolted_count(tab) == 0
+  expect headline(tab) == "Rose’s turn" and bolted_count(tab) == 0
 
   for _ in 0..8 {
     tab.press("right")
@@ -81,8 +77,7 @@ test "either half of a star plays the star's own gate" {
 
   // The star's middle is at 630.
   tab.point_at(css("#machine"), each(618.0, 642.0), 156)
-  tab.pointer_down()
-  tab.pointer_up()
+  click_without_moving(tab)
   expect scores(tab) == ["15", "26"]
 }
 
@@ -92,7 +87,7 @@ test "a press that's dragged away bolts nothing" {
   tab.pointer_down()
   tab.point_at(socket("4 E←F"), 5, 5)
   tab.pointer_up()
-  expect bolted_count(tab) == 0 and desk(tab)[0] == "Gate 4 E←F"
+  expect bolted_count(tab) == 0 and headline(tab) == "Gate 4 E←F"
 }
 
 test "a click bolts the gate as Space has flipped it" {
@@ -100,7 +95,7 @@ test "a click bolts the gate as Space has flipped it" {
   tab.focus(css("#machine"))
   tab.point_at(socket("6 D→E"), 10, 10)
   tab.press("space")
-  expect desk(tab)[0] == "Gate 6 D←E"
+  expect headline(tab) == "Gate 6 D←E"
   click_without_moving(tab)
   expect tab.texts(css(".ledger b")) == ["6 D←E"]
 }
@@ -111,9 +106,9 @@ test "after a scroll has put another hole under the mouse, a click only tries it
   tab.point_at(socket("1 D←E"), 10, 10)
   for _ in 0..3 { tab.press("down") }
   wait(1s)
-  expect desk(tab)[0] == "Gate 1 D←E"
+  expect headline(tab) == "Gate 1 D←E"
   click_without_moving(tab)
-  expect bolted_count(tab) == 0 and desk(tab)[0] == "Gate 2 D←E"
+  expect bolted_count(tab) == 0 and headline(tab) == "Gate 2 D←E"
   click_without_moving(tab)
   expect tab.texts(css(".ledger b")) == ["2 D←E"]
 }
@@ -122,7 +117,7 @@ test "a mouse that has waited at a hole for the opponent needs just one click" {
   tab = open_game(game_of(staircase), seating: against(:apprentice))
   tab.hover(socket("6 A←B"))
   wait(3s)
-  expect desk(tab)[0] == "Your turn"
+  expect headline(tab) == "Your turn"
   click_without_moving(tab)
   expect saved_game(tab).machine.gates[4..] == [Gate(5, 0, :left)]
 }
@@ -136,13 +131,13 @@ test "the arrows move a gate one place, and face it so that the two that arrive 
     ("down", "1 D←E"), ("right", "1 E→F"), ("right", "1 F→G"), ("left", "1 E→F"),
   ] {
     tab.press(key)
-    expect desk(tab)[0].starts_with("Gate {name}")
+    expect headline(tab).starts_with("Gate {name}")
   }
 
   for _ in 0..5 { tab.press("down") }
-  expect desk(tab)[0] == "Gate 6 E←F"
+  expect headline(tab) == "Gate 6 E←F"
   tab.press("up")
-  expect desk(tab)[0] == "Gate 5 E←F"
+  expect headline(tab) == "Gate 5 E←F"
 }
 
 type Input = point(Gate) | click | up | down | left | right | space | enter | escape
@@ -153,13 +148,11 @@ test "however the mouse and the keys are mixed, the gate on show is the one that
 ) {
   set_time_limit(120s)
   tab = open_game(game_of([]))
-
-  // With no stars, nothing lies over a gate's own half of its place.
-  tab.click("Search for upsets")
+  hide_stars(tab)
   tab.focus(css("#machine"))
   tab.hover(socket(first.name()))
   for input in inputs {
-    (shown, before) = (tab.texts(css(".desk h2"))[0], saved_game(tab).turn())
+    (shown, before) = (headline(tab), saved_game(tab).turn())
     match input {
       :point(gate) => tab.hover(socket(gate.name()))
       :click => click_without_moving(tab)

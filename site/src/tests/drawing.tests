@@ -1,25 +1,21 @@
 // Reads the machine back from the page, on games of every length. The rules that say what it should
 // show are proved, so these are about the views.
-import json
 import test_tabs { BrowserTab, css, wait }
-import ./driving { against, bolted_count, open_game, saved_game, scores, socket }
-import ../picture/tracing { Point, origin_of, points_along }
+import ../picture/tracing { origin_of, points_along }
 import ../rules/effects { effect_of, upsets }
 import ../rules/game { Game }
 import ../rules/gate { Gate, every_gate }
 import ../rules/opponent { rate }
 import ../rules/routes { route }
 import ../rules/samples { crossroads, game_of, random_game }
-import ../state/session { Sitting }
+import ./support/driving {
+  against, foot_y, hide_stars, open_game, save_elsewhere, socket, thread_end, top_y,
+}
+import ./support/reading { bolted_count, bright_points, in_chute, saved_game, scores, transform_at }
 
 with test_tabs
 
-fn in_chute(chute: Int, y: Int) -> Point { Point { x: F64(80 + 100 * chute), y: F64(y) } }
-
-// The top of the gate's height, halfway between its chutes, as a selector.
-fn at_place(gate: Gate) -> Text {
-  "[transform='translate({130 + 100 * gate.left} {112 + 88 * gate.height})']"
-}
+fn at_place(gate: Gate) -> Text { "[transform='{transform_at(gate)}']" }
 
 fn expect_threads(tab: BrowserTab, game: Game) {
   for chute, invitation in game.deal {
@@ -102,9 +98,8 @@ test "a preview shows just what bolting the gate on then does" {
   gate = upset else placements[31 * seed % placements.size]
   (next, changed) = (game.after(gate), effect_of(game, gate).changed)
 
-  // With no stars, nothing lies over the gate's own half of its place.
   tab = open_game(game)
-  tab.click("Search for upsets")
+  hide_stars(tab)
   tab.hover(socket(gate.name()))
   expect_threads(tab, next)
   expect_gates(tab, next)
@@ -185,27 +180,21 @@ test "a lamp dims by a step for each point that its hole's outlook gives up" {
   expect bolted_count(tab) == 9 and tab.count(css(".lamp")) == 0
 }
 
-fn expect_followed_from(tab: BrowserTab, end: Point) {
-  lit = css("#machine g:not(.dimmed) > .thread .silk")
-  expect tab.count(lit) == 1 and points_along(tab.attribute(lit, "d") else "").has(end)
-}
-
 test "the thread that's picked out stays under the mouse, whatever changes the threads" {
   set_time_limit(120s)
-  (chute, y) = (each(0..8), each(42, 722))
+  (chute, y) = (each(0..8), each(top_y, foot_y))
   tab = open_game(game_of(crossroads), seating: against(:apprentice))
   tab.focus(css("#machine"))
-  tab.hover(css(".thread-end[cx='{80 + 100 * chute}'][cy='{y}']"))
+  tab.hover(thread_end(chute, y))
   wait(2s)
-  expect_followed_from(tab, in_chute(chute, y))
+  expect bright_points(tab).has(in_chute(chute, y))
 
   // Undo twice, try some gates, and bolt one on.
   for key in ["ctrl+z", "ctrl+z", "down", "down", "down", "right", "space", "space", "enter"] {
     tab.press(key)
-    expect_followed_from(tab, in_chute(chute, y))
+    expect bright_points(tab).has(in_chute(chute, y))
   }
 
-  elsewhere = Sitting { game: random_game(chute, 4), seating: against(:apprentice) }
-  tab.store(:local, "sitting", json.encode(elsewhere))
-  expect_followed_from(tab, in_chute(chute, y))
+  save_elsewhere(tab, random_game(chute, 4), seating: against(:apprentice))
+  expect bright_points(tab).has(in_chute(chute, y))
 }

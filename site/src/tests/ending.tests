@@ -1,10 +1,11 @@
 import test_tabs { BrowserTab, css, wait }
-import ./driving { against, bar, bolted_count, desk, open_game, scores, socket }
 import ../picture/tracing { is_on_thread, origin_of, points_along }
 import ../rules/ballroom { Clerk }
 import ../rules/gate { Gate, Side }
 import ../rules/samples { all_but_one, crossroads, game_of, long_game }
 import ../rules/seating { Seating }
+import ./support/driving { against, open_game, socket }
+import ./support/reading { bar, bolted_count, desk, headline, path_of_thread, scores }
 
 with test_tabs
 
@@ -74,9 +75,7 @@ test "each invitation is on its own thread all the way down" {
 
   tab = open_game(game)
   tab.set_frame_rate(5)
-  threads = List.filled_by(8, i => {
-    points_along(tab.attribute(css("#machine [data-invitation='{i + 1}'] .silk"), "d") else "")
-  })
+  threads = List.filled_by(8, i => points_along(path_of_thread(tab, i + 1)))
 
   var places_seen = Set<Text>()
   for _ in 0..40 {
@@ -95,7 +94,7 @@ test "each invitation is on its own thread all the way down" {
 test "the ending can be skipped, watched again, and followed by a new deal" {
   tab = open_game(game_of(all_but_one + [Gate(0, 5, :left)]), seating: against(:senior))
   tab.click("Skip to the result")
-  expect desk(tab)[0] == "You win, 28 to 13"
+  expect headline(tab) == "You win, 28 to 13"
   tab.click("Watch again")
   expect scores(tab) == ["0", "0"]
   tab.click("Skip to the result")
@@ -107,7 +106,7 @@ test "the ending can be skipped, watched again, and followed by a new deal" {
 }
 
 test "the result names the winner, whichever clerk a person plays" {
-  (mark, person, headline) = each(
+  (mark, person, expected) = each(
     (Side.left, Clerk.rose, "You win, 28 to 13"),
     (Side.left, Clerk.azure, "Pip wins, 28 to 13"),
     (Side.right, Clerk.rose, "Pip wins, 26 to 15"),
@@ -124,7 +123,7 @@ test "the result names the winner, whichever clerk a person plays" {
   tab = open_game(game, seating: Seating { person, opponent: :apprentice })
   tab.click("Skip to the result")
   expect desk(tab) == [
-    headline,
+    expected,
     "The winning invitations reached: {slots}.",
     "The turning point was gate {turning_point} points.",
   ]
@@ -135,7 +134,7 @@ test "someone who asks for less motion gets the result without the fall" {
   tab = open_game(game_of(all_but_one), seating: against(:apprentice))
   tab.set_reduced_motion(true)
   wait(3s)
-  expect desk(tab)[0] == "Pip wins, 26 to 15"
+  expect headline(tab) == "Pip wins, 26 to 15"
 }
 
 test "the bar starts empty, and fills from both ends as the points land" {

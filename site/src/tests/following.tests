@@ -1,25 +1,16 @@
 import test_tabs { BrowserTab, css, wait }
-import ./driving { against, bolted_count, desk, open_game, socket }
-import ../picture/tracing { points_along }
-import ../rules/gate { Gate }
 import ../rules/samples { all_but_one, game_of, staircase, two_gates_in }
+import ./support/driving { against, open_game, socket, thread_end, top_y }
+import ./support/reading { bolted_count, bright, bright_points, headline }
 
 with test_tabs
 
 const all_eight = "12345678"
-const top_of_b = css(".thread-end[cx='180'][cy='42']")
-
-// The numbers of the threads that aren't dimmed.
-fn bright(tab: BrowserTab) -> Text {
-  ["1", "2", "3", "4", "5", "6", "7", "8"]
-    .filter(it => tab.count(css("#machine g:not(.dimmed) > .thread[data-invitation='{it}']")) == 1)
-    .join("")
-}
+const top_of_b = thread_end(1, top_y)
 
 // The chute that the one bright thread starts in, and the slot that it ends in.
 fn bright_ends(tab: BrowserTab) -> List<Text> {
-  silk = css("#machine g:not(.dimmed) > .thread .silk")
-  [top, .., foot] = points_along(tab.attribute(silk, "d") else "") else panic("it has no ends")
+  [top, .., foot] = bright_points(tab) else panic("it has no ends")
   tab.texts(css("[transform='translate({top.x.to_fixed(0)} 112)'] .letter"))
     + tab.texts(css(".slot[transform='translate({foot.x.to_fixed(0)} 662)'] .name"))
 }
@@ -74,13 +65,13 @@ test "a number key that's held down keeps its thread, and an arrow still repeats
   tab.key_up("3")
   tab.key_down("down")
   for _ in 0..2 { tab.key_repeat("down") }
-  expect bright(tab) == "3" and desk(tab)[0] == "Gate 3 D←E"
+  expect bright(tab) == "3" and headline(tab) == "Gate 3 D←E"
 }
 
 test "Escape lets the thread go, and puts the gate down too" {
   tab = open_on_machine()
   for key in ["3", "down", "down", "down", "escape"] { tab.press(key) }
-  expect bright(tab) == all_eight and desk(tab)[0] == "Rose’s turn"
+  expect bright(tab) == all_eight and headline(tab) == "Rose’s turn"
 }
 
 test "the thread that's picked out is the one last asked for, by key or by mouse" {

@@ -1,7 +1,8 @@
 import test_tabs { css, wait }
-import ./driving { against, desk, friends, hold, line, open_game, saved_game, scores }
 import ../rules/samples { game_of, gates_named, long_game, second_deal }
 import ../state/commands
+import ./support/driving { against, friends, hold, line, open_game }
+import ./support/reading { headline, saved_game, scores }
 
 with test_tabs
 
@@ -10,10 +11,10 @@ test "holding the Undo keys takes back one gate, and the next press takes back a
   tab = open_game(long_game(12))
   hold(tab, keys, repeats: 30)
   expect saved_game(tab) == long_game(11) and scores(tab) == ["19", "22"]
-  expect desk(tab)[0] == "Azure’s turn"
+  expect headline(tab) == "Azure’s turn"
   tab.press(keys)
   expect saved_game(tab) == long_game(10) and scores(tab) == ["16", "25"]
-  expect desk(tab)[0] == "Rose’s turn"
+  expect headline(tab) == "Rose’s turn"
 }
 
 test "against an opponent, holding them goes back one of a person's turns" {
@@ -23,7 +24,7 @@ test "against an opponent, holding them goes back one of a person's turns" {
   hold(tab, "ctrl+z", repeats: 30)
   wait(2s)
   expect saved_game(tab) == game_of(gates, dealt: second_deal)
-  expect scores(tab) == ["21", "20"] and desk(tab)[0] == "Your turn"
+  expect scores(tab) == ["21", "20"] and headline(tab) == "Your turn"
 }
 
 test "a held arrow still steps all the way back to the deal" {
@@ -31,7 +32,7 @@ test "a held arrow still steps all the way back to the deal" {
   tab.click(line("4 F→G"))
   tab.focus(css("#machine"))
   hold(tab, "left", repeats: 30)
-  expect desk(tab)[0] == "Looking back: the deal" and saved_game(tab) == long_game(12)
+  expect headline(tab) == "Looking back: the deal" and saved_game(tab) == long_game(12)
 }
 
 test "held down, any of the page's keys leaves the save that one press does" {

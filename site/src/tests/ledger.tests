@@ -1,10 +1,10 @@
 import test_tabs { BrowserTab, css, wait }
-import ./driving { against, line, open_game, socket }
 import ../rules/ballroom { Clerk }
 import ../rules/gate { Gate }
 import ../rules/opponent { Opponent }
 import ../rules/samples { all_but_one, game_of, long_game, second_deal }
 import ../rules/seating { Seating }
+import ./support/driving { against, line, open_game, socket }
 
 with test_tabs
 

@@ -2,10 +2,12 @@
 // plain model of the README's rules.
 import random
 import test_tabs { BrowserTab, css }
-import ./driving { open_game, saved_game, scores, socket }
 import ../rules/game { Game }
 import ../rules/gate { Gate, every_gate }
+import ../rules/opponent { choose }
 import ../rules/samples { random_game }
+import ./support/driving { open_game, socket, thread_end, top_y }
+import ./support/reading { bright, path_of_thread, saved_game, scores, transform_at }
 
 with test_tabs
 
@@ -51,10 +53,7 @@ fn Model.hover(edit self, hole: Gate?, chute: Int?) {
 
 // The routes, the scores and the stars.
 fn figures(tab: BrowserTab) -> List<Text> {
-  routes = List.filled_by(8, i => {
-    tab.attribute(css("#machine [data-invitation='{i + 1}'] .silk"), "d") else ""
-  })
-
+  routes = List.filled_by(8, i => path_of_thread(tab, i + 1))
   routes + scores(tab) + tab.texts(css(".promised, .star, .upsets b"))
 }
 
@@ -62,15 +61,14 @@ fn expect_as_modeled(tab: BrowserTab, model: Model) {
   expect saved_game(tab) == model.game
   expect tab.count(css(".held")) == (if model.is_trying() { 1 } else { 0 })
   if model.marker() is some(place) {
-    expect tab.attribute(css(".marker"), "transform")
-      == "translate({130 + 100 * place.left} {112 + 88 * place.height})"
+    expect tab.attribute(css(".marker"), "transform") == transform_at(place)
   } else {
     expect tab.count(css(".marker")) == 0
   }
 
-  bright = if model.key_thread is none { model.mouse_thread } else { model.key_thread }
-  if bright is some(number) {
-    expect tab.attribute(css("#machine g:not(.dimmed) > .thread"), "data-invitation") == "{number}"
+  followed = if model.key_thread is none { model.mouse_thread } else { model.key_thread }
+  if followed is some(number) {
+    expect bright(tab) == "{number}"
   } else {
     expect tab.count(css(".dimmed")) == 0
   }
@@ -126,7 +124,7 @@ test "the marker and the bright thread keep to their rules, and change nothing e
       }
       :point_at_end => {
         chute = rng.below(8)
-        tab.hover(css(".thread-end[cx='{80 + 100 * chute}'][cy='42']"))
+        tab.hover(thread_end(chute, top_y))
         model.hover(none, chute)
       }
       :point_away => {

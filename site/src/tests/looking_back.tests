@@ -1,21 +1,20 @@
-import json
 import test_tabs { BrowserTab, css, open_tab, wait }
-import ./driving {
-  against, arrivals, bolted_count, desk, line, open_game, saved_game, saved_sitting, scores, socket,
-}
 import ../rules/ballroom { Clerk }
-import ../rules/game { Game }
 import ../rules/gate { Gate }
 import ../rules/samples { game_of, long_game }
 import ../rules/seating { Seating }
 import ../state/session { Sitting }
+import ./support/driving {
+  against, foot_y, friends, line, open_game, save_elsewhere, socket, thread_end,
+}
+import ./support/reading {
+  arrivals, bolted_count, bright, desk, headline, newest_gate, saved_game, saved_sitting, scores,
+}
 
 with test_tabs
 
-fn headline(tab: BrowserTab) -> Text { desk(tab)[0] }
-
 // What the desk says of playing on, if it has the button for that.
-fn offer(tab: BrowserTab) -> Text? {
+fn play_on_warning(tab: BrowserTab) -> Text? {
   said = desk(tab).first_where(it => it.starts_with("Playing on"))
   expect tab.is_visible("Play on from here") == (said is not none)
   said
@@ -27,14 +26,6 @@ fn open_at_fourth_of_nine() -> BrowserTab {
   tab
 }
 
-fn save_elsewhere(
-  tab: BrowserTab,
-  game: Game,
-  seating: Seating = Seating { person: :rose, opponent: none },
-) {
-  tab.store(:local, "sitting", json.encode(Sitting { game, seating }))
-}
-
 test "a ledger line shows the game as it stood, where nothing can be played or saved" {
   tab = open_game(long_game(9))
   saved = tab.stored(:local, "sitting")
@@ -44,7 +35,7 @@ test "a ledger line shows the game as it stood, where nothing can be played or s
     and tab.texts(css("[aria-current='true'] b")) == ["2 B→C"]
   expect bolted_count(tab) == 4 and arrivals(tab) == "71483652" and scores(tab) == ["17", "24"]
   expect tab.count(css(".stock[aria-label='4 gates left']")) == 2
-  expect tab.attribute(css(".housing.newest"), "data-housing") == "2 B→C"
+  expect newest_gate(tab) == "2 B→C"
   expect tab.count(css(".score.rose.to-move")) == 1 and tab.count(css(".ledger b")) == 9
 
   tab.click(socket("6 F←G"))
@@ -119,12 +110,11 @@ test "a gate that was tried before, or a place that's tapped meanwhile, doesn't 
 
 test "the threads that are followed are those on show" {
   tab = open_at_fourth_of_nine()
-  bright = css("#machine g:not(.dimmed) > .thread")
-  tab.hover(css(".thread-end[cx='280'][cy='722']"))
-  expect tab.attribute(bright, "data-invitation") == "4"
+  tab.hover(thread_end(2, foot_y))
+  expect bright(tab) == "4"
   tab.press_in(css("#machine"), "3")
   tab.press("left")
-  expect tab.attribute(bright, "data-invitation") == "3"
+  expect bright(tab) == "3"
   tab.press("escape")
   expect tab.count(css(".dimmed")) == 0 and headline(tab) == "Azure’s turn"
 }
@@ -165,12 +155,12 @@ test "a thinking opponent still plays, and the view stays put" {
   expect bolted_count(tab) == 0 and scores(tab) == ["21", "20"]
   tab.click("Forward")
   expect headline(tab) == "Looking back: gate 1 of 2" and scores(tab) == ["17", "24"]
-  expect offer(tab) is none
+  expect play_on_warning(tab) is none
   tab.click("Forward")
   expect headline(tab) == "Looking back: gate 2 of 2" and scores(tab) == ["14", "27"]
-  expect offer(tab) is none
+  expect play_on_warning(tab) is none
   tab.click("The deal")
-  expect offer(tab) == "Playing on from here drops 2 gates for good."
+  expect play_on_warning(tab) == "Playing on from here drops 2 gates for good."
   tab.click("Undo")
   expect headline(tab) == "Your turn" and saved_game(tab) == long_game(0)
 }
@@ -204,15 +194,15 @@ test "if the opponent ends the game meanwhile, the fall waits for the return" {
 
 test "playing on leaves just the gates on show, keeps the deal and the players, and is saved" {
   (seating, turn, dropped) = each(
-    (Seating { person: :rose, opponent: none }, 7, "2 gates"),
-    (Seating { person: :rose, opponent: :senior }, 8, "1 gate"),
+    (friends, 7, "2 gates"),
+    (against(:senior), 8, "1 gate"),
     (Seating { person: :azure, opponent: :senior }, 1, "8 gates"),
   )
 
   // Against Rose, the opponent is thinking about the tenth gate, which mustn't come.
   tab = open_game(long_game(9), seating: seating)
   tab.click(line(long_game(9).machine.gates[turn - 1].name()))
-  expect offer(tab) == "Playing on from here drops {dropped} for good."
+  expect play_on_warning(tab) == "Playing on from here drops {dropped} for good."
   tab.click("Play on from here")
   wait(3s)
   expect saved_sitting(tab) == Sitting { game: long_game(turn), seating }
@@ -226,7 +216,7 @@ test "playing on is offered at just a person's turns, and never after the latest
   tab = open_game(long_game(12), seating: Seating { person, opponent: :apprentice })
   tab.click("The deal")
   for turn in 0..=12 {
-    expect (offer(tab) is not none) == (turn < 12 and turn % 2 == Int(person))
+    expect (play_on_warning(tab) is not none) == (turn < 12 and turn % 2 == Int(person))
     tab.press_in(css("#machine"), "right")
   }
 }

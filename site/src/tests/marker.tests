@@ -1,8 +1,9 @@
 import test_tabs { BrowserTab, css, wait }
-import ./driving { against, bolted_count, desk, open_game, saved_game, scores, socket }
 import ../picture/tracing { origin_of }
 import ../rules/gate { Gate }
 import ../rules/samples { all_but_one, game_of, staircase, two_gates_in }
+import ./support/driving { against, open_game, socket }
+import ./support/reading { bolted_count, desk, headline, saved_game, scores }
 
 with test_tabs
 
@@ -66,7 +67,7 @@ test "a gate that the arrows are trying still comes back after the mouse has pas
   tab.hover(socket("1 D→E"))
   expect marked(tab) is none and tab.count(css(".held")) == 0
   tab.hover(css("h1"))
-  expect desk(tab)[0] == "Gate 3 D←E"
+  expect headline(tab) == "Gate 3 D←E"
 }
 
 test "any place is marked while the opponent is thinking, until its gate comes" {
@@ -107,7 +108,7 @@ test "a tap marks a place that can't take a gate" {
   }
 
   tab.tap(socket("3 D←E"))
-  expect marked(tab) is none and desk(tab)[0] == "Gate 3 D←E"
+  expect marked(tab) is none and headline(tab) == "Gate 3 D←E"
 }
 
 test "the marker is drawn over the gates, and hides no number, even where they're enlarged" {

@@ -1,10 +1,10 @@
-import json
 import random
 import test_tabs { BrowserTab, css, wait }
-import ./driving { against, friends, hold, open_game, saved_game, saved_sitting, scores }
 import ../rules/samples { long_game, second_deal }
 import ../rules/seating { Seating }
 import ../state/session { Sitting }
+import ./support/driving { against, friends, hold, open_game, save_elsewhere }
+import ./support/reading { saved_game, saved_sitting, scores }
 
 with test_tabs
 
@@ -78,7 +78,7 @@ test "no keys that choose nothing lose a gate, even one that came while the dial
   tab.set_frame_rate(2)
   tab.press_in("New game", "enter")
   sitting = Sitting { game: long_game(gates), seating }
-  tab.store(:local, "sitting", json.encode(sitting))
+  save_elsewhere(tab, sitting.game, seating: seating)
   var rng = random.new(gates + at_opening + each(0, 100))
   for _ in 0..12 {
     key = Idle.all[rng.below(Idle.all.size)]

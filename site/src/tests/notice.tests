@@ -1,18 +1,11 @@
 import json
 import test_tabs { BrowserTab, css, open_blank_tab, open_tab, role, wait }
-import ./driving { arrivals, bolted_count, open_game, saved_game, scores, socket }
 import ../rules/gate { Gate }
 import ../rules/samples { game_of, long_game, staircase }
+import ./support/driving { open_game, open_on_save, socket }
+import ./support/reading { arrivals, bolted_count, saved_game, scores }
 
 with test_tabs
-
-fn open_on_save(text: Str?) -> BrowserTab {
-  tab = open_blank_tab()
-  tab.store(:local, "sitting", text)
-  tab.store(:local, "sound", "false")
-  tab.visit("/")
-  tab
-}
 
 fn save_with(gates: List<Gate>) -> Text {
   `{"game":{"deal":[1,7,4,3,8,6,5,2],"machine":{"gates":`

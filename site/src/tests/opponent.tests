@@ -1,17 +1,16 @@
-import test_tabs { BrowserTab, css, open_tab, wait }
-import ./driving { against, bolted_count, desk, open_game, saved_game, scores, socket }
+import test_tabs { css, open_tab, wait }
 import ../rules/gate { Gate }
 import ../rules/opponent { Opponent, choose, rate }
 import ../rules/samples { crossroads, game_of, random_game, staircase }
 import ../rules/seating { Seating }
+import ./support/driving { against, open_game, socket }
+import ./support/reading { bolted_count, desk, headline, newest_gate, saved_game, scores }
 
 with test_tabs
 
-fn newest_gate(tab: BrowserTab) -> Text? { tab.attribute(css(".housing.newest"), "data-housing") }
-
 test "a first visit is a game against the apprentice" {
   tab = open_tab("/")
-  expect tab.texts(css(".score h2")) == ["You", "Pip"] and desk(tab)[0] == "Your turn"
+  expect tab.texts(css(".score h2")) == ["You", "Pip"] and headline(tab) == "Your turn"
 }
 
 test "the opponent shows its search, plays the best upset, and says what it did" {
@@ -65,7 +64,7 @@ test "a whole game can be played in a real browser, with the sound on" {
   tab.set_frame_rate(5)
   tab.click("Sound")
   for round in 0..6 {
-    expect desk(tab)[0] == "Your turn" and bolted_count(tab) == 2 * round
+    expect headline(tab) == "Your turn" and bolted_count(tab) == 2 * round
     tab.click(socket(saved_game(tab).machine.placements().last()?.name() else ""))
     wait(2s)
   }
@@ -73,7 +72,7 @@ test "a whole game can be played in a real browser, with the sound on" {
   wait(8s)
   game = saved_game(tab)
   expect scores(tab) == ["{game.points(:rose)}", "{game.points(:azure)}"]
-  expect desk(tab)[0].starts_with("Mrs. Quill wins") and tab.browser_messages().is_empty()
+  expect headline(tab).starts_with("Mrs. Quill wins") and tab.browser_messages().is_empty()
 }
 
 test "the senior clerk passes up a grab that the last gate would punish" {

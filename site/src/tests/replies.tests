@@ -1,7 +1,8 @@
 import test_tabs { BrowserTab, css }
-import ./driving { against, arrivals, desk, open_game, outlined, saved_game, scores, socket }
 import ../rules/gate { Gate }
 import ../rules/samples { long_game }
+import ./support/driving { against, open_game, socket }
+import ./support/reading { arrivals, desk, headline, outlined, saved_game, scores }
 
 with test_tabs
 
@@ -40,7 +41,7 @@ test "each upset says what it keeps, and the switch hides that and the reply" {
 
   tab.click("Search for upsets")
   tab.hover(socket("5 C←D"))
-  expect desk(tab)[0].starts_with("Gate 5 C←D") and remarks(tab).is_empty()
+  expect headline(tab).starts_with("Gate 5 C←D") and remarks(tab).is_empty()
   expect tab.count(css(".reply, .keeps")) == 0
 }
 
@@ -48,7 +49,7 @@ test "a reply that wins nothing isn't outlined, and the twelfth gate has none" {
   (turn, name, expected) = each((3, "6 F→G", "No reply wins a point."), (11, "4 F→G", ""))
   tab = open_game(long_game(turn))
   tab.hover(socket(name))
-  expect desk(tab)[0].starts_with("Gate {name}") and remarks(tab).join("") == expected
+  expect headline(tab).starts_with("Gate {name}") and remarks(tab).join("") == expected
   expect outlined(tab) is none
 }
 
@@ -57,7 +58,7 @@ test "the outline takes no click, and goes when the gate is bolted on" {
   tab.tap(socket("2 B←C"))
   expect outlined(tab) == "1 C←D"
   tab.tap(socket("1 C←D"))
-  expect desk(tab)[0] == "Gate 1 C←D"
+  expect headline(tab) == "Gate 1 C←D"
   tab.tap("Bolt it on")
   expect saved_game(tab).machine.gates == [Gate(0, 2, :left)]
   expect outlined(tab) is none and remarks(tab).is_empty()

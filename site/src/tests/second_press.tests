@@ -1,8 +1,9 @@
 // Choosing a ledger line can scroll the page, and leave another button where the line was.
 import random
 import test_tabs { BrowserTab, css, wait }
-import ./driving { arrivals, desk, open_game, saved_game, scores }
 import ../rules/samples { long_game }
+import ./support/driving { click_without_moving, open_game }
+import ./support/reading { arrivals, headline, saved_game, scores }
 
 with test_tabs
 
@@ -27,8 +28,7 @@ fn tap_at(tab: BrowserTab, spot: Spot) {
 fn click_at(tab: BrowserTab, spot: Spot) {
   page = tab.bounding_box(css("html"))
   tab.point_at(css("html"), spot.x - page.x, spot.y - page.y)
-  tab.pointer_down()
-  tab.pointer_up()
+  click_without_moving(tab)
 }
 
 fn line_number(number: Int, gates: Int) -> Text {
@@ -52,7 +52,7 @@ test "a second tap on line 5 leaves the page looking back, and the game whole" {
   tap_at(tab, spot)
   wait(each(200ms, 600ms, 900ms))
   tap_at(tab, spot)
-  expect saved_game(tab) == long_game(12) and desk(tab)[0] == "Looking back: gate 5 of 12"
+  expect saved_game(tab) == long_game(12) and headline(tab) == "Looking back: gate 5 of 12"
   expect arrivals(tab) == "41783652" and scores(tab) == ["22", "19"]
   tab.reload()
   expect saved_game(tab) == long_game(12)
@@ -75,7 +75,7 @@ test "two seconds later, one tap plays on from there" {
   wait(2s)
   tab.tap("Play on from here")
   expect saved_game(tab) == long_game(5) and scores(tab) == ["22", "19"]
-  expect desk(tab)[0] == "Azure’s turn"
+  expect headline(tab) == "Azure’s turn"
 }
 
 // Chooses line 6, and gives a spot of it that the button with this label is now on.
@@ -129,7 +129,7 @@ test "Undo refuses it too, if the page scrolls on to put Undo there" {
   tab.scroll_by(css("html"), 0, middle_of(tab, line_number(11, 11)).y - spot.y)
   wait(1s)
   tap_at(tab, spot)
-  expect desk(tab)[0] == "Looking back: gate 11 of 11"
+  expect headline(tab) == "Looking back: gate 11 of 11"
   tab.scroll_by(css("html"), 0, -2000)
   wait(600ms)
   expect middle_of(tab, "Undo") == spot
@@ -171,7 +171,7 @@ test "no second press on a line's spot changes the game, at any screen, scroll o
     for (spot, pause) in [(first, Duration.from_ms(400 + rng.below(550))), (second, 1s)] {
       if has_touch { tap_at(tab, spot) } else { click_at(tab, spot) }
       wait(pause)
-      expect saved_game(tab) == long_game(gates) and desk(tab)[0].starts_with("Looking back")
+      expect saved_game(tab) == long_game(gates) and headline(tab).starts_with("Looking back")
     }
 
     tab.press("escape")

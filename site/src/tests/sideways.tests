@@ -1,6 +1,7 @@
 import test_tabs { BrowserTab, css }
-import ./driving { against, open_game, saved_game, socket }
 import ../rules/samples { long_game }
+import ./support/driving { against, open_game, socket }
+import ./support/reading { saved_game }
 
 with test_tabs
 

@@ -1,6 +1,7 @@
 import test_tabs { BrowserTab, css, wait }
-import ./driving { against, bolted_count, desk, line, open_game, saved_game, scores, socket }
 import ../rules/samples { flawless_game, long_game }
+import ./support/driving { against, line, open_game, socket }
+import ./support/reading { bolted_count, desk, headline, saved_game, scores }
 
 with test_tabs
 
@@ -50,7 +51,7 @@ test "Show me looks back at the position before the turning point, and the fall 
 
   tab.click("Return to the game")
   for _ in 0..2 {
-    expect desk(tab)[0] == "Azure wins, 24 to 17" and scores(tab) == ["17", "24"]
+    expect headline(tab) == "Azure wins, 24 to 17" and scores(tab) == ["17", "24"]
     wait(1s)
   }
 }
@@ -59,7 +60,7 @@ test "playing on from the turning point puts the slips away" {
   tab = open_on_result()
   for control in ["Show me", "Play on from here"] { tab.click(control) }
   for _ in 0..2 {
-    expect desk(tab)[0] == "Rose’s turn" and slips(tab) == List<Text>.filled(6, "")
+    expect headline(tab) == "Rose’s turn" and slips(tab) == List<Text>.filled(6, "")
     expect saved_game(tab) == long_game(6) and scores(tab) == ["17", "24"]
     tab.reload()
   }
@@ -71,7 +72,7 @@ test "playing on from the turning point puts the slips away" {
 test "a game without a slip says so, and has nothing to show" {
   tab = open_game(flawless_game)
   tab.click("Skip to the result")
-  expect desk(tab)[0] == "Azure wins, 22 to 19"
+  expect headline(tab) == "Azure wins, 22 to 19"
   expect desk(tab)[2..] == ["No slip: the loser allowed for every reply."]
   expect tab.count(css(".slip")) == 0 and not tab.is_visible("Show me")
 }
@@ -81,7 +82,7 @@ test "the slips wait for a fall that's held back or watched again, and not for o
   tab.set_frame_rate(5)
   tab.click(line("4 B→C"))
   wait(20s)
-  expect desk(tab)[0] == "Looking back: gate 6 of 12" and not tab.has_text(css("main"), "slip")
+  expect headline(tab) == "Looking back: gate 6 of 12" and not tab.has_text(css("main"), "slip")
   tab.press("escape")
   tab.click(line("4 B→C"))
   expect tab.count(css(".slip")) == 5 and tab.has_text(css(".desk"), "slip")

@@ -1,11 +1,12 @@
 import test_tabs { css, open_tab, role, wait }
-import ./driving { against, arrivals, bolted_count, desk, open_game, saved_sitting, scores, socket }
 import ../rules/ballroom { Clerk }
 import ../rules/gate { Gate }
 import ../rules/opponent { Opponent }
 import ../rules/samples { all_but_one, deal, game_of, staircase }
 import ../rules/seating { Seating }
 import ../state/session { Sitting }
+import ./support/driving { against, open_game, socket }
+import ./support/reading { arrivals, bolted_count, headline, saved_sitting, scores }
 
 with test_tabs
 
@@ -13,7 +14,7 @@ test "between friends, Undo takes back one gate at a time" {
   tab = open_game(game_of(staircase))
   tab.click("Try 1 F→G")
   tab.click("Undo")
-  expect tab.count(css(".housing")) == 2 and desk(tab)[0] == "Rose’s turn"
+  expect tab.count(css(".housing")) == 2 and headline(tab) == "Rose’s turn"
   for _ in 0..3 { tab.press("ctrl+z") }
   expect bolted_count(tab) == 0 and tab.is_disabled("Undo")
 }
@@ -24,7 +25,7 @@ test "Undo takes back the opponent's answer too, or stops it from coming" {
   wait(each(100ms, 1s, 5s))
   tab.click("Undo")
   wait(5s)
-  expect bolted_count(tab) == 2 and desk(tab)[0] == "Your turn" and tab.count(css(".lamp")) == 0
+  expect bolted_count(tab) == 2 and headline(tab) == "Your turn" and tab.count(css(".lamp")) == 0
 }
 
 test "Undo keeps the players, and never takes back the opponent's opening gate" {
@@ -82,7 +83,7 @@ test "a new deal stops the opponent's search of the old one" {
   wait(200ms)
   for control in ["New game", "A friend", "New deal"] { tab.click(control) }
   wait(5s)
-  expect bolted_count(tab) == 0 and arrivals(tab) != "52741386" and desk(tab)[0] == "Rose’s turn"
+  expect bolted_count(tab) == 0 and arrivals(tab) != "52741386" and headline(tab) == "Rose’s turn"
 }
 
 test "a new game that's called off changes nothing, and its choices are forgotten" {

@@ -2,10 +2,10 @@
 // plain model of the README's rules.
 import random
 import test_tabs { css, open_tab }
-import ./driving { arrivals, bolted_count, desk, line, open_game, saved_game, socket }
-import ../rules/gate { Gate }
 import ../rules/plain { fitting }
 import ../rules/samples { game_of, long_game, second_deal }
+import ./support/driving { hide_stars, line, open_game, socket }
+import ./support/reading { arrivals, bolted_count, headline, saved_game }
 
 with test_tabs
 
@@ -19,9 +19,7 @@ test "looking back keeps to its rules, whatever either tab does" {
   var gates = long_game(8).machine.gates
   var shown: Int? = none
   tab = open_game(long_game(8))
-
-  // With no stars, nothing lies over a gate's own half of its place.
-  tab.click("Search for upsets")
+  hide_stars(tab)
   other = open_tab("/")
   for _ in 0..25 {
     step = steps[rng.below(steps.size)]
@@ -58,7 +56,7 @@ test "looking back keeps to its rules, whatever either tab does" {
     expect saved_game(tab) == game_of(gates, dealt: second_deal)
       and bolted_count(other) == gates.size
     expect bolted_count(tab) == on_show.turn()
-    expect desk(tab)[0].starts_with("Looking back") == (shown is not none)
+    expect headline(tab).starts_with("Looking back") == (shown is not none)
     if shown is not none {
       expect arrivals(tab) == on_show.bottom().map(it => "{it}").join("")
       expect tab.count(css(".held, .marker")) == 0

@@ -1,8 +1,9 @@
 import test_tabs { css }
-import ./driving { arrivals, desk, open_game, scores, socket }
 import ../rules/effects
 import ../rules/gate { Gate }
 import ../rules/samples { game_of, random_game, staircase }
+import ./support/driving { open_game, socket }
+import ./support/reading { arrivals, desk, headline, scores }
 
 with test_tabs
 
@@ -69,7 +70,7 @@ test "only the best three upsets are shown" {
 test "each listed upset tries its own gate, and a star goes while its hole is blocked" {
   tab = open_game(game_of(staircase))
   tab.click("Try 1 B→C")
-  expect desk(tab)[0] == "Gate 1 B→C is an upset!" and tab.texts(css(".star")) == ["+13"]
+  expect headline(tab) == "Gate 1 B→C is an upset!" and tab.texts(css(".star")) == ["+13"]
 }
 
 test "a gate isn't called an upset unless it both wins points and changes a comparison" {
@@ -79,5 +80,5 @@ test "a gate isn't called an upset unless it both wins points and changes a comp
     ("1 C←D", "It leaves the score as it is, and changes 1 comparison below."),
   )
   tab.hover(socket(name))
-  expect desk(tab)[0] == "Gate {name}" and desk(tab)[1].ends_with(outcome)
+  expect headline(tab) == "Gate {name}" and desk(tab)[1].ends_with(outcome)
 }
