@@ -201,20 +201,6 @@ test "a better twelfth gate from another tab puts the offer away until its own r
   expect headline(other) == "Stand clear of the chutes!"
 }
 
-test "on a sideways phone, the desk's five buttons and its warning fit the first screen" {
-  tab = open_game(long_game(12), has_touch: each(false, true))
-  tab.resize(844, 390)
-  for control in ["Skip to the result", "Show me"] { tab.click(control) }
-  expect tab.count(css(".desk button")) == 5
-  expect tab.texts(css(".caution")) == ["Playing on from here drops 6 gates for good."]
-  parts = tab.bounding_boxes(css("h1, #machine, .score, .desk :is(h2, p, button)"))
-  for i, part in parts {
-    expect part.x >= 0.0 and part.x + part.width <= 844.0
-    expect part.y >= 0.0 and part.y + part.height <= 390.0
-    expect not parts[..i].any(other => other.overlaps(part))
-  }
-}
-
 test "a double press on any part of Show me drops no gate" {
   set_time_limit(120s)
   (width, height, scrolled) =

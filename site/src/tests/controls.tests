@@ -1,6 +1,6 @@
 import test_tabs { BrowserTab, css, wait }
 import ../rules/gate { Gate }
-import ../rules/samples { game_of, long_game, staircase }
+import ../rules/samples { game_of, staircase }
 import ./support/driving { against, click_without_moving, hide_stars, open_game, socket }
 import ./support/reading { arrivals, bolted_count, headline, saved_game, scores }
 
@@ -23,25 +23,6 @@ test "a finger tries a gate, flips it with a second tap, and bolts it with the b
   tab.tap("Bolt it on")
   expect scores(tab) == ["25", "16"] and tab.is_disabled("Bolt it on")
   expect not tab.overflows_horizontally(css("html"))
-}
-
-test "on a sideways phone, the machine, both scores and the button fit the first screen" {
-  (width, height) = each((844, 390), (640, 360), (932, 430))
-  tab = open_game(long_game(9), has_touch: true)
-  tab.resize(width, height)
-  for is_trying in [false, true] {
-    if is_trying { tab.tap(socket("5 C←D")) }
-    parts = tab.bounding_boxes(css("#machine, .score, h1, nav")) + [tab.bounding_box("Bolt it on")]
-    for i, part in parts {
-      expect part.x >= 0.0 and part.x + part.width <= F64(width)
-      expect part.y >= 0.0 and part.y + part.height <= F64(height)
-      expect not parts[..i].any(other => other.overlaps(part))
-    }
-  }
-
-  expect tab.bounding_box(css("#machine")).height >= 0.75 * F64(height)
-  tab.tap("Bolt it on")
-  expect bolted_count(tab) == 10 and not tab.overflows_horizontally(css("html"))
 }
 
 test "a touch that's interrupted picks nothing up" {

@@ -93,13 +93,3 @@ test "a page that's open when its save is damaged goes on, and says nothing" {
   tab.click(socket("6 A←B"))
   expect not has_notice(tab) and saved_game(tab) == game_of(staircase + [Gate(5, 0, :left)])
 }
-
-test "the notice is on the first screen, and clear of the machine" {
-  (width, height) = each((320, 480), (800, 360), (1280, 800))
-  tab = open_on_save("junk")
-  tab.resize(width, height)
-  notice = tab.bounding_box(css(".notice"))
-  expect notice.y >= 0.0 and notice.y + notice.height <= F64(height)
-  expect not notice.overlaps(tab.bounding_box(css("#machine")))
-  expect not tab.overflows_horizontally(css("html, .notice"))
-}

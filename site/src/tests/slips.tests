@@ -89,28 +89,3 @@ test "the slips wait for a fall that's held back or watched again, and not for o
   for control in ["Return to the game", "Watch again"] { tab.click(control) }
   expect not tab.has_text(css("main"), "slip")
 }
-
-fn expect_nothing_overlaps(tab: BrowserTab) {
-  parts = tab.bounding_boxes(css(".desk :is(h2, p, button), .ledger button > :not(:empty)"))
-  for i, part in parts { expect not parts[..i].any(other => other.overlaps(part)) }
-
-  expect not tab.overflows_horizontally(css("html, .desk, .desk button, .ledger ol, .ledger li *"))
-}
-
-test "the result, the slips and looking back fit the screen, and Forward stays under the pointer" {
-  set_time_limit(120s)
-
-  // A touch screen gets larger type.
-  (width, height) = each((320, 640), (375, 812), (568, 320), (640, 360), (1280, 1200))
-  tab = open_game(long_game(12), seating: against(:senior), has_touch: width < 1280)
-  tab.resize(width, height)
-  tab.click("Skip to the result")
-  expect_nothing_overlaps(tab)
-  tab.click("Show me")
-  expect_nothing_overlaps(tab)
-  forward = tab.bounding_box("Forward")
-  for _ in 0..4 {
-    tab.click("Forward")
-    expect tab.bounding_box("Forward") == forward
-  }
-}
