@@ -200,40 +200,3 @@ test "a better twelfth gate from another tab puts the offer away until its own r
   other.press("escape")
   expect headline(other) == "Stand clear of the chutes!"
 }
-
-test "a double press on any part of Show me drops no gate" {
-  set_time_limit(120s)
-  (width, height, scrolled) =
-    each((1280, 800, 0), (320, 640, 0), (320, 640, 560), (568, 320, 0), (844, 390, 0))
-  tab = open_game(long_game(12), has_touch: width < 1280)
-  tab.set_frame_rate(5)
-  tab.resize(width, height)
-  tab.click("Skip to the result")
-  tab.scroll_by(css("#machine"), 0, F64(scrolled))
-  wait(1s)
-  button = tab.bounding_box("Show me")
-  for across in [0.02, 0.5, 0.98] {
-    for down in [0.05, 0.95] {
-      tab.point_at("Show me", across * button.width, down * button.height)
-      tab.double_click("Show me")
-      expect saved_game(tab) == long_game(12) and headline(tab) == "Looking back: gate 6 of 12"
-
-      // However slow the second press is, neither button that drops gates is there to take it.
-      for label in ["Play on from here", "Play 1 F←G instead"] {
-        expect not tab.bounding_box(label).overlaps(button)
-      }
-
-      tab.press("escape")
-      wait(1s)
-    }
-  }
-}
-
-test "nor does a double press of it by the keys" {
-  tab = open_game(long_game(12))
-  tab.click("Skip to the result")
-  key = each("enter", "space")
-  tab.press_in("Show me", key)
-  tab.press(key)
-  expect saved_game(tab) == long_game(12) and headline(tab) == "Looking back: gate 6 of 12"
-}

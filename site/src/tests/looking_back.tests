@@ -220,22 +220,3 @@ test "playing on is offered at just a person's turns, and never after the latest
     tab.press_in(css("#machine"), "right")
   }
 }
-
-test "the second click of a double click doesn't drop any gates" {
-  tab = open_game(long_game(9))
-  tab.resize(320, 568)
-  tab.click("The deal")
-  button = tab.bounding_box("Play on from here")
-  tab.press("escape")
-  tab.scroll_by(css("#machine"), 0, 2000)
-  wait(1s)
-
-  // The first click scrolls the button to where its line was.
-  (x, y) = (button.x + button.width / 2.0, button.y + button.height / 2.0)
-  lines = tab.bounding_boxes(css(".ledger button"))
-  row = lines.find_where(it => it.y <= y < it.y + it.height) else panic("no line is there")
-  target = css(".ledger li:nth-child({row + 1}) button")
-  tab.point_at(target, x - lines[row].x, y - lines[row].y)
-  tab.double_click(target)
-  expect tab.bounding_box("Play on from here") == button and saved_game(tab) == long_game(9)
-}

@@ -1,4 +1,5 @@
-// Choosing a ledger line can scroll the page, and leave another button where the line was.
+// A press that starts the looking back can leave another button under the finger: "Show me" changes
+// the desk, and a ledger line can scroll the page. A second press there must drop no gate.
 import random
 import test_tabs { BrowserTab, css, wait }
 import ../rules/samples { long_game }
@@ -176,4 +177,60 @@ test "no second press on a line's spot changes the game, at any screen, scroll o
 
     tab.press("escape")
   }
+}
+
+test "the second click of a double click on a line doesn't drop any gates" {
+  tab = open_game(long_game(9))
+  tab.resize(320, 568)
+  tab.click("The deal")
+  button = tab.bounding_box("Play on from here")
+  tab.press("escape")
+  tab.scroll_by(css("#machine"), 0, 2000)
+  wait(1s)
+
+  // The first click scrolls the button to where its line was.
+  (x, y) = (button.x + button.width / 2.0, button.y + button.height / 2.0)
+  lines = tab.bounding_boxes(css(".ledger button"))
+  row = lines.find_where(it => it.y <= y < it.y + it.height) else panic("no line is there")
+  target = line_number(9 - row, 9)
+  tab.point_at(target, x - lines[row].x, y - lines[row].y)
+  tab.double_click(target)
+  expect tab.bounding_box("Play on from here") == button and saved_game(tab) == long_game(9)
+}
+
+test "a double press on any part of Show me drops no gate" {
+  set_time_limit(120s)
+  (width, height, scrolled) =
+    each((1280, 800, 0), (320, 640, 0), (320, 640, 560), (568, 320, 0), (844, 390, 0))
+  tab = open_game(long_game(12), has_touch: width < 1280)
+  tab.set_frame_rate(5)
+  tab.resize(width, height)
+  tab.click("Skip to the result")
+  tab.scroll_by(css("#machine"), 0, F64(scrolled))
+  wait(1s)
+  button = tab.bounding_box("Show me")
+  for across in [0.02, 0.5, 0.98] {
+    for down in [0.05, 0.95] {
+      tab.point_at("Show me", across * button.width, down * button.height)
+      tab.double_click("Show me")
+      expect saved_game(tab) == long_game(12) and headline(tab) == "Looking back: gate 6 of 12"
+
+      // However slow the second press is, neither button that drops gates is there to take it.
+      for label in ["Play on from here", "Play 1 F←G instead"] {
+        expect not tab.bounding_box(label).overlaps(button)
+      }
+
+      tab.press("escape")
+      wait(1s)
+    }
+  }
+}
+
+test "nor does a double press of it by the keys" {
+  tab = open_game(long_game(12))
+  tab.click("Skip to the result")
+  key = each("enter", "space")
+  tab.press_in("Show me", key)
+  tab.press(key)
+  expect saved_game(tab) == long_game(12) and headline(tab) == "Looking back: gate 6 of 12"
 }
