@@ -1,6 +1,6 @@
 import test_tabs { BrowserTab, css, wait }
 import ../rules/gate { Gate }
-import ../rules/samples { game_of, staircase }
+import ../rules/samples { all_but_one, game_of, staircase }
 import ./support/driving { against, click_without_moving, hide_stars, open_game, socket }
 import ./support/reading { arrivals, bolted_count, headline, saved_game, scores }
 
@@ -151,4 +151,10 @@ test "however the mouse and the keys are mixed, the gate on show is the one that
         or (input == :click and shown.ends_with("turn"))
     }
   }
+}
+
+test "nothing that's clicked or typed at random breaks the page" {
+  set_time_limit(120s)
+  tab = open_game(game_of(each(staircase, all_but_one)), seating: against(:apprentice))
+  tab.run_random_steps(60)
 }

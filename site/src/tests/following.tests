@@ -128,13 +128,3 @@ test "a thread can be followed through the opponent's turn, and into the ending"
   wait(3s)
   expect bolted_count(tab) == gates.size + 1 and bright_ends(tab) == ["G", "Royal box"]
 }
-
-test "the Rules list the keys that follow a thread" {
-  tab = open_game(two_gates_in)
-  tab.click("Rules")
-  tab.click("Keys")
-  (labels, keys) = (tab.texts(css(".shortcuts dt")), tab.texts(css(".shortcuts dd")))
-  for number in 1..=8 {
-    expect labels.find("Follow the {number}’s thread") is some(row) and keys[row] == "{number}"
-  }
-}

@@ -1,12 +1,65 @@
+// The "New game" dialog: the game that it starts, and its warning about the one that it drops.
 import random
 import test_tabs { BrowserTab, css, wait }
-import ../rules/samples { long_game, second_deal }
+import ../rules/ballroom { Clerk }
+import ../rules/opponent { Opponent }
+import ../rules/samples { deal, game_of, long_game, second_deal, staircase }
 import ../rules/seating { Seating }
 import ../state/session { Sitting }
 import ./support/driving { against, friends, hold, open_game, save_elsewhere }
-import ./support/reading { saved_game, saved_sitting, scores }
+import ./support/reading { arrivals, bolted_count, headline, saved_game, saved_sitting, scores }
 
 with test_tabs
+
+test "a person can replay the deal as Azure, and then the opponent opens" {
+  tab = open_game(game_of(staircase))
+  for control in ["New game", "Mrs. Quill", "Azure", "Same deal"] { tab.click(control) }
+  expect arrivals(tab) == "52741386" and tab.texts(css(".score h2")) == ["Mrs. Quill", "You"]
+  wait(3s)
+  expect bolted_count(tab) == 1 and tab.is_disabled("Undo")
+}
+
+test "a new game has the players that were chosen, and the deal that was asked for" {
+  (opponent, person) = each(
+    (Opponent.apprentice, Clerk.azure),
+    (Opponent.senior, Clerk.rose),
+    (Opponent.postmaster, Clerk.rose),
+  )
+  button = each("Same deal", "New deal")
+  tab = open_game(game_of(staircase))
+  for control in ["New game", opponent.label, person.label, button] { tab.click(control) }
+  Sitting { game, seating } = saved_sitting(tab)
+  expect seating == Seating { person, opponent } and game.turn() == 0
+  expect (game.deal == deal) == (button == "Same deal") and scores(tab) == ["21", "20"]
+}
+
+test "each new deal is drawn afresh" {
+  tab = open_game(game_of([]))
+  var deals = Set<Text>()
+  for _ in 0..4 {
+    for control in ["New game", "New deal"] { tab.click(control) }
+    deals.add(arrivals(tab))
+  }
+
+  expect deals.size == 4
+}
+
+test "a new deal stops the opponent's search of the old one" {
+  tab = open_game(game_of(staircase), seating: against(:apprentice))
+  wait(200ms)
+  for control in ["New game", "A friend", "New deal"] { tab.click(control) }
+  wait(5s)
+  expect bolted_count(tab) == 0 and arrivals(tab) != "52741386" and headline(tab) == "Rose’s turn"
+}
+
+test "a new game that's called off changes nothing, and its choices are forgotten" {
+  tab = open_game(game_of(staircase))
+  for control in ["New game", "Old Brass", "Cancel"] { tab.click(control) }
+  wait(5s)
+  expect bolted_count(tab) == 3
+  tab.press("n")
+  expect tab.is_checked("A friend")
+}
 
 fn warnings(tab: BrowserTab) -> List<Text> { tab.texts(css("dialog p")) }
 

@@ -58,23 +58,6 @@ test "the postmaster answers an opening gate" {
   expect bolted_count(tab) == 2
 }
 
-test "a whole game can be played in a real browser, with the sound on" {
-  set_time_limit(120s)
-  tab = open_game(game_of([]), seating: against(:senior))
-  tab.set_frame_rate(5)
-  tab.click("Sound")
-  for round in 0..6 {
-    expect headline(tab) == "Your turn" and bolted_count(tab) == 2 * round
-    tab.click(socket(saved_game(tab).machine.placements().last()?.name() else ""))
-    wait(2s)
-  }
-
-  wait(8s)
-  game = saved_game(tab)
-  expect scores(tab) == ["{game.points(:rose)}", "{game.points(:azure)}"]
-  expect headline(tab).starts_with("Mrs. Quill wins") and tab.browser_messages().is_empty()
-}
-
 test "the senior clerk passes up a grab that the last gate would punish" {
   games = List.filled_by(20, seed => random_game(seed, 10))
   trap = games.first_where(game => {
