@@ -2,7 +2,7 @@ import test_tabs { BrowserTab, css, wait }
 import ../rules/gate { Gate }
 import ../rules/samples { all_but_one, game_of, staircase }
 import ./support/driving { against, click_without_moving, hide_stars, open_game, socket }
-import ./support/reading { arrivals, bolted_count, headline, saved_game, scores }
+import ./support/reading { arrivals, bar, bolted_count, headline, saved_game, scores }
 
 with test_tabs
 
@@ -10,6 +10,34 @@ fn open_on_phone() -> BrowserTab {
   tab = open_game(game_of([]), has_touch: true)
   tab.resize(390, 800)
   tab
+}
+
+test "pointing at a place previews its gate, and pointing away puts everything back" {
+  tab = open_game(game_of([]))
+  tab.hover(socket("6 D←E"))
+  expect arrivals(tab) == "52714386" and tab.count(css(".rerouted")) == 2
+  expect scores(tab) == ["21", "20"] and tab.texts(css(".promised")) == ["→ 25", "→ 16"]
+  expect tab.texts(css(".slot.rose .points")) == ["1", "6", "13", "5"]
+  expect bar(tab) == [25, 16]
+  tab.hover(css("h1"))
+  expect arrivals(tab) == "52741386" and tab.count(css(".rerouted, .promised, #machine .gate")) == 0
+}
+
+test "a click bolts the gate on, and passes the turn" {
+  tab = open_game(game_of([]))
+  tab.click(socket("6 D←E"))
+  expect scores(tab) == ["25", "16"] and tab.count(css(".hole")) == 39
+  expect tab.count(css(".score.azure.to-move")) == 1 and tab.count(css(".to-move")) == 1
+  expect tab.count(css(".rose .used")) == 1 and tab.count(css(".azure .used")) == 0
+}
+
+test "a gate can't go on another, or beside one at the same height" {
+  tab = open_game(game_of([]))
+  tab.double_click(socket("3 D←E"))
+  for name in ["3 D→E", "3 C←D", "3 E→F"] { tab.click(socket(name)) }
+  expect bolted_count(tab) == 1
+  tab.click(socket("3 F→G"))
+  expect bolted_count(tab) == 2
 }
 
 test "a finger tries a gate, flips it with a second tap, and bolts it with the button" {

@@ -1,6 +1,6 @@
 // Reads the machine back from the page, on games of every length. The rules that say what it should
 // show are proved, so these are about the views.
-import test_tabs { BrowserTab, css, wait }
+import test_tabs { BrowserTab, css, open_tab, wait }
 import ../picture/tracing { origin_of, points_along }
 import ../rules/effects { effect_of, upsets }
 import ../rules/game { Game }
@@ -8,10 +8,8 @@ import ../rules/gate { Gate, every_gate }
 import ../rules/opponent { rate }
 import ../rules/routes { route }
 import ../rules/samples { crossroads, game_of, random_game }
-import ./support/driving {
-  against, foot_y, hide_stars, open_game, save_elsewhere, socket, thread_end, top_y,
-}
-import ./support/reading { bolted_count, bright_points, in_chute, saved_game, scores, transform_at }
+import ./support/driving { against, hide_stars, open_game, socket }
+import ./support/reading { bolted_count, in_chute, saved_game, scores, transform_at }
 
 with test_tabs
 
@@ -63,6 +61,35 @@ fn expect_gates(tab: BrowserTab, game: Game) {
   free = every_gate().filter(gate => gate.mark == :left and game.allows(gate))
   expect tab.count(css(".hole")) == free.size
   expect free.all(gate => tab.count(css(".hole{at_place(gate)}")) == 1)
+}
+
+test "a first visit shows a fair deal over an empty machine" {
+  tab = open_tab("/")
+  expect tab.texts(css(".invitation")).sorted() == ["1", "2", "3", "4", "5", "6", "7", "8"]
+  expect tab.count(css("#machine .thread.rose")) == 4
+    and tab.count(css("#machine .thread.azure")) == 4
+  expect tab.count(css("#machine .gate")) == 0 and tab.count(css(".hole")) == 42
+  expect tab.texts(css(".slot .points")) == ["1", "4", "6", "13", "9", "5", "3", "0"]
+  expect scores(tab) == ["21", "20"] and tab.is_visible("How a gate works")
+}
+
+test "the threads, the gates and the curtains show what really happens" {
+  tab = open_game(game_of([Gate(2, 4, :right), Gate(0, 5, :right), Gate(5, 0, :left)]))
+
+  // The 8 starts in chute G, at 680, and moves a chute to the left at heights 1 and 3.
+  expect tab.attribute(css(".thread.azure[data-invitation='8'] .silk"), "d")
+    == "M 680 42"
+      + " V 118 C 680 141 580 141 580 164 V 206 C 580 229 580 229 580 252"
+      + " V 294 C 580 317 480 317 480 340 V 382 C 480 405 480 405 480 428"
+      + " V 470 C 480 493 480 493 480 516 V 558 C 480 581 480 581 480 604 V 722"
+  expect tab.texts(css(".gate .lower")) == ["1", "3", "2"]
+  expect tab.texts(css(".gate .higher")) == ["8", "8", "5"]
+  expect tab.attribute(css("[data-gate='3 E→F']"), "transform") == "translate(530 288)"
+  expect tab.attribute(css("[data-gate='3 E→F'] .lower"), "transform") == "translate(50 60)"
+  expect tab.attribute(css("[data-gate='6 A←B'] .lower"), "transform") == "translate(-50 60)"
+  expect tab.attribute(css("[data-gate='6 A←B'] .arrow"), "transform")
+    == "translate(0 60) scale(-1 1)"
+  expect tab.texts(css(".slot.rose .name")) == ["Terrace", "Banquet", "Orchestra", "Card room"]
 }
 
 test "the page shows a game as it is, with a star on each of its best upsets" {
@@ -178,23 +205,4 @@ test "a lamp dims by a step for each point that its hole's outlook gives up" {
   wait(1s)
   tab.click(socket("1 A←B"))
   expect bolted_count(tab) == 9 and tab.count(css(".lamp")) == 0
-}
-
-test "the thread that's picked out stays under the mouse, whatever changes the threads" {
-  set_time_limit(120s)
-  (chute, y) = (each(0..8), each(top_y, foot_y))
-  tab = open_game(game_of(crossroads), seating: against(:apprentice))
-  tab.focus(css("#machine"))
-  tab.hover(thread_end(chute, y))
-  wait(2s)
-  expect bright_points(tab).has(in_chute(chute, y))
-
-  // Undo twice, try some gates, and bolt one on.
-  for key in ["ctrl+z", "ctrl+z", "down", "down", "down", "right", "space", "space", "enter"] {
-    tab.press(key)
-    expect bright_points(tab).has(in_chute(chute, y))
-  }
-
-  save_elsewhere(tab, random_game(chute, 4), seating: against(:apprentice))
-  expect bright_points(tab).has(in_chute(chute, y))
 }

@@ -1,7 +1,8 @@
 import test_tabs { BrowserTab, css, wait }
-import ../rules/samples { all_but_one, game_of, staircase, two_gates_in }
-import ./support/driving { against, open_game, socket, thread_end, top_y }
-import ./support/reading { bolted_count, bright, bright_points, headline }
+import ../rules/gate { Gate }
+import ../rules/samples { all_but_one, crossroads, game_of, random_game, staircase, two_gates_in }
+import ./support/driving { against, foot_y, open_game, save_elsewhere, socket, thread_end, top_y }
+import ./support/reading { arrivals, bolted_count, bright, bright_points, headline, in_chute }
 
 with test_tabs
 
@@ -19,6 +20,50 @@ fn open_on_machine() -> BrowserTab {
   tab = open_game(two_gates_in)
   tab.focus(css("#machine"))
   tab
+}
+
+test "pointing at either end of a thread dims the others" {
+  tab = open_game(game_of([Gate(0, 0, :left)]))
+  (y, number) = each((top_y, "5"), (foot_y, "2"))
+  tab.hover(thread_end(0, y))
+  expect bright(tab) == number
+  tab.hover(css("h1"))
+  expect tab.count(css(".dimmed")) == 0
+}
+
+test "the foot of a thread follows the gate that's being tried" {
+  tab = open_game(game_of(staircase))
+  tab.click("Try 1 F→G")
+  tab.hover(thread_end(3, foot_y))
+  expect bright(tab) == "8"
+}
+
+test "pointing at the royal box follows the invitation that the opponent sends there" {
+  tab = open_game(game_of(staircase), seating: against(:apprentice))
+  tab.hover(thread_end(3, foot_y))
+  expect bright(tab) == "7"
+  wait(3s)
+  expect arrivals(tab) == "52784136"
+  expect bright(tab) == "8"
+}
+
+test "the thread that's picked out stays under the mouse, whatever changes the threads" {
+  set_time_limit(120s)
+  (chute, y) = (each(0..8), each(top_y, foot_y))
+  tab = open_game(game_of(crossroads), seating: against(:apprentice))
+  tab.focus(css("#machine"))
+  tab.hover(thread_end(chute, y))
+  wait(2s)
+  expect bright_points(tab).has(in_chute(chute, y))
+
+  // Undo twice, try some gates, and bolt one on.
+  for key in ["ctrl+z", "ctrl+z", "down", "down", "down", "right", "space", "space", "enter"] {
+    tab.press(key)
+    expect bright_points(tab).has(in_chute(chute, y))
+  }
+
+  save_elsewhere(tab, random_game(chute, 4), seating: against(:apprentice))
+  expect bright_points(tab).has(in_chute(chute, y))
 }
 
 test "a number key follows its invitation while gates are tried, bolted on and undone" {

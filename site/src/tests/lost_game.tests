@@ -1,3 +1,4 @@
+// A save that can't be read, and the notice that says so.
 import json
 import test_tabs { BrowserTab, css, open_blank_tab, open_tab, role, wait }
 import ../rules/gate { Gate }
@@ -7,10 +8,51 @@ import ./support/reading { arrivals, bolted_count, saved_game, scores }
 
 with test_tabs
 
+fn save_text(dealt: Str, gates: Str) -> Text {
+  `{"game":{"deal":[`
+    + dealt
+    + `],"machine":{"gates":[`
+    + gates
+    + `]}},"seating":{"person":"rose"}}`
+}
+
 fn save_with(gates: List<Gate>) -> Text {
-  `{"game":{"deal":[1,7,4,3,8,6,5,2],"machine":{"gates":`
-    + json.encode(gates)
-    + `}},"seating":{"person":"rose"}}`
+  save_text("1,7,4,3,8,6,5,2", gates.map(gate => json.encode(gate)).join(","))
+}
+
+// The JSON for this many gates, none of which share a chute at a height.
+fn gates_apart(count: Size) -> Text {
+  List.filled_by(count, i => json.encode(Gate(i / 4, i % 4 * 2, :left))).join(",")
+}
+
+test "a saved game that breaks a rule is set aside" {
+  gate = `{"height":0,"left":3,"mark":"left"}`
+  (deal, gates, expected) = each(
+    ("5,2,7,4,1,3,8,6", "{gate}", 1),
+    ("5,5,7,4,1,3,8,6", "{gate}", 0),
+    ("5,2,7,4,1,3,8,6", "{gate},{gate.replace("3", "4")}", 0),
+    ("5,2,7,4,1,3,9,6", "{gate}", 0),
+    ("5,2,7,4,1,3,8", "{gate}", 0),
+    ("5,2,7,4,1,3,8,6", "{gate.replace("3", "7")}", 0),
+    ("5,2,7,4,1,3,8,6", "{gate.replace("0", "6")}", 0),
+    ("5,2,7,4,1,3,8,6", "{gate.replace("}", "")}", 0),
+    ("5,2,7,4,1,3,8,6", gates_apart(12), 12),
+    ("5,2,7,4,1,3,8,6", gates_apart(13), 0),
+  )
+  tab = open_tab("/")
+  tab.store(:local, "sitting", save_text(deal, gates))
+  tab.reload()
+  expect bolted_count(tab) == expected
+  expect tab.texts(css(".invitation")).sorted().join("") == "12345678"
+}
+
+test "a save that can't be read is kept, and isn't written over until the page is opened again" {
+  tab = open_game(game_of(staircase))
+  tab.store(:local, "sitting", "from a newer version")
+  wait(1s)
+  expect tab.stored(:local, "sitting") == "from a newer version"
+  tab.reload()
+  expect tab.stored(:local, "sitting.unread") == "from a newer version"
 }
 
 // It has to be an alert, for a screen reader to announce it.
