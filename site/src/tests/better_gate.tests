@@ -1,3 +1,4 @@
+// A slip's better gate: its outline, and the button that plays it.
 import sim { always }
 import test_tabs { BrowserTab, css, open_tab, wait }
 import ../rules/ballroom { Clerk }

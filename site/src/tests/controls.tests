@@ -1,3 +1,4 @@
+// Trying a gate and bolting it on, by mouse, touch and keys.
 import test_tabs { BrowserTab, css, wait }
 import ../rules/gate { Gate }
 import ../rules/samples { all_but_one, game_of, staircase }

@@ -1,3 +1,4 @@
+// The fall, the count of the points and the result.
 import test_tabs { BrowserTab, css, wait }
 import ../picture/tracing { is_on_thread, origin_of, points_along }
 import ../rules/ballroom { Clerk }

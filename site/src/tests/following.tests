@@ -1,3 +1,4 @@
+// Following one thread. marker_and_following.tests has a plain model of it.
 import test_tabs { BrowserTab, css, wait }
 import ../rules/gate { Gate }
 import ../rules/samples { all_but_one, crossroads, game_of, random_game, staircase, two_gates_in }
@@ -101,16 +102,6 @@ test "another number takes over, the same one lets go, and 9 and 0 do nothing" {
     tab.press("{number}")
     expect bright(tab) == "{number}"
   }
-}
-
-test "a number key that's held down keeps its thread, and an arrow still repeats" {
-  tab = open_on_machine()
-  tab.key_down("3")
-  tab.key_repeat("3")
-  tab.key_up("3")
-  tab.key_down("down")
-  for _ in 0..2 { tab.key_repeat("down") }
-  expect bright(tab) == "3" and headline(tab) == "Gate 3 D←E"
 }
 
 test "Escape lets the thread go, and puts the gate down too" {

@@ -1,8 +1,9 @@
+// What a key does when it's held down.
 import test_tabs { css, wait }
-import ../rules/samples { game_of, gates_named, long_game, second_deal }
+import ../rules/samples { game_of, gates_named, long_game, second_deal, two_gates_in }
 import ../state/commands
 import ./support/driving { against, friends, hold, line, open_game }
-import ./support/reading { headline, saved_game, scores }
+import ./support/reading { bright, headline, saved_game, scores }
 
 with test_tabs
 
@@ -61,4 +62,15 @@ test "held down, any of the page's keys leaves the save that one press does" {
       expect saves[1] == saved_game(tab)
     }
   }
+}
+
+test "a number key that's held down keeps its thread, and an arrow still repeats" {
+  tab = open_game(two_gates_in)
+  tab.focus(css("#machine"))
+  tab.key_down("3")
+  tab.key_repeat("3")
+  tab.key_up("3")
+  tab.key_down("down")
+  for _ in 0..2 { tab.key_repeat("down") }
+  expect bright(tab) == "3" and headline(tab) == "Gate 3 D←E"
 }

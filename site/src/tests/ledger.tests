@@ -1,11 +1,20 @@
+// What the ledger's lines say. Choosing one is in looking_back.tests.
 import test_tabs { css, wait }
-import ../rules/samples { game_of, long_game, second_deal }
+import ../rules/gate { Gate }
+import ../rules/samples { game_of, long_game, second_deal, staircase }
 import ./support/driving { against, line, open_game, socket }
 
 with test_tabs
 
 // Each line's clerk, gate and gain.
 const line_parts = css(".ledger :is(.clerk, b, strong)")
+
+test "the ledger has what each gate did at the time, newest first" {
+  tab = open_game(game_of(staircase + [Gate(0, 5, :right), Gate(5, 1, :right)]))
+  expect tab.texts(css(".ledger b")) == ["6 B→C", "1 F→G", "4 C←D", "3 D→E", "2 E→F"]
+  expect tab.texts(css(".ledger strong")) == ["−2", "+13", "+7", "0", "0"]
+  expect tab.texts(css(".ledger .azure b")) == ["1 F→G", "3 D→E"]
+}
 
 test "the ledger names you and the opponent" {
   tab = open_game(game_of([], dealt: second_deal), seating: against(:senior))

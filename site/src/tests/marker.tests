@@ -1,3 +1,4 @@
+// The marker of a place where no gate can be tried. marker_and_following.tests has a plain model.
 import test_tabs { BrowserTab, css, wait }
 import ../picture/tracing { origin_of }
 import ../rules/gate { Gate }

@@ -1,3 +1,4 @@
+// The opponent's turn.
 import test_tabs { css, open_tab, wait }
 import ../rules/gate { Gate }
 import ../rules/opponent { Opponent, choose, rate }

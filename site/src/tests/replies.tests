@@ -1,3 +1,4 @@
+// A tried gate's best reply, and what an upset keeps.
 import test_tabs { BrowserTab, css }
 import ../rules/gate { Gate }
 import ../rules/samples { long_game }

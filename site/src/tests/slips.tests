@@ -1,3 +1,4 @@
+// The slips and the turning point.
 import test_tabs { BrowserTab, css, wait }
 import ../rules/samples { flawless_game, long_game }
 import ./support/driving { against, line, open_game, socket }

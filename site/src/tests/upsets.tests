@@ -1,6 +1,6 @@
+// The upsets that are listed and starred, and their switch.
 import test_tabs { css }
 import ../rules/effects
-import ../rules/gate { Gate }
 import ../rules/samples { game_of, random_game, staircase }
 import ./support/driving { open_game, socket }
 import ./support/reading { arrivals, desk, headline, scores }
@@ -37,26 +37,6 @@ test "the search can be switched off, and stays off" {
   tab.reload()
   expect tab.count(css(".star, .upsets button")) == 0
   expect tab.is_visible("Switched off, so you’re on your own.")
-}
-
-test "the desk explains a poor gate, an idle one, a bolted one and a blocked place" {
-  tab = open_game(game_of([Gate(2, 3, :left)]))
-  (name, text) = each(
-    ("6 E→F", "3 meets 4 here, and 3 takes chute F. It leaves the score as it is."),
-    ("6 E←F", "3 meets 4 here, and 3 takes chute E. It gives away 4 points."),
-    ("3 D→E", "1 meets 4 here, and 1 takes chute D."),
-    ("3 C←D", "Chute D already has a gate at height 3."),
-    ("3 E←F", "Chute E already has a gate at height 3."),
-  )
-  tab.hover(socket(name))
-  expect desk(tab)[1] == text
-}
-
-test "the ledger has what each gate did at the time, newest first" {
-  tab = open_game(game_of(staircase + [Gate(0, 5, :right), Gate(5, 1, :right)]))
-  expect tab.texts(css(".ledger b")) == ["6 B→C", "1 F→G", "4 C←D", "3 D→E", "2 E→F"]
-  expect tab.texts(css(".ledger strong")) == ["−2", "+13", "+7", "0", "0"]
-  expect tab.texts(css(".ledger .azure b")) == ["1 F→G", "3 D→E"]
 }
 
 test "only the best three upsets are shown" {

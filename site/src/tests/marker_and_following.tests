@@ -4,7 +4,6 @@ import random
 import test_tabs { BrowserTab, css }
 import ../rules/game { Game }
 import ../rules/gate { Gate, every_gate }
-import ../rules/opponent { choose }
 import ../rules/samples { random_game }
 import ./support/driving { open_game, socket, thread_end, top_y }
 import ./support/reading { bright, path_of_thread, saved_game, scores, transform_at }

@@ -1,0 +1,21 @@
+// What the desk says on a person's turn.
+import test_tabs
+import ../rules/gate { Gate }
+import ../rules/samples { game_of }
+import ./support/driving { open_game, socket }
+import ./support/reading { desk }
+
+with test_tabs
+
+test "the desk explains a poor gate, an idle one, a bolted one and a blocked place" {
+  tab = open_game(game_of([Gate(2, 3, :left)]))
+  (name, text) = each(
+    ("6 E→F", "3 meets 4 here, and 3 takes chute F. It leaves the score as it is."),
+    ("6 E←F", "3 meets 4 here, and 3 takes chute E. It gives away 4 points."),
+    ("3 D→E", "1 meets 4 here, and 1 takes chute D."),
+    ("3 C←D", "Chute D already has a gate at height 3."),
+    ("3 E←F", "Chute E already has a gate at height 3."),
+  )
+  tab.hover(socket(name))
+  expect desk(tab)[1] == text
+}
