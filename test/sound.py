@@ -50,11 +50,16 @@ def bolt(page, name):
     page.click(f"[data-target='{name}']")
 
 
-def heard(page):
-    """Waits for silence, and gives the clanks since it was last asked, and when each chime came."""
+def new_tones(page):
+    """Waits for silence, and gives the tones since it was last asked."""
     assert not page.evaluate("tones.some(it => it.is_saved_up)"), "a tone waits on a stopped clock"
     page.wait_until("tones.every(it => it.is_heard)")
-    tones = page.evaluate("tones.splice(0)")
+    return page.evaluate("tones.splice(0)")
+
+
+def heard(page):
+    """Gives how many of the new tones were clanks, and when each chime came."""
+    tones = new_tones(page)
     clanks = sum(tone["pitch"] == 147 for tone in tones)
     return clanks, [tone["landed"] for tone in tones if tone["seconds"] > 1]
 
@@ -108,6 +113,43 @@ def sound_that_the_browser_stops_is_lost_until_the_next_press(page):
     expect(heard(page), (1, []))
 
 
+def wait_for_gates(page, count):
+    page.wait_until(f"document.querySelectorAll('.ledger b').length == {count}")
+
+
+def a_bell_follows_the_clank_for_each_changed_comparison(page, number, bell_count):
+    open_game(page, number - 1)
+    page.click("h1")
+    bolt(page, GATES[number - 1])
+    wait_for_gates(page, number)
+    tones = new_tones(page)
+    clank, bells = tones[:2], tones[2:]
+    expect([tone["pitch"] for tone in clank], [147, 415])
+    expect(len(bells), bell_count)
+    assert all(bell["start"] > clank[1]["start"] for bell in bells), "a bell comes with the clank"
+    for earlier, later in zip(bells, bells[1:]):
+        assert earlier["start"] < later["start"] and earlier["pitch"] < later["pitch"], bells
+
+
+def undo_looking_back_and_a_gate_with_the_sound_off_are_silent(page):
+    open_game(page, 4)
+    bolt(page, GATES[4])
+    expect(heard(page), (1, []))
+
+    page.click("nav button:nth-child(2)")
+    wait_for_gates(page, 4)
+    page.click(".ledger li:nth-last-child(3) button")
+    page.wait_until("document.querySelector('.desk h2').textContent == 'Looking back: gate 2 of 4'")
+    page.press("Escape")
+    page.wait_until("document.querySelector('.desk h2').textContent == 'Rose’s turn'")
+    expect(new_tones(page), [])
+
+    page.click("nav [aria-pressed='true']")
+    bolt(page, GATES[4])
+    wait_for_gates(page, 5)
+    expect(new_tones(page), [])
+
+
 CASES = [
     (a_silent_fall_stays_out_of_the_next_game, "Shift"),
     (a_silent_fall_stays_out_of_the_next_game, "Escape"),
@@ -116,6 +158,10 @@ CASES = [
     (the_press_that_allows_sound_gets_its_clank, None),
     (the_press_that_allows_sound_gets_its_clank, "Shift"),
     (sound_that_the_browser_stops_is_lost_until_the_next_press,),
+    (a_bell_follows_the_clank_for_each_changed_comparison, 7, 0),
+    (a_bell_follows_the_clank_for_each_changed_comparison, 4, 1),
+    (a_bell_follows_the_clank_for_each_changed_comparison, 11, 2),
+    (undo_looking_back_and_a_gate_with_the_sound_off_are_silent,),
 ]
 
 

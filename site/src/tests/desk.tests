@@ -1,11 +1,22 @@
 // What the desk says on a person's turn.
 import test_tabs
 import ../rules/gate { Gate }
-import ../rules/samples { game_of }
+import ../rules/samples { game_of, long_game }
 import ./support/driving { open_game, socket }
-import ./support/reading { desk }
+import ./support/reading { desk, under_upsets }
 
 with test_tabs
+
+test "with no gates, the desk says how to start, and there are no upsets yet" {
+  tab = open_game(long_game(0))
+  expect desk(tab) == [
+    "Rose’s turn",
+    "Steer your odd numbers into the best slots. Pick any hole to add a gate, "
+      + "which sends the lower number the way its arrow points.",
+  ]
+  expect under_upsets(tab)
+    == ["None just now. An upset wins points and changes what the gates below it compare."]
+}
 
 test "the desk explains a poor gate, an idle one, a bolted one and a blocked place" {
   tab = open_game(game_of([Gate(2, 3, :left)]))

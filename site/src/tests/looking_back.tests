@@ -12,6 +12,7 @@ import ./support/driving {
 }
 import ./support/reading {
   arrivals, bolted_count, bright, desk, headline, newest_gate, saved_game, saved_sitting, scores,
+  under_upsets,
 }
 
 with test_tabs
@@ -58,6 +59,17 @@ test "a ledger line shows the game as it stood, where nothing can be played or s
   expect bolted_count(tab) == 9 and scores(tab) == ["19", "22"] and headline(tab) == "Azure’s turn"
   expect tab.count(css(".held, .marker, [aria-current='true']")) == 0
   expect tab.stored(:local, "sitting") == saved
+}
+
+test "at the deal, the desk says that there was no gate, and the search for upsets waits" {
+  tab = open_game(long_game(8))
+  tab.click("The deal")
+  expect desk(tab) == [
+    "Looking back: the deal",
+    "No gate had been bolted on yet.",
+    "Playing on from here drops 8 gates for good.",
+  ]
+  expect under_upsets(tab) == ["The search starts again when you return to the game."]
 }
 
 test "a line can be chosen by touch or keys, and Back and Forward stop at the ends" {

@@ -3,7 +3,7 @@ import json
 import test_tabs { BrowserTab, css, open_blank_tab, open_tab, role, wait }
 import ../rules/gate { Gate }
 import ../rules/samples { game_of, long_game, staircase }
-import ./support/driving { open_game, open_on_save, socket }
+import ./support/driving { line, open_game, open_on_save, save_elsewhere, socket }
 import ./support/reading { arrivals, bolted_count, saved_game, scores }
 
 with test_tabs
@@ -85,6 +85,20 @@ test "the notice goes for good when it's dismissed, a gate is bolted on or a gam
   expect not has_notice(tab)
   tab.press("ctrl+z")
   expect not has_notice(tab) and tab.stored(:local, "sitting.unread") == "junk"
+}
+
+test "Undo and playing on leave the notice up, until a gate is bolted on" {
+  tab = open_on_save("junk")
+  expect has_notice(tab)
+  save_elsewhere(tab, long_game(8))
+  tab.click("Undo")
+  expect bolted_count(tab) == 7 and has_notice(tab)
+  tab.click(line("2 B→C"))
+  wait(2s)
+  tab.click("Play on from here")
+  expect saved_game(tab) == long_game(4) and scores(tab) == ["17", "24"] and has_notice(tab)
+  tab.click(socket("3 B←C"))
+  expect scores(tab) == ["22", "19"] and not has_notice(tab)
 }
 
 test "a better gate counts as one that's bolted on" {

@@ -33,6 +33,15 @@ test "a new game has the players that were chosen, and the deal that was asked f
   expect (game.deal == deal) == (button == "Same deal") and scores(tab) == ["21", "20"]
 }
 
+test "a friend disables the choice of clerk, which is kept for the next opponent" {
+  tab = open_game(long_game(0), seating: against(:senior))
+  for control in ["New game", "Azure", "A friend"] { tab.click(control) }
+  expect tab.is_disabled("Rose") and tab.is_disabled("Azure")
+  tab.click("Pip")
+  expect tab.is_enabled("Rose") and tab.is_enabled("Azure")
+  expect tab.is_checked("Azure") and not tab.is_checked("Rose")
+}
+
 test "each new deal is drawn afresh" {
   tab = open_game(game_of([]))
   var deals = Set<Text>()

@@ -92,6 +92,20 @@ test "on a sideways phone, the desk's five buttons and its warning fit the first
   expect_on_first_screen(parts, 844, 390)
 }
 
+test "720 by 540 is a sideways phone with a touch screen, and a small window without one" {
+  has_touch = each(false, true)
+  tab = open_game(long_game(8), has_touch: has_touch)
+  tab.resize(720, 540)
+  machine = tab.bounding_box(css("#machine"))
+  (scoreboard, card) = (tab.bounding_box(css(".scoreboard")), tab.bounding_box(css(".desk")))
+  if has_touch {
+    expect machine.x + machine.width <= min(scoreboard.x, card.x)
+    expect_on_first_screen([machine, scoreboard, card], 720, 540)
+  } else {
+    expect scoreboard.y + scoreboard.height <= machine.y and machine.y + machine.height <= card.y
+  }
+}
+
 fn expect_ledger_fits_narrow_phone(tab: BrowserTab) {
   tab.resize(320, 640)
   parts = tab.bounding_boxes(css(".ledger button > :not(:empty)"))

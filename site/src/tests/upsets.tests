@@ -1,9 +1,9 @@
 // The upsets that are listed and starred, and their switch.
 import test_tabs { css }
 import ../rules/effects
-import ../rules/samples { game_of, random_game, staircase }
-import ./support/driving { open_game, socket }
-import ./support/reading { arrivals, desk, headline, scores }
+import ../rules/samples { game_of, long_game, random_game, staircase }
+import ./support/driving { against, open_game, socket }
+import ./support/reading { arrivals, desk, headline, scores, under_upsets }
 
 with test_tabs
 
@@ -37,6 +37,13 @@ test "the search can be switched off, and stays off" {
   tab.reload()
   expect tab.count(css(".star, .upsets button")) == 0
   expect tab.is_visible("Switched off, so you’re on your own.")
+}
+
+test "the search waits while the opponent is thinking" {
+  tab = open_game(long_game(0), seating: against(:senior))
+  tab.click(socket("1 B←C"))
+  expect headline(tab) == "Mrs. Quill is thinking…"
+  expect under_upsets(tab) == ["The search starts again on your turn."]
 }
 
 test "only the best three upsets are shown" {

@@ -12,6 +12,9 @@ pub fn desk(tab: BrowserTab) -> List<Text> { tab.texts(css(".desk h2, .desk p"))
 
 pub fn headline(tab: BrowserTab) -> Text { desk(tab)[0] }
 
+// What the page says in place of a list of upsets.
+pub fn under_upsets(tab: BrowserTab) -> List<Text> { tab.texts(css(".upsets p")) }
+
 pub fn scores(tab: BrowserTab) -> List<Text> { tab.texts(css(".score strong")) }
 
 // How many of the bar's 41 parts Rose and Azure have.
