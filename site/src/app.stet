@@ -19,26 +19,29 @@ import ./state/session
 import ./state/sound
 import ./state/thinking
 
-// A gate is only ever added by a person's hand or by the opponent, which have their own claims.
-claim never uses session.play except [hand.bolt, thinking.take_turn]
+// Who may change the saved game. These have to be here to cover the whole page, and the table in
+// state/session.stet says what each change does.
+//
+// A gate is added by a person's hand, by the opponent, or by "Play … instead".
+claim never uses session.play except [hand.bolt]
+claim never uses session.play_for_opponent except [thinking.take_turn]
+claim never uses session.replace_from except [review.play_instead]
 
-// Gates are only ever dropped by Undo and by "Play on from here".
+// A game goes back to an earlier turn by that same button, by Undo, or by "Play on from here".
 claim never uses session.go_back_to except [session.undo, review.play_on]
 claim never uses review.play_on except [LookingBack]
-
-// The one exception to both is the button that plays a slip's better gate.
-claim never uses session.replace_from except [review.play_instead]
 claim never uses review.play_instead except [LookingBack]
 
-// Nothing goes around them by writing to the saved game itself.
-claim never uses Storage.set except [
+// Apart from those and a new game, only the two switches write to the browser's storage.
+claim never uses Storage.set except [session.save, hints.switch, sound.toggle]
+
+claim never uses session.save except [
   session.play,
-  session.go_back_to,
+  session.play_for_opponent,
   session.replace_from,
+  session.go_back_to,
   session.start_over,
   session.deal_again,
-  hints.switch,
-  sound.toggle,
 ]
 
 view Page() {

@@ -114,5 +114,4 @@ pub fn bolt() {
   claim before session.play(_) { not old review.is_on }
 
   session.play(@held else return)
-  session.dismiss_loss()
 }

@@ -45,36 +45,43 @@ task save_first_deal {
 
 pub fn dismiss_loss() { @shows_loss = false }
 
-pub fn play(gate: Gate) {
-  @saved.set(Sitting { ..@saved.value, game: @game.after(gate) })
+// Every way that this tab changes the game, and what each does besides saving it. The claims in
+// app.stet say who may ask for which.
+//
+// Looking back ends when a person drops gates. It goes on through the opponent's gate, and a person
+// can't bolt one on meanwhile. The notice of a lost game stays until a person bolts on a gate or
+// starts a game, so neither the opponent nor going back takes it away.
+table Change     | ends_looking_back: Bool | dismisses_loss: Bool {
+  persons_gate   | false                   | true
+  opponents_gate | false                   | false
+  going_back     | true                    | false
+  better_gate    | true                    | true
+  new_game       | true                    | true
 }
+
+fn save(change: Change, game: Game, players: Seating) {
+  @saved.set(Sitting { game, seating: players })
+  if change.ends_looking_back { review.end() }
+  if change.dismisses_loss { dismiss_loss() }
+}
+
+pub fn play(gate: Gate) { save(:persons_gate, @game.after(gate), @seating) }
+
+pub fn play_for_opponent(gate: Gate) { save(:opponents_gate, @game.after(gate), @seating) }
 
 pub fn undo() { go_back_to(@seating.turn_to_undo(@game.turn()) else return) }
 
-// Drops the later gates for good, and keeps the deal and the players.
-pub fn go_back_to(turn: Int) {
-  @saved.set(Sitting { ..@saved.value, game: @game.rewound_to(turn) })
-  review.end()
-}
+// Drops the later gates for good.
+pub fn go_back_to(turn: Int) { save(:going_back, @game.rewound_to(turn), @seating) }
 
 // Drops this turn's gate and all later ones, and bolts on another. It's one save, so that no other
 // tab sees the position in between.
 pub fn replace_from(turn: Int, gate: Gate) {
-  @saved.set(Sitting { ..@saved.value, game: @game.rewound_to(turn).after(gate) })
-  review.end()
-  dismiss_loss()
+  save(:better_gate, @game.rewound_to(turn).after(gate), @seating)
 }
 
-pub fn start_over(players: Seating) {
-  @saved.set(Sitting { game: Game(@game.deal), seating: players })
-  review.end()
-  dismiss_loss()
-}
+pub fn start_over(players: Seating) { save(:new_game, Game(@game.deal), players) }
 
-pub fn deal_again(players: Seating) {
-  @saved.set(Sitting { game: new_game(), seating: players })
-  review.end()
-  dismiss_loss()
-}
+pub fn deal_again(players: Seating) { save(:new_game, new_game(), players) }
 
 fn new_game() -> Game { Game(fair_deal(Random.below(1_000_000_000))) }

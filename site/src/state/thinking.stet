@@ -12,7 +12,7 @@ task take_turn {
   restart on session.game, session.seating
 
   // However it spreads out the work, it plays the opponent's answer to the position.
-  claim before session.play(gate) {
+  claim before session.play_for_opponent(gate) {
     old session.opponent_to_move is some(opponent) and gate == opponent.answer(old session.game)
   }
 
@@ -30,5 +30,5 @@ task take_turn {
   }
 
   await sleep(450ms)
-  session.play(choose(weighed, seed_of(position)).gate)
+  session.play_for_opponent(choose(weighed, seed_of(position)).gate)
 }
