@@ -3,7 +3,7 @@ import widgets/shortcuts
 import ./dialogs/help { Help }
 import ./dialogs/new_game { NewGame }
 import ./panel/ending { Ending }
-import ./panel/looking_back { LookingBack }
+import ./panel/looking_back as looking_back_desk { LookingBack }
 import ./panel/notes { Notes }
 import ./panel/notice { LostGameNotice }
 import ./panel/scoreboard { Scoreboard }
@@ -14,7 +14,7 @@ import ./state/aim
 import ./state/commands
 import ./state/hand
 import ./state/hints
-import ./state/review
+import ./state/looking_back
 import ./state/session
 import ./state/sound
 import ./state/thinking
@@ -25,12 +25,12 @@ import ./state/thinking
 // A gate is added by a person's hand, by the opponent, or by "Play … instead".
 claim never uses session.play except [hand.bolt]
 claim never uses session.play_for_opponent except [thinking.take_turn]
-claim never uses session.replace_from except [review.play_instead]
+claim never uses session.replace_from except [looking_back.play_instead]
 
 // A game goes back to an earlier turn by that same button, by Undo, or by "Play on from here".
-claim never uses session.go_back_to except [session.undo, review.play_on]
-claim never uses review.play_on except [LookingBack]
-claim never uses review.play_instead except [LookingBack]
+claim never uses session.go_back_to except [session.undo, looking_back.play_on]
+claim never uses looking_back.play_on except [LookingBack]
+claim never uses looking_back.play_instead except [LookingBack]
 
 // Apart from those and a new game, only the two switches write to the browser's storage.
 claim never uses Storage.set except [session.save, hints.switch, sound.toggle]
@@ -65,7 +65,7 @@ view Page() {
     </header>
     <Scoreboard/>
     <div class="stage"><Picture/></div>
-    if review.is_on {
+    if looking_back.is_on {
       <LookingBack/>
     } else if session.game.is_over() {
       <Ending/>

@@ -13,7 +13,7 @@ h2 { margin: 0 0 0.2rem; color: var(--wax); font-size: 1.3rem; }
 
 /* There's room for the longest message, so that nothing jumps as the pointer moves. */
 [role="status"] { min-height: calc(4lh + 2rem); font-size: 0.95rem; line-height: 1.35; }
-.tall [role="status"] { min-height: calc(5lh + 2rem); }
+.looking-back [role="status"] { min-height: calc(5lh + 2rem); }
 p { margin: 0; }
 .remark { font-weight: 600; }
 
@@ -41,16 +41,16 @@ footer :global(button.main) { background: var(--wax); color: white; }
 
 /* On a sideways phone the words are smaller, and the warning goes first so that it's never cut. */
 @media (height < 32rem) and (width >= 35.5rem) {
-  .tall { padding-top: 0.6rem; }
-  .tall footer { margin-bottom: 0.25rem; }
+  .looking-back { padding-top: 0.6rem; }
+  .looking-back footer { margin-bottom: 0.25rem; }
 
-  .tall [role="status"] {
+  .looking-back [role="status"] {
     display: grid;
     align-content: start;
     font-size: 0.85rem;
     line-height: 1.25;
   }
 
-  .tall h2 { order: -2; margin: 0; font-size: 1rem; }
+  .looking-back h2 { order: -2; margin: 0; font-size: 1rem; }
   .caution { order: -1; }
 }

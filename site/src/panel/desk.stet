@@ -7,10 +7,15 @@ pub view Desk(
   detail: Str,
   remarks: List<Text> = [],
   warning: Text? = none,
-  is_tall: Bool = false,
+  is_looking_back: Bool = false,
   children: view(),
 ) {
-  <section class="desk {clerk.name}" class.tall={is_tall} aria-label="Desk" tabindex="-1">
+  <section
+    class="desk {clerk.name}"
+    class.looking-back={is_looking_back}
+    aria-label="Desk"
+    tabindex="-1"
+  >
     <div role="status">
       <h2>{headline}</h2>
       <p>{detail}</p>

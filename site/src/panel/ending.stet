@@ -1,7 +1,7 @@
 // The desk at the end of a game.
 import ../state/delivery
 import ../state/hindsight
-import ../state/review
+import ../state/looking_back
 import ../state/session
 import ./desk { Desk }
 import ./wording { latest_text, turning_point_text, verdict, winnings_text }
@@ -30,7 +30,7 @@ pub view Ending() {
   <Desk clerk={session.game.leader()} headline={headline()} detail={detail()} remarks={remarks()}>
     if delivery.is_done {
       if hindsight.turning_point is some(slip) {
-        <button class="wide" on.click={review.look_at(slip.turn)}>"Show me"</button>
+        <button class="wide" on.click={looking_back.look_at(slip.turn)}>"Show me"</button>
       }
       <button on.click={delivery.play()}>"Watch again"</button>
       <button class="main" on.click={session.deal_again(session.seating)}>"Play again"</button>

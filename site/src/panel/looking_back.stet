@@ -2,19 +2,19 @@
 import icons { Icon }
 import ../state/aim
 import ../state/hindsight
-import ../state/review
+import ../state/looking_back
 import ../state/session
 import ./desk { Desk }
 import ./wording { latest_text, slip_text }
 
 fn headline() -> Text {
-  if review.game.turn() == 0 { return "Looking back: the deal" }
-  "Looking back: gate {review.game.turn()} of {session.game.turn()}"
+  if looking_back.game.turn() == 0 { return "Looking back: the deal" }
+  "Looking back: gate {looking_back.game.turn()} of {session.game.turn()}"
 }
 
 fn detail() -> Text {
-  if review.game.turn() == 0 { return "No gate had been bolted on yet." }
-  latest_text(review.game, session.seating)
+  if looking_back.game.turn() == 0 { return "No gate had been bolted on yet." }
+  latest_text(looking_back.game, session.seating)
 }
 
 fn remarks() -> List<Text> {
@@ -22,8 +22,8 @@ fn remarks() -> List<Text> {
 }
 
 fn warning() -> Text? {
-  if not review.can_play_on { return none }
-  later = session.game.turn() - review.game.turn()
+  if not looking_back.can_play_on { return none }
+  later = session.game.turn() - looking_back.game.turn()
   "Playing on from here drops {later.with_noun("gate", "gates")} for good."
 }
 
@@ -33,34 +33,34 @@ pub view LookingBack() {
   claim before session.replace_from(_, _) { aim.is_meant returned true }
 
   <Desk
-    clerk={review.game.mover()}
+    clerk={looking_back.game.mover()}
     headline={headline()}
     detail={detail()}
     remarks={remarks()}
     warning={warning()}
-    is_tall
+    is_looking_back
   >
-    <button disabled={not review.can_step(-1)} on.click={review.step(-1)}>
+    <button disabled={not looking_back.can_step(-1)} on.click={looking_back.step(-1)}>
       <Icon name={icons.step_back}/>"Back"
     </button>
-    <button disabled={not review.can_step(1)} on.click={review.step(1)}>
+    <button disabled={not looking_back.can_step(1)} on.click={looking_back.step(1)}>
       <Icon name={icons.step_forward}/>"Forward"
     </button>
 
     // These stay below the row that takes the place of "Show me", since two of them drop gates.
     <div class="ways-out">
-      <button class="main" on.click={if aim.is_meant(event) { review.end() }}>
+      <button class="main" on.click={if aim.is_meant(event) { looking_back.end() }}>
         "Return to the game"
       </button>
-      if review.can_play_on {
-        <button on.click={if aim.is_meant(event) { review.play_on() }}>
+      if looking_back.can_play_on {
+        <button on.click={if aim.is_meant(event) { looking_back.play_on() }}>
           "Play on from here"
         </button>
       }
 
       // An opponent only ever plays its own answer, so its better gate can be seen but not played.
-      if review.can_play_on and hindsight.better_gate is some(gate) {
-        <button on.click={if aim.is_meant(event) { review.play_instead(gate) }}>
+      if looking_back.can_play_on and hindsight.better_gate is some(gate) {
+        <button on.click={if aim.is_meant(event) { looking_back.play_instead(gate) }}>
           <span><span class="unbroken">"Play {gate.name()}"</span> " instead"</span>
         </button>
       }

@@ -7,7 +7,7 @@ import ../state/delivery
 import ../state/hand
 import ../state/hindsight
 import ../state/hints
-import ../state/review
+import ../state/looking_back
 import ../state/session
 import ./wording { changes_text, keeps_text, signed }
 
@@ -20,7 +20,7 @@ pub view Notes() {
 
 fn why_no_upsets() -> Str {
   if not hints.are_on { return "Switched off, so you’re on your own." }
-  if review.is_on {
+  if looking_back.is_on {
     return "The search starts again when you return to the game."
   }
 
@@ -92,9 +92,9 @@ view Ledger() {
 view Line(gates: Int, children: view()) {
   <button
     class="plain entry"
-    aria-current={review.is_on and review.game.turn() == gates}
+    aria-current={looking_back.is_on and looking_back.game.turn() == gates}
     on.click={
-      review.look_at(gates)
+      looking_back.look_at(gates)
       aim.note_choice(event)
 
       // On a phone, the ledger can be a screen away from the machine.

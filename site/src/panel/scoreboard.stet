@@ -4,7 +4,7 @@ import ../rules/game { gates_each }
 import ../rules/timetable { points_landed }
 import ../state/delivery
 import ../state/hand
-import ../state/review
+import ../state/looking_back
 import ../state/session
 
 pub view Scoreboard() {
@@ -27,17 +27,17 @@ fn percent_filled(clerk: Clerk) -> F64 {
 
 // At the end, the points are counted again as the invitations land.
 fn counted(clerk: Clerk) -> Int {
-  elapsed = delivery.shown_time else return review.game.points(clerk)
+  elapsed = delivery.shown_time else return looking_back.game.points(clerk)
   points_landed(clerk, session.game.bottom(), elapsed)
 }
 
 view Score(clerk: Clerk) {
   live promised = hand.preview.points(clerk)
-  live gates_left = review.game.gates_left(clerk)
+  live gates_left = looking_back.game.gates_left(clerk)
 
   <div
     class="score {clerk.name}"
-    class.to-move={not review.game.is_over() and review.game.mover() == clerk}
+    class.to-move={not looking_back.game.is_over() and looking_back.game.mover() == clerk}
   >
     <header>
       <h2>{session.seating.name_of(clerk)}</h2>
@@ -45,7 +45,9 @@ view Score(clerk: Clerk) {
     </header>
     <p>
       <strong>"{counted(clerk)}"</strong>
-      if @promised != review.game.points(clerk) { <span class="promised">"→ {@promised}"</span> }
+      if @promised != looking_back.game.points(clerk) {
+        <span class="promised">"→ {@promised}"</span>
+      }
     </p>
     <div class="stock" role="img" aria-label="{@gates_left.with_noun("gate", "gates")} left">
       for i in 0..gates_each { <i class.used={i >= @gates_left}></i> }

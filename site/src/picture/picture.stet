@@ -9,7 +9,7 @@ import ../state/following
 import ../state/hand
 import ../state/hindsight
 import ../state/hints
-import ../state/review
+import ../state/looking_back
 import ../state/session
 import ../state/thinking
 import ./cabinet { Cabinet, Funnels }
@@ -24,7 +24,7 @@ import ./sockets { Holes, Marker, Stars, Targets }
 const label = "The sorting machine. The arrow keys move a gate, Space flips it and Enter bolts it. "
   + "The keys 1 to 8 follow a thread. While looking back, Left and Right step a gate."
 
-live latest = history(review.game).last()
+live latest = history(looking_back.game).last()
 
 // The gates that the held gate would change are lit, or else those that the latest one did.
 live spotlight = if hand.effect is none { @latest } else { hand.effect }
@@ -34,7 +34,7 @@ live elapsed = delivery.shown_time else 0.0
 fn look_of(gate: Gate) -> Look {
   if hand.held == gate { return :held }
   if @spotlight is some(effect) and effect.changed.has(gate) { return :changed }
-  if review.game.machine.gates.last() == gate { :newest } else { :plain }
+  if looking_back.game.machine.gates.last() == gate { :newest } else { :plain }
 }
 
 pub view Picture() {
@@ -57,8 +57,8 @@ pub view Picture() {
   >
     <Ballroom bottom={hand.preview.bottom()} elapsed={@elapsed}/>
     <Cabinet/>
-    if not review.game.is_over() { <Holes machine={hand.preview.machine}/> }
-    if session.opponent_to_move is not none and not review.is_on {
+    if not looking_back.game.is_over() { <Holes machine={hand.preview.machine}/> }
+    if session.opponent_to_move is not none and not looking_back.is_on {
       <Lamps ratings={thinking.ratings}/>
     }
 
@@ -66,21 +66,23 @@ pub view Picture() {
     if hints.reply is some(reply) and reply.gain > 0 {
       <Outline gate={reply.gate} clerk={hand.preview.mover()}/>
     }
-    if hindsight.better_gate is some(gate) { <Outline gate={gate} clerk={review.game.mover()}/> }
+    if hindsight.better_gate is some(gate) {
+      <Outline gate={gate} clerk={looking_back.game.mover()}/>
+    }
     <Stars machine={hand.preview.machine}/>
     for gate in hand.preview.machine.gates key gate.name() {
       <Housing gate={gate} look={look_of(gate)}/>
     }
-    <Threads game={review.game} preview={hand.preview} followed={following.invitation}/>
+    <Threads game={looking_back.game} preview={hand.preview} followed={following.invitation}/>
     <Funnels/>
     for turn, comparison in comparisons(hand.preview) key turn { <Face comparison={comparison}/> }
     if hand.marker is some(place) { <Marker place={place}/> }
     <Arrivals bottom={hand.preview.bottom()}/>
-    <Envelopes game={review.game} elapsed={@elapsed}/>
+    <Envelopes game={looking_back.game} elapsed={@elapsed}/>
 
     // If this were removed while looking back, it would fall again at each return.
     if delivery.is_done {
-      <g visibility={if review.is_on { "hidden" } else { "visible" }}>
+      <g visibility={if looking_back.is_on { "hidden" } else { "visible" }}>
         <Confetti winner={session.game.leader()}/>
       </g>
     }

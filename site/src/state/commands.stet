@@ -3,7 +3,7 @@ import widgets/shortcuts { Command }
 import ../rules/gate { Gate, Height, Invitation, LeftChute, chute_count }
 import ./following
 import ./hand
-import ./review
+import ./looking_back
 import ./session
 
 pub type Dialog = new_game | help
@@ -48,9 +48,9 @@ pub const on_machine_looking_back: List<Command<Action>> = [
   Command { id: :step(1), label: "Go forward a gate", keys: "right" },
 ]
 
-pub live anywhere_now = if review.is_on { anywhere_looking_back + anywhere } else { anywhere }
+pub live anywhere_now = if looking_back.is_on { anywhere_looking_back + anywhere } else { anywhere }
 
-pub live on_machine_now = if review.is_on {
+pub live on_machine_now = if looking_back.is_on {
   on_machine_looking_back + on_machine
 } else {
   on_machine
@@ -81,11 +81,11 @@ pub fn run(action: Action) {
     :put_down => {
       hand.pick(none)
       following.let_go_of_key()
-      review.end()
+      looking_back.end()
     }
     :follow(number) => following.toggle_key(number)
-    :step(gates) => review.step(gates)
-    :return_to_game => review.end()
+    :step(gates) => looking_back.step(gates)
+    :return_to_game => looking_back.end()
     :undo => session.undo()
     :open(dialog) => @open_dialog = dialog
   }

@@ -1,6 +1,6 @@
 // The clock for the end of a game, when the invitations are let go.
 import ../rules/timetable { delivery_time }
-import ./review
+import ./looking_back
 import ./session
 
 pub var elapsed = 0.0
@@ -8,7 +8,7 @@ pub var elapsed = 0.0
 pub live is_done = session.game.is_over() and @elapsed >= delivery_time
 
 // How much of the fall is on show. A position that's looked back at has none.
-pub live shown_time: F64? = if session.game.is_over() and not review.is_on {
+pub live shown_time: F64? = if session.game.is_over() and not looking_back.is_on {
   @elapsed
 } else {
   none
@@ -22,7 +22,7 @@ task follow_game {
   if not session.game.is_over() { return }
 
   // The last gate can come while a person is looking back, and they shouldn't miss the fall.
-  await until not review.is_on
+  await until not looking_back.is_on
   if not Window.matches_media("(prefers-reduced-motion: reduce)") { return play() }
 
   // Without a pause, a second tap on "Bolt it on" would land on "Play again".

@@ -1,7 +1,7 @@
 // The gate that a person is trying out, before they bolt it on.
 import ../rules/effects { Effect, effect_of }
 import ../rules/gate { Gate }
-import ./review
+import ./looking_back
 import ./session
 
 // This follows the mouse even when the gate can't be played, so that the desk can say why.
@@ -16,7 +16,7 @@ pub live effect: Effect? = @held.map(gate => effect_of(session.game, gate))
 
 // Where the arrows or a tap have got to, if no gate can be tried there. Which way it faces means
 // nothing.
-pub live marker: Gate? = if not review.is_on
+pub live marker: Gate? = if not looking_back.is_on
     and @pointed is none
     and @held is none
     and not session.game.is_over() {
@@ -26,17 +26,17 @@ pub live marker: Gate? = if not review.is_on
 }
 
 // The game on show, as it would be with the held gate bolted on.
-pub live preview = if @held is some(gate) { session.game.after(gate) } else { review.game }
+pub live preview = if @held is some(gate) { session.game.after(gate) } else { looking_back.game }
 
 // When the game on show changes, a preview would hide what has just happened.
 task put_down {
-  restart on session.game, session.seating, review.is_on
+  restart on session.game, session.seating, looking_back.is_on
 
   pick(none)
 }
 
 pub fn can_play(gate: Gate) -> Bool {
-  not review.is_on and session.is_persons_turn and session.game.allows(gate)
+  not looking_back.is_on and session.is_persons_turn and session.game.allows(gate)
 }
 
 // Whether the held gate is in this one's hole, whichever way it faces.
@@ -53,17 +53,17 @@ pub fn point_at(gate: Gate?) {
 pub fn pick(gate: Gate?) {
   // Until the game ends, the chosen place has either its gate or the marker, and never both. Under
   // a marker, what's drawn and scored is the game itself.
-  claim if gate is not none and not session.game.is_over() and not review.is_on {
+  claim if gate is not none and not session.game.is_over() and not looking_back.is_on {
     (@held == gate and @marker is none)
       or (@marker == gate and @held is none and @preview == session.game)
   }
 
   // While looking back it has neither, and what's drawn and scored is the game as it stood.
-  claim if gate is not none and not session.game.is_over() and review.is_on {
+  claim if gate is not none and not session.game.is_over() and looking_back.is_on {
     @held is none and @marker is none
   }
 
-  claim if review.is_on { @held is none and @preview == review.game }
+  claim if looking_back.is_on { @held is none and @preview == looking_back.game }
 
   @pointed = none
   @picked = gate
@@ -111,7 +111,7 @@ pub fn bolt() {
     old @marker is none and (old @preview).machine.gates.last() == gate
   }
 
-  claim before session.play(_) { not old review.is_on }
+  claim before session.play(_) { not old looking_back.is_on }
 
   session.play(@held else return)
 }

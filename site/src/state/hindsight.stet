@@ -2,7 +2,7 @@
 import ../rules/gate { Gate }
 import ../rules/slips { Slip }
 import ./delivery
-import ./review
+import ./looking_back
 import ./session
 
 live found: List<Slip> = if delivery.is_done { slips.slips(session.game) } else { [] }
@@ -10,7 +10,11 @@ live found: List<Slip> = if delivery.is_done { slips.slips(session.game) } else 
 pub live turning_point: Slip? = slips.turning_point(session.game, @found)
 
 // The slip that came just after the position that's being looked back at.
-pub live next_slip: Slip? = if review.is_on { slip_at(review.game.turn()) } else { none }
+pub live next_slip: Slip? = if looking_back.is_on {
+  slip_at(looking_back.game.turn())
+} else {
+  none
+}
 
 pub live better_gate: Gate? = @next_slip.map(it => it.best.gate)
 

@@ -3,7 +3,7 @@ import storage
 import ../rules/effects { Effect }
 import ../rules/replies { Reply, best_reply }
 import ./hand
-import ./review
+import ./looking_back
 import ./session
 
 const most_shown = 3
@@ -12,7 +12,7 @@ live setting = storage.slot("hints", true)
 
 pub live are_on = @setting.value
 
-pub live upsets: List<Effect> = if @are_on and session.is_persons_turn and not review.is_on {
+pub live upsets: List<Effect> = if @are_on and session.is_persons_turn and not looking_back.is_on {
   best_upsets()
 } else {
   []

@@ -6,7 +6,7 @@ import ../rules/game { Game, fair_deal }
 import ../rules/gate { Gate }
 import ../rules/opponent { Opponent }
 import ../rules/seating { Seating }
-import ./review
+import ./looking_back
 
 pub data Sitting is Json { game: Game, seating: Seating }
 
@@ -61,7 +61,7 @@ table Change     | ends_looking_back: Bool | dismisses_loss: Bool {
 
 fn save(change: Change, game: Game, players: Seating) {
   @saved.set(Sitting { game, seating: players })
-  if change.ends_looking_back { review.end() }
+  if change.ends_looking_back { looking_back.end() }
   if change.dismisses_loss { dismiss_loss() }
 }
 
