@@ -38,7 +38,8 @@ pub const on_machine: List<Command<Action>> = [
   Command { id: :put_down, label: "Put it down, and let the thread go", keys: "escape" },
 ] + List.filled_by(chute_count, i => follow_command(i + 1))
 
-// While a person is looking back, these come ahead of those above.
+// While a person is looking back, these come ahead of those above. The page hears a key after the
+// machine does, so one Escape there both puts the gate down and returns to the game.
 pub const anywhere_looking_back: List<Command<Action>> = [
   Command { id: :return_to_game, label: "Stop looking back", keys: "escape" },
 ]
@@ -81,7 +82,6 @@ pub fn run(action: Action) {
     :put_down => {
       hand.pick(none)
       following.let_go_of_key()
-      looking_back.end()
     }
     :follow(number) => following.toggle_key(number)
     :step(gates) => looking_back.step(gates)
