@@ -1,8 +1,8 @@
 // The desk at the end of a game.
 import ../state/delivery
-import ../state/hindsight
 import ../state/looking_back
 import ../state/session
+import ../state/slips
 import ./desk { Desk }
 import ./wording { latest_text, turning_point_text, verdict, winnings_text }
 
@@ -23,13 +23,13 @@ fn detail() -> Text {
 }
 
 fn remarks() -> List<Text> {
-  if delivery.is_done { [turning_point_text(hindsight.turning_point)] } else { [] }
+  if delivery.is_done { [turning_point_text(slips.turning_point)] } else { [] }
 }
 
 pub view Ending() {
   <Desk clerk={session.game.leader()} headline={headline()} detail={detail()} remarks={remarks()}>
     if delivery.is_done {
-      if hindsight.turning_point is some(slip) {
+      if slips.turning_point is some(slip) {
         <button class="wide" on.click={looking_back.look_at(slip.turn)}>"Show me"</button>
       }
       <button on.click={delivery.play()}>"Watch again"</button>

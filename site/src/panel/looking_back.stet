@@ -1,9 +1,9 @@
 // The desk while a person is looking back.
 import icons { Icon }
 import ../state/aim
-import ../state/hindsight
 import ../state/looking_back
 import ../state/session
+import ../state/slips
 import ./desk { Desk }
 import ./wording { latest_text, slip_text }
 
@@ -18,7 +18,7 @@ fn detail() -> Text {
 }
 
 fn remarks() -> List<Text> {
-  if hindsight.next_slip is some(slip) { [slip_text(slip)] } else { [] }
+  if slips.next_slip is some(slip) { [slip_text(slip)] } else { [] }
 }
 
 fn warning() -> Text? {
@@ -59,7 +59,7 @@ pub view LookingBack() {
       }
 
       // An opponent only ever plays its own answer, so its better gate can be seen but not played.
-      if looking_back.can_play_on and hindsight.better_gate is some(gate) {
+      if looking_back.can_play_on and slips.better_gate is some(gate) {
         <button on.click={if aim.is_meant(event) { looking_back.play_instead(gate) }}>
           <span><span class="unbroken">"Play {gate.name()}"</span> " instead"</span>
         </button>

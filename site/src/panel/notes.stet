@@ -5,10 +5,10 @@ import ../rules/replies { prospect_of }
 import ../state/aim
 import ../state/delivery
 import ../state/hand
-import ../state/hindsight
 import ../state/hints
 import ../state/looking_back
 import ../state/session
+import ../state/slips
 import ./wording { changes_text, keeps_text, signed }
 
 pub view Notes() {
@@ -77,7 +77,7 @@ view Ledger() {
             <span class="turn">"{turn + 1}"</span>
             <span class="clerk">{session.seating.name_of(effect.clerk)}</span>
             <Summary effect={effect}/>
-            if hindsight.slip_at(turn) is some(slip) {
+            if slips.shown_at(turn) is some(slip) {
               <em class="slip">"slip {slip.points()}"</em>
             }
           </Line>

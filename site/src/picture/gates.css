@@ -1,9 +1,9 @@
 .housing rect { fill: #3a2c2c; stroke: var(--brass); stroke-width: 2.5; }
 .housing circle, .arrow, .mark { fill: var(--brass-light); }
 .held rect { fill: #f3d88f1f; stroke: var(--brass-light); stroke-dasharray: 8 6; }
-.reply { fill: none; stroke: var(--clerk); stroke-width: 4; pointer-events: none; }
-.reply rect { stroke-dasharray: 12 7; }
-.reply .arrow { fill: var(--clerk); stroke: none; }
+.outline { fill: none; stroke: var(--clerk); stroke-width: 4; pointer-events: none; }
+.outline rect { stroke-dasharray: 12 7; }
+.outline .arrow { fill: var(--clerk); stroke: none; }
 
 .newest rect {
   fill: #54402e;

@@ -29,7 +29,7 @@ view Arrow(gate: Gate) {
 
 // A gate that this clerk could answer with, or could have played in place of a slip.
 pub view Outline(gate: Gate, clerk: Clerk) {
-  <g class="reply {clerk.name}" data-reply={gate.name()} transform={placement(gate)}>
+  <g class="outline {clerk.name}" data-outline={gate.name()} transform={placement(gate)}>
     <rect x="-76" y="5" width="152" height="78" rx="13"/>
     <Arrow gate={gate}/>
   </g>

@@ -7,19 +7,19 @@ import ../state/commands
 import ../state/delivery
 import ../state/following
 import ../state/hand
-import ../state/hindsight
 import ../state/hints
 import ../state/looking_back
 import ../state/session
+import ../state/slips
 import ../state/thinking
 import ./cabinet { Cabinet, Funnels }
 import ./confetti { Confetti }
 import ./gates { Face, Housing, Look, Outline }
+import ./holes { Holes, Marker, Stars, Targets }
 import ./invitations { Envelopes, ThreadEnds, Threads }
 import ./lamps { Lamps }
 import ./layout
 import ./slots { Arrivals, Ballroom }
-import ./sockets { Holes, Marker, Stars, Targets }
 
 const label = "The sorting machine. The arrow keys move a gate, Space flips it and Enter bolts it. "
   + "The keys 1 to 8 follow a thread. While looking back, Left and Right step a gate."
@@ -66,7 +66,7 @@ pub view Picture() {
     if hints.reply is some(reply) and reply.gain > 0 {
       <Outline gate={reply.gate} clerk={hand.preview.mover()}/>
     }
-    if hindsight.better_gate is some(gate) {
+    if slips.better_gate is some(gate) {
       <Outline gate={gate} clerk={looking_back.game.mover()}/>
     }
     <Stars machine={hand.preview.machine}/>

@@ -6,7 +6,7 @@ import ../rules/game { Game }
 import ../rules/plain { plain_best, plain_keeps }
 import ../rules/samples { game_of, gates_named, long_game, random_game, second_deal }
 import ../rules/seating { Seating }
-import ./support/driving { against, line, open_game, socket }
+import ./support/driving { against, hole, line, open_game }
 import ./support/reading {
   arrivals, bolted_count, desk, headline, outlined, saved_game, saved_sitting, scores,
 }
@@ -28,7 +28,7 @@ fn instead_button(tab: BrowserTab) -> Text? {
 test "the better gate is outlined whatever the switch says, and can't be played on the machine" {
   tab = open_game(long_game(11))
   if each(false, true) { tab.click("Search for upsets") }
-  tab.click(socket("4 F→G"))
+  tab.click(hole("4 F→G"))
   tab.click("Skip to the result")
   saved = tab.stored(:local, "sitting")
   expect outlined(tab) is none
@@ -36,9 +36,9 @@ test "the better gate is outlined whatever the switch says, and can't be played 
   for _ in 0..2 {
     expect bolted_count(tab) == 6 and arrivals(tab) == "71483652" and scores(tab) == ["17", "24"]
     expect outlined(tab) == "1 F←G" and tab.count(css(".held, .rerouted, .promised")) == 0
-    expect tab.attribute(css(".reply.rose"), "transform") == "translate(630 112)"
-    expect tab.attribute(css(".reply .arrow"), "transform") == "translate(0 60) scale(-1 1)"
-    tab.click(socket("1 F←G"))
+    expect tab.attribute(css(".outline.rose"), "transform") == "translate(630 112)"
+    expect tab.attribute(css(".outline .arrow"), "transform") == "translate(0 60) scale(-1 1)"
+    tab.click(hole("1 F←G"))
     tab.press_in(css("#machine"), "enter")
   }
 
@@ -55,9 +55,9 @@ test "the better gate is outlined whatever the switch says, and can't be played 
 test "the winner's better gate is outlined behind every number, and can be played too" {
   tab = open_game(long_game(12))
   tab.click(line("2 G→H"))
-  expect outlined(tab) == "4 F→G" and tab.count(css(".reply.azure")) == 1
-  expect tab.count(css(".reply ~ .gate")) == 9
-    and tab.count(css(":is(.gate, .arrival, .invitation) ~ .reply")) == 0
+  expect outlined(tab) == "4 F→G" and tab.count(css(".outline.azure")) == 1
+  expect tab.count(css(".outline ~ .gate")) == 9
+    and tab.count(css(":is(.gate, .arrival, .invitation) ~ .outline")) == 0
   tab.click("Play 4 F→G instead")
   expect bolted_count(tab) == 10 and scores(tab) == ["17", "24"] and headline(tab) == "Rose’s turn"
 }
@@ -96,7 +96,7 @@ test "one press plays the better gate and saves it, and Undo doesn't restore wha
 
   for _ in 0..2 {
     expect bolted_count(tab) == 7 and arrivals(tab) == "71483562" and scores(tab) == ["19", "22"]
-    expect headline(tab) == "Azure’s turn" and tab.count(css(".reply, .slip, .held")) == 0
+    expect headline(tab) == "Azure’s turn" and tab.count(css(".outline, .slip, .held")) == 0
     expect tab.texts(css(".ledger li:first-child button > :not(small)"))
       == ["7", "Rose", "1 F←G", "+2"]
     expect saved_game(tab) == long_game(6).after(gates_named("1 F←G")[0])
@@ -115,7 +115,7 @@ test "a better twelfth gate makes the invitations fall again, to a new result an
   tab.click(line("4 D→E"))
   always(() => not tab.has_text(css(".desk"), "Azure wins"), () => tab.click("Play 4 F→G instead"))
   expect headline(tab) == "Stand clear of the chutes!" and scores(tab) == ["0", "0"]
-  expect saved_game(tab) == long_game(12) and tab.count(css(".slip, .reply, .confetti")) == 0
+  expect saved_game(tab) == long_game(12) and tab.count(css(".slip, .outline, .confetti")) == 0
   wait(8s)
   expect headline(tab) == "Azure wins, 24 to 17"
   expect desk(tab)[2] == "The turning point was gate 7, 3 F←G, a slip of 2 points."
@@ -126,7 +126,7 @@ test "the opponent answers the better gate, and Undo takes both back" {
   tab = open_game(long_game(0), seating: against(:senior))
   tab.set_frame_rate(5)
   for name in ["1 F←G", "2 C→D", "6 C→D", "4 D→E", "5 B→C", "4 F←G"] {
-    tab.hover(socket(name))
+    tab.hover(hole(name))
     tab.press_in(css("#machine"), "enter")
     wait(2s)
   }

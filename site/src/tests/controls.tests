@@ -2,7 +2,7 @@
 import test_tabs { BrowserTab, css, wait }
 import ../rules/gate { Gate }
 import ../rules/samples { all_but_one, game_of, staircase }
-import ./support/driving { against, click_without_moving, hide_stars, open_game, socket }
+import ./support/driving { against, click_without_moving, hide_stars, hole, open_game }
 import ./support/reading { arrivals, bar, bolted_count, headline, saved_game, scores }
 
 with test_tabs
@@ -15,7 +15,7 @@ fn open_on_phone() -> BrowserTab {
 
 test "pointing at a place previews its gate, and pointing away puts everything back" {
   tab = open_game(game_of([]))
-  tab.hover(socket("6 D←E"))
+  tab.hover(hole("6 D←E"))
   expect arrivals(tab) == "52714386" and tab.count(css(".rerouted")) == 2
   expect scores(tab) == ["21", "20"] and tab.texts(css(".promised")) == ["→ 25", "→ 16"]
   expect tab.texts(css(".slot.rose .points")) == ["1", "6", "13", "5"]
@@ -26,7 +26,7 @@ test "pointing at a place previews its gate, and pointing away puts everything b
 
 test "a click bolts the gate on, and passes the turn" {
   tab = open_game(game_of([]))
-  tab.click(socket("6 D←E"))
+  tab.click(hole("6 D←E"))
   expect scores(tab) == ["25", "16"] and tab.count(css(".hole")) == 39
   expect tab.count(css(".score.azure.to-move")) == 1 and tab.count(css(".to-move")) == 1
   expect tab.count(css(".rose .used")) == 1 and tab.count(css(".azure .used")) == 0
@@ -34,19 +34,19 @@ test "a click bolts the gate on, and passes the turn" {
 
 test "a gate can't go on another, or beside one at the same height" {
   tab = open_game(game_of([]))
-  tab.double_click(socket("3 D←E"))
-  for name in ["3 D→E", "3 C←D", "3 E→F"] { tab.click(socket(name)) }
+  tab.double_click(hole("3 D←E"))
+  for name in ["3 D→E", "3 C←D", "3 E→F"] { tab.click(hole(name)) }
   expect bolted_count(tab) == 1
-  tab.click(socket("3 F→G"))
+  tab.click(hole("3 F→G"))
   expect bolted_count(tab) == 2
 }
 
 test "a finger tries a gate, flips it with a second tap, and bolts it with the button" {
   tab = open_on_phone()
   expect tab.is_disabled("Bolt it on") and tab.is_disabled("Flip")
-  tab.tap(socket("6 D→E"))
+  tab.tap(hole("6 D→E"))
   expect headline(tab) == "Gate 6 D←E"
-  tab.tap(socket("6 D→E"))
+  tab.tap(hole("6 D→E"))
   expect headline(tab) == "Gate 6 D→E" and bolted_count(tab) == 0
   tab.tap("Flip")
   tab.tap("Bolt it on")
@@ -56,8 +56,8 @@ test "a finger tries a gate, flips it with a second tap, and bolts it with the b
 
 test "a touch that's interrupted picks nothing up" {
   tab = open_on_phone()
-  tab.finger_down(socket("2 A←B"), 5, 5)
-  tab.finger_move(socket("3 A←B"), 5, 5)
+  tab.finger_down(hole("2 A←B"), 5, 5)
+  tab.finger_move(hole("3 A←B"), 5, 5)
   tab.cancel_touch()
   expect tab.count(css("#machine .housing")) == 0
 }
@@ -93,9 +93,9 @@ test "either half of a star plays the star's own gate" {
 
 test "a press that's dragged away bolts nothing" {
   tab = open_game(game_of([]))
-  tab.point_at(socket("2 A←B"), 5, 5)
+  tab.point_at(hole("2 A←B"), 5, 5)
   tab.pointer_down()
-  tab.point_at(socket("4 E←F"), 5, 5)
+  tab.point_at(hole("4 E←F"), 5, 5)
   tab.pointer_up()
   expect bolted_count(tab) == 0 and headline(tab) == "Gate 4 E←F"
 }
@@ -103,7 +103,7 @@ test "a press that's dragged away bolts nothing" {
 test "a click bolts the gate as Space has flipped it" {
   tab = open_game(game_of([]))
   tab.focus(css("#machine"))
-  tab.point_at(socket("6 D→E"), 10, 10)
+  tab.point_at(hole("6 D→E"), 10, 10)
   tab.press("space")
   expect headline(tab) == "Gate 6 D←E"
   click_without_moving(tab)
@@ -113,7 +113,7 @@ test "a click bolts the gate as Space has flipped it" {
 test "after a scroll has put another hole under the mouse, a click only tries its gate" {
   tab = open_game(game_of([]))
   tab.resize(800, 600)
-  tab.point_at(socket("1 D←E"), 10, 10)
+  tab.point_at(hole("1 D←E"), 10, 10)
   for _ in 0..3 { tab.press("down") }
   wait(1s)
   expect headline(tab) == "Gate 1 D←E"
@@ -125,7 +125,7 @@ test "after a scroll has put another hole under the mouse, a click only tries it
 
 test "a mouse that has waited at a hole for the opponent needs just one click" {
   tab = open_game(game_of(staircase), seating: against(:apprentice))
-  tab.hover(socket("6 A←B"))
+  tab.hover(hole("6 A←B"))
   wait(3s)
   expect headline(tab) == "Your turn"
   click_without_moving(tab)
@@ -160,11 +160,11 @@ test "however the mouse and the keys are mixed, the gate on show is the one that
   tab = open_game(game_of([]))
   hide_stars(tab)
   tab.focus(css("#machine"))
-  tab.hover(socket(first.name()))
+  tab.hover(hole(first.name()))
   for input in inputs {
     (shown, before) = (headline(tab), saved_game(tab).turn())
     match input {
-      :point(gate) => tab.hover(socket(gate.name()))
+      :point(gate) => tab.hover(hole(gate.name()))
       :click => click_without_moving(tab)
       :up => tab.press("up")
       :down => tab.press("down")

@@ -2,7 +2,7 @@
 import test_tabs
 import ../rules/gate { Gate }
 import ../rules/samples { game_of, long_game }
-import ./support/driving { open_game, socket }
+import ./support/driving { hole, open_game }
 import ./support/reading { desk, under_upsets }
 
 with test_tabs
@@ -27,6 +27,6 @@ test "the desk explains a poor gate, an idle one, a bolted one and a blocked pla
     ("3 C←D", "Chute D already has a gate at height 3."),
     ("3 E←F", "Chute E already has a gate at height 3."),
   )
-  tab.hover(socket(name))
+  tab.hover(hole(name))
   expect desk(tab)[1] == text
 }

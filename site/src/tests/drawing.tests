@@ -8,7 +8,7 @@ import ../rules/gate { Gate, every_gate }
 import ../rules/opponent { rate }
 import ../rules/routes { route }
 import ../rules/samples { crossroads, game_of, random_game }
-import ./support/driving { against, hide_stars, open_game, socket }
+import ./support/driving { against, hide_stars, hole, open_game }
 import ./support/reading { bolted_count, in_chute, saved_game, scores, transform_at }
 
 with test_tabs
@@ -127,7 +127,7 @@ test "a preview shows just what bolting the gate on then does" {
 
   tab = open_game(game)
   hide_stars(tab)
-  tab.hover(socket(gate.name()))
+  tab.hover(hole(gate.name()))
   expect_threads(tab, next)
   expect_gates(tab, next)
   expect tab.count(css(".housing.changed")) == changed.size
@@ -137,7 +137,7 @@ test "a preview shows just what bolting the gate on then does" {
   expect rerouted.all(it => tab.count(css(".rerouted[data-invitation='{it}']")) == 1)
   expect saved_game(tab) == game and bolted_count(tab) == game.turn()
 
-  tab.click(socket(gate.name()))
+  tab.click(hole(gate.name()))
   expect saved_game(tab) == next
     and scores(tab) == ["{next.points(:rose)}", "{next.points(:azure)}"]
 }
@@ -203,6 +203,6 @@ test "a lamp dims by a step for each point that its hole's outlook gives up" {
 
   // The next search starts in the dark.
   wait(1s)
-  tab.click(socket("1 A←B"))
+  tab.click(hole("1 A←B"))
   expect bolted_count(tab) == 9 and tab.count(css(".lamp")) == 0
 }

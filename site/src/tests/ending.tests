@@ -5,7 +5,7 @@ import ../rules/ballroom { Clerk }
 import ../rules/gate { Gate, Side }
 import ../rules/samples { all_but_one, crossroads, game_of, long_game }
 import ../rules/seating { Seating }
-import ./support/driving { against, open_game, socket }
+import ./support/driving { against, hole, open_game }
 import ./support/reading { bar, bolted_count, desk, headline, path_of_thread, scores }
 
 with test_tabs
@@ -18,7 +18,7 @@ fn place_of(tab: BrowserTab, invitation: Int) -> Text {
 test "the last gate lets the invitations go, and their points are counted as they land" {
   tab = open_game(game_of(all_but_one))
   tab.set_frame_rate(20)
-  tab.click(socket("1 F→G"))
+  tab.click(hole("1 F→G"))
   expect scores(tab) == ["0", "0"] and place_of(tab, 8) == "translate(680.0 42.0)"
 
   // The scullery, the cloakroom, the card room and the terrace come first.
@@ -40,7 +40,7 @@ test "the last gate lets the invitations go, and their points are counted as the
     "The winning invitations reached: Royal box 13, Dance floor 9, Terrace 4, Scullery 0.",
     "The turning point was gate 1, 2 E→F, a slip of 8 points.",
   ]
-  tab.click(socket("2 A←B"))
+  tab.click(hole("2 A←B"))
   expect bolted_count(tab) == 12
 }
 
@@ -142,7 +142,7 @@ test "the bar starts empty, and fills from both ends as the points land" {
   tab = open_game(long_game(11))
   tab.set_frame_rate(10)
   expect bar(tab) == [19, 22]
-  tab.click(socket("4 F→G"))
+  tab.click(hole("4 F→G"))
   expect scores(tab) == ["0", "0"] and bar(tab) == [0, 0]
   for _ in 0..17 {
     wait(400ms)

@@ -2,7 +2,7 @@
 import test_tabs { BrowserTab, css, wait }
 import ../rules/gate { Gate }
 import ../rules/samples { all_but_one, crossroads, game_of, random_game, staircase, two_gates_in }
-import ./support/driving { against, foot_y, open_game, save_elsewhere, socket, thread_end, top_y }
+import ./support/driving { against, foot_y, hole, open_game, save_elsewhere, thread_end, top_y }
 import ./support/reading { arrivals, bolted_count, bright, bright_points, headline, in_chute }
 
 with test_tabs
@@ -79,7 +79,7 @@ test "a number key follows its invitation while gates are tried, bolted on and u
   expect bolted_count(tab) == 3 and bright_ends(tab) == ["D", "Royal box"]
   tab.press("ctrl+z")
   expect bright(tab) == "3" and bright_ends(tab) == ["D", "Dance floor"]
-  tab.click(socket("3 D←E"))
+  tab.click(hole("3 D←E"))
   expect bright(tab) == "3" and bright_ends(tab) == ["D", "Royal box"]
 }
 

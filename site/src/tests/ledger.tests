@@ -2,7 +2,7 @@
 import test_tabs { css, wait }
 import ../rules/gate { Gate }
 import ../rules/samples { game_of, long_game, second_deal, staircase }
-import ./support/driving { against, line, open_game, socket }
+import ./support/driving { against, hole, line, open_game }
 
 with test_tabs
 
@@ -18,14 +18,14 @@ test "the ledger has what each gate did at the time, newest first" {
 
 test "the ledger names you and the opponent" {
   tab = open_game(game_of([], dealt: second_deal), seating: against(:senior))
-  tab.click(socket("1 D→E"))
+  tab.click(hole("1 D→E"))
   wait(2s)
   expect tab.texts(line_parts) == ["Mrs. Quill", "1 G←H", "+3", "You", "1 D→E", "−4"]
 }
 
 test "between friends, the ledger names the clerks by their colors" {
   tab = open_game(game_of([], dealt: second_deal))
-  for name in ["1 D→E", "1 G←H"] { tab.click(socket(name)) }
+  for name in ["1 D→E", "1 G←H"] { tab.click(hole(name)) }
   expect tab.texts(line_parts) == ["Azure", "1 G←H", "+3", "Rose", "1 D→E", "−4"]
 }
 

@@ -8,7 +8,7 @@ import ../rules/samples { game_of, long_game, second_deal }
 import ../rules/seating { Seating }
 import ../state/session { Sitting }
 import ./support/driving {
-  against, foot_y, friends, hide_stars, line, open_game, save_elsewhere, socket, thread_end,
+  against, foot_y, friends, hide_stars, hole, line, open_game, save_elsewhere, thread_end,
 }
 import ./support/reading {
   arrivals, bolted_count, bright, desk, headline, newest_gate, saved_game, saved_sitting, scores,
@@ -42,11 +42,11 @@ test "a ledger line shows the game as it stood, where nothing can be played or s
   expect newest_gate(tab) == "2 B→C"
   expect tab.count(css(".score.rose.to-move")) == 1 and tab.count(css(".ledger b")) == 9
 
-  tab.click(socket("6 F←G"))
+  tab.click(hole("6 F←G"))
   tab.focus(css("#machine"))
   for key in ["enter", "down", "space", "enter"] { tab.press(key) }
   expect bolted_count(tab) == 4 and headline(tab) == "Looking back: gate 4 of 9"
-  expect tab.count(css(".held, .marker, .star, .reply, .promised, .free, .upsets button")) == 0
+  expect tab.count(css(".held, .marker, .star, .outline, .promised, .free, .upsets button")) == 0
 
   tab.press("right")
   expect bolted_count(tab) == 5 and scores(tab) == ["22", "19"]
@@ -117,10 +117,10 @@ test "a gate that was tried before, or a place that's tapped meanwhile, doesn't 
   tab = open_game(long_game(7), has_touch: true)
   tab.tap("Try 1 G←H")
   tab.tap(line("2 B→C"))
-  if each(false, true) { tab.tap(socket("6 F←G")) }
-  expect tab.count(css(".held, .marker, .reply")) == 0
+  if each(false, true) { tab.tap(hole("6 F←G")) }
+  expect tab.count(css(".held, .marker, .outline")) == 0
   tab.tap("Return to the game")
-  expect tab.count(css(".held, .marker, .reply")) == 0 and tab.is_disabled("Bolt it on")
+  expect tab.count(css(".held, .marker, .outline")) == 0 and tab.is_disabled("Bolt it on")
 }
 
 test "the threads that are followed are those on show" {
@@ -137,7 +137,7 @@ test "the threads that are followed are those on show" {
 test "another tab ends it for good by taking away a gate on show, and not by changing later ones" {
   tab = open_at_fourth_of_nine()
   other = open_tab("/")
-  other.click(socket("5 C←D"))
+  other.click(hole("5 C←D"))
   expect headline(tab) == "Looking back: gate 4 of 10" and headline(other) == "Rose’s turn"
   for _ in 0..6 { other.click("Undo") }
   expect headline(tab) == "Looking back: gate 4 of 4"
@@ -160,7 +160,7 @@ test "so does another tab's game that has other gates, another deal or other pla
 
 test "a thinking opponent still plays, and the view stays put" {
   tab = open_game(long_game(0), seating: against(:senior))
-  tab.click(socket("1 D→E"))
+  tab.click(hole("1 D→E"))
   wait(200ms)
   expect tab.count(css(".lamp")) > 0
   tab.click("The deal")
@@ -222,7 +222,7 @@ test "playing on leaves just the gates on show, keeps the deal and the players, 
   wait(3s)
   expect saved_sitting(tab) == Sitting { game: long_game(turn), seating }
   expect headline(tab).ends_with(" turn") and bolted_count(tab) == turn
-  tab.click(socket("6 G←H"))
+  tab.click(hole("6 G←H"))
   expect saved_game(tab) == long_game(turn).after(Gate(5, 6, :left))
 }
 
@@ -276,7 +276,7 @@ test "looking back keeps to its rules, whatever either tab does" {
         if gates.pop() is not none and (step == :undo or shown == gates.size + 1) { shown = none }
       }
       :play | :play_elsewhere => if rng.choice(fitting(gates)) is some(gate) {
-        (if step == :play { tab } else { other }).click(socket(gate.name()))
+        (if step == :play { tab } else { other }).click(hole(gate.name()))
         if step == :play_elsewhere or shown is none { gates.push(gate) }
       }
     }

@@ -3,7 +3,7 @@ import json
 import test_tabs { BrowserTab, css, open_blank_tab, open_tab, role, wait }
 import ../rules/gate { Gate }
 import ../rules/samples { game_of, long_game, staircase }
-import ./support/driving { line, open_game, open_on_save, save_elsewhere, socket }
+import ./support/driving { hole, line, open_game, open_on_save, save_elsewhere }
 import ./support/reading { arrivals, bolted_count, saved_game, scores }
 
 with test_tabs
@@ -80,7 +80,7 @@ test "the notice goes for good when it's dismissed, a gate is bolted on or a gam
   tab = open_on_save("junk")
   expect has_notice(tab)
   controls: List<Text> =
-    each(["Dismiss"], [socket("6 D←E")], ["New game", "New deal"], ["New game", "Same deal"])
+    each(["Dismiss"], [hole("6 D←E")], ["New game", "New deal"], ["New game", "Same deal"])
   for control in controls { tab.click(control) }
   expect not has_notice(tab)
   tab.press("ctrl+z")
@@ -97,7 +97,7 @@ test "Undo and playing on leave the notice up, until a gate is bolted on" {
   wait(2s)
   tab.click("Play on from here")
   expect saved_game(tab) == long_game(4) and scores(tab) == ["17", "24"] and has_notice(tab)
-  tab.click(socket("3 B←C"))
+  tab.click(hole("3 B←C"))
   expect scores(tab) == ["22", "19"] and not has_notice(tab)
 }
 
@@ -125,7 +125,7 @@ test "another tab's gate and the opponent's answer leave the notice up" {
   tab = open_on_save("junk")
   other = open_tab("/")
   expect not has_notice(other)
-  other.click(socket("6 D←E"))
+  other.click(hole("6 D←E"))
   other.close()
   wait(3s)
   expect bolted_count(tab) == 2 and has_notice(tab)
@@ -146,6 +146,6 @@ test "a page that's open when its save is damaged goes on, and says nothing" {
   tab.store(:local, "sitting", "junk")
   wait(1s)
   expect not has_notice(tab) and bolted_count(tab) == 3
-  tab.click(socket("6 A←B"))
+  tab.click(hole("6 A←B"))
   expect not has_notice(tab) and saved_game(tab) == game_of(staircase + [Gate(5, 0, :left)])
 }

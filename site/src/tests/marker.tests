@@ -3,7 +3,7 @@ import test_tabs { BrowserTab, css, wait }
 import ../picture/tracing { origin_of }
 import ../rules/gate { Gate }
 import ../rules/samples { all_but_one, game_of, staircase, two_gates_in }
-import ./support/driving { against, open_game, socket }
+import ./support/driving { against, hole, open_game }
 import ./support/reading { bolted_count, desk, headline, saved_game, scores }
 
 with test_tabs
@@ -46,7 +46,7 @@ test "the mouse takes the marker away for good, and draws none of its own" {
   tab.press_in(css("#machine"), "down")
   tab.hover(css("h1"))
   expect marked(tab) == "1 DE"
-  tab.hover(socket(each("1 D→E", "2 B←C", "6 A←B")))
+  tab.hover(hole(each("1 D→E", "2 B←C", "6 A←B")))
   expect marked(tab) is none
   tab.hover(css("h1"))
   expect marked(tab) is none and desk(tab)[1].starts_with("Azure bolted on")
@@ -54,7 +54,7 @@ test "the mouse takes the marker away for good, and draws none of its own" {
 
 test "the arrows go on from the mouse's hole, and the marker stays when the mouse leaves" {
   tab = open_game(two_gates_in)
-  tab.hover(socket("2 A←B"))
+  tab.hover(hole("2 A←B"))
   tab.press_in(css("#machine"), "right")
   expect marked(tab) == "2 BC"
   tab.hover(css("h1"))
@@ -65,7 +65,7 @@ test "a gate that the arrows are trying still comes back after the mouse has pas
   tab = open_game(two_gates_in)
   tab.focus(css("#machine"))
   for _ in 0..3 { tab.press("down") }
-  tab.hover(socket("1 D→E"))
+  tab.hover(hole("1 D→E"))
   expect marked(tab) is none and tab.count(css(".held")) == 0
   tab.hover(css("h1"))
   expect headline(tab) == "Gate 3 D←E"
@@ -104,11 +104,11 @@ test "a finished game has no marker" {
 test "a tap marks a place that can't take a gate" {
   tab = open_game(two_gates_in, has_touch: true)
   for (name, place) in [("1 D←E", "1 DE"), ("2 B→C", "2 BC"), ("2 B→C", "2 BC")] {
-    tab.tap(socket(name))
+    tab.tap(hole(name))
     expect marked(tab) == place and tab.is_disabled("Bolt it on")
   }
 
-  tab.tap(socket("3 D←E"))
+  tab.tap(hole("3 D←E"))
   expect marked(tab) is none and headline(tab) == "Gate 3 D←E"
 }
 

@@ -5,7 +5,7 @@ import test_tabs { BrowserTab, css }
 import ../rules/game { Game }
 import ../rules/gate { Gate, every_gate }
 import ../rules/samples { random_game }
-import ./support/driving { open_game, socket, thread_end, top_y }
+import ./support/driving { hole, open_game, thread_end, top_y }
 import ./support/reading { bright, path_of_thread, saved_game, scores, transform_at }
 
 with test_tabs
@@ -118,7 +118,7 @@ test "the marker and the bright thread keep to their rules, and change nothing e
       }
       :point_at_hole => {
         gate = every_gate()[rng.below(84)]
-        tab.hover(socket(gate.name()))
+        tab.hover(hole(gate.name()))
         model.hover(gate, none)
       }
       :point_at_end => {

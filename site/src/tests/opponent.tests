@@ -4,7 +4,7 @@ import ../rules/gate { Gate }
 import ../rules/opponent { Opponent, choose, rate }
 import ../rules/samples { crossroads, game_of, random_game, staircase }
 import ../rules/seating { Seating }
-import ./support/driving { against, open_game, socket }
+import ./support/driving { against, hole, open_game }
 import ./support/reading { bolted_count, desk, headline, newest_gate, saved_game, scores }
 
 with test_tabs
@@ -35,8 +35,8 @@ test "the opponent shows its search, plays the best upset, and says what it did"
 
 test "a person can't play on the opponent's turn" {
   tab = open_game(game_of([]), seating: against(:senior))
-  tab.click(socket("6 D←E"))
-  tab.click(socket("1 A←B"))
+  tab.click(hole("6 D←E"))
+  tab.click(hole("1 A←B"))
   expect tab.count(css(".housing")) == 1 and tab.count(css(".star")) == 0
   wait(10s)
   expect bolted_count(tab) == 2
@@ -54,7 +54,7 @@ test "the opponent moves just once, across a reload and with a second tab open" 
 test "the postmaster answers an opening gate" {
   set_time_limit(120s)
   tab = open_game(game_of([]), seating: against(:postmaster))
-  tab.click(socket("6 D←E"))
+  tab.click(hole("6 D←E"))
   wait(2s)
   expect bolted_count(tab) == 2
 }
@@ -100,7 +100,7 @@ test "the opponent answers a position the same way after an Undo or a reload" {
   tab = open_game(game_of([]), seating: against(:apprentice))
   var answers = Set<Text?>()
   for round in 0..6 {
-    tab.click(socket("6 D←E"))
+    tab.click(hole("6 D←E"))
     if round % 2 == 1 { tab.reload() }
     wait(2s)
     expect bolted_count(tab) == 2

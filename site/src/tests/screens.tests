@@ -5,7 +5,7 @@ import ../rules/gate { Gate }
 import ../rules/opponent { Opponent }
 import ../rules/samples { all_but_one, game_of, gates_named, long_game, second_deal }
 import ../rules/seating { Seating }
-import ./support/driving { against, open_game, open_on_save, socket }
+import ./support/driving { against, hole, open_game, open_on_save }
 import ./support/reading { bolted_count, saved_game }
 
 with test_tabs
@@ -35,7 +35,7 @@ test "a gate can be tried and bolted on without scrolling, on the smallest sidew
   (width, height) = each((568, 320), (640, 280), (640, 360), (844, 390))
   tab = open_game(long_game(8), has_touch: true)
   tab.resize(width, height)
-  tab.tap(socket("1 D←E"))
+  tab.tap(hole("1 D←E"))
   expect_game_fits(tab, width, height)
   tab.tap("Bolt it on")
   expect saved_game(tab).turn() == 9
@@ -54,7 +54,7 @@ test "it all fits any sideways phone that's at least 568 by 320 or 640 by 280" {
     expect tab.count(css(".notice")) == 1
   }
 
-  tab.tap(socket("6 F←G"))
+  tab.tap(hole("6 F←G"))
   for height in heights {
     for width in widths {
       if width <= height or (width < 640 and height < 320) { continue }
@@ -72,7 +72,7 @@ test "on a sideways phone, the machine, both scores and the button fit the first
   tab = open_game(long_game(9), has_touch: true)
   tab.resize(width, height)
   for is_trying in [false, true] {
-    if is_trying { tab.tap(socket("5 C←D")) }
+    if is_trying { tab.tap(hole("5 C←D")) }
     parts = tab.bounding_boxes(css("#machine, .score, h1, nav")) + [tab.bounding_box("Bolt it on")]
     expect_on_first_screen(parts, width, height)
   }

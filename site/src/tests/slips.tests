@@ -1,7 +1,7 @@
 // The slips and the turning point.
 import test_tabs { BrowserTab, css, wait }
 import ../rules/samples { flawless_game, long_game }
-import ./support/driving { against, line, open_game, socket }
+import ./support/driving { against, hole, line, open_game }
 import ./support/reading { bolted_count, desk, headline, saved_game, scores }
 
 with test_tabs
@@ -26,7 +26,7 @@ test "the slips come with the result, whatever the switch says, and not before" 
   tab.click(line("4 B→C"))
   expect tab.count(css(".slip")) == 0 and not tab.has_text(css(".desk"), "slip")
   tab.press("escape")
-  tab.click(socket("4 F→G"))
+  tab.click(hole("4 F→G"))
   wait(6s)
   expect tab.count(css(".slip")) == 0 and not tab.has_text(css(".desk"), "slip")
   wait(2s)

@@ -1,7 +1,7 @@
 // The sound's switch. A page test can't hear, so the tones are in test/sound.py.
 import test_tabs { open_tab, wait }
 import ../rules/samples { game_of }
-import ./support/driving { against, open_game, socket }
+import ./support/driving { against, hole, open_game }
 import ./support/reading { bolted_count, headline, saved_game, scores }
 
 with test_tabs
@@ -21,7 +21,7 @@ test "a whole game can be played in a real browser, with the sound on" {
   tab.click("Sound")
   for round in 0..6 {
     expect headline(tab) == "Your turn" and bolted_count(tab) == 2 * round
-    tab.click(socket(saved_game(tab).machine.placements().last()?.name() else ""))
+    tab.click(hole(saved_game(tab).machine.placements().last()?.name() else ""))
     wait(2s)
   }
 

@@ -4,7 +4,7 @@ import ../rules/gate { Gate }
 import ../rules/samples { all_but_one, game_of, staircase }
 import ../rules/seating { Seating }
 import ../state/session { Sitting }
-import ./support/driving { against, open_game, socket }
+import ./support/driving { against, hole, open_game }
 import ./support/reading { bolted_count, headline, saved_sitting, scores }
 
 with test_tabs
@@ -20,7 +20,7 @@ test "between friends, Undo takes back one gate at a time" {
 
 test "Undo takes back the opponent's answer too, or stops it from coming" {
   tab = open_game(game_of(staircase[..2]), seating: against(:apprentice))
-  tab.click(socket("4 C←D"))
+  tab.click(hole("4 C←D"))
   wait(each(100ms, 1s, 5s))
   tab.click("Undo")
   wait(5s)

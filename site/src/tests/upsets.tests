@@ -2,7 +2,7 @@
 import test_tabs { css }
 import ../rules/effects
 import ../rules/samples { game_of, long_game, random_game, staircase }
-import ./support/driving { against, open_game, socket }
+import ./support/driving { against, hole, open_game }
 import ./support/reading { arrivals, desk, headline, scores, under_upsets }
 
 with test_tabs
@@ -25,9 +25,9 @@ test "an upset is listed and starred, and trying it lights the gates that it cha
   ]
   expect tab.count(css(".housing.changed")) == 3 and arrivals(tab) == "52784136"
   expect scores(tab) == ["28", "13"]
-  tab.click(socket("1 F→G"))
+  tab.click(hole("1 F→G"))
   expect scores(tab) == ["15", "26"] and tab.count(css(".housing.changed")) == 3
-  tab.hover(socket("6 A←B"))
+  tab.hover(hole("6 A←B"))
   expect tab.count(css(".housing.changed")) == 0
 }
 
@@ -41,7 +41,7 @@ test "the search can be switched off, and stays off" {
 
 test "the search waits while the opponent is thinking" {
   tab = open_game(long_game(0), seating: against(:senior))
-  tab.click(socket("1 B←C"))
+  tab.click(hole("1 B←C"))
   expect headline(tab) == "Mrs. Quill is thinking…"
   expect under_upsets(tab) == ["The search starts again on your turn."]
 }
@@ -66,6 +66,6 @@ test "a gate isn't called an upset unless it both wins points and changes a comp
     ("6 F→G", "It wins 2 points."),
     ("1 C←D", "It leaves the score as it is, and changes 1 comparison below."),
   )
-  tab.hover(socket(name))
+  tab.hover(hole(name))
   expect headline(tab) == "Gate {name}" and desk(tab)[1].ends_with(outcome)
 }

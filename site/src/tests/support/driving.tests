@@ -51,7 +51,8 @@ pub fn click_without_moving(tab: BrowserTab) {
   tab.pointer_up()
 }
 
-pub fn socket(name: Str) -> Text { css("[data-target='{name}']") }
+// The half of a hole that stands for the gate with this name.
+pub fn hole(name: Str) -> Text { css("[data-target='{name}']") }
 
 // The ledger's line for the gate with this name.
 pub fn line(name: Str) -> Text { css(".ledger button", showing: name) }

@@ -38,7 +38,11 @@ pub fn newest_gate(tab: BrowserTab) -> Text? {
 }
 
 pub fn outlined(tab: BrowserTab) -> Text? {
-  if tab.count(css(".reply")) == 0 { none } else { tab.attribute(css(".reply"), "data-reply") }
+  if tab.count(css(".outline")) == 0 {
+    none
+  } else {
+    tab.attribute(css(".outline"), "data-outline")
+  }
 }
 
 pub fn in_chute(chute: Int, y: Int) -> Point { Point { x: F64(80 + 100 * chute), y: F64(y) } }

@@ -1,4 +1,4 @@
-// The places for gates. Each has two halves, one for each side that the mark can be on.
+// The holes that gates go in. Each has two halves, one for each side that the mark can be on.
 import ../rules/gate { Gate, every_gate }
 import ../rules/machine { Machine }
 import ../state/hand
