@@ -9,6 +9,7 @@ import ./panel/notice { LostGameNotice }
 import ./panel/scoreboard { Scoreboard }
 import ./panel/toolbar { Toolbar }
 import ./panel/turn { Turn }
+import ./picture/layout
 import ./picture/picture { Picture }
 import ./state/aim
 import ./state/commands
@@ -49,6 +50,8 @@ view Page() {
 
   <main
     class="dark"
+    style.--machine-width={layout.width}
+    style.--machine-height={layout.height}
     on.pointerdown={aim.note_press(event)}
     on.pointerup={sound.wake()}
     on.keyup={sound.wake()}

@@ -31,26 +31,3 @@ footer :global(button) {
 footer :global(button:enabled:hover) { box-shadow: 0 0 0 2px var(--clerk); }
 footer :global(button.wide) { grid-column: 1 / -1; }
 footer :global(button.main) { background: var(--wax); color: white; }
-
-/* On a phone, the buttons go next to the machine so that both fit on the screen. */
-@media (width < 56rem) or (height < 32rem) {
-  .desk { display: flex; flex-direction: column-reverse; padding: 0.75rem 0.9rem; }
-  footer { margin: 0 0 0.5rem; }
-  h2 { font-size: 1.15rem; }
-}
-
-/* On a sideways phone the words are smaller, and the warning goes first so that it's never cut. */
-@media (height < 32rem) and (width >= 35.5rem) {
-  .looking-back { padding-top: 0.6rem; }
-  .looking-back footer { margin-bottom: 0.25rem; }
-
-  .looking-back [role="status"] {
-    display: grid;
-    align-content: start;
-    font-size: 0.85rem;
-    line-height: 1.25;
-  }
-
-  .looking-back h2 { order: -2; margin: 0; font-size: 1rem; }
-  .caution { order: -1; }
-}

@@ -79,9 +79,3 @@ li { margin: 0; border-top: 1px solid var(--border); }
   .with-slips .entry { grid-template-columns: 1.4em 5.1em 4.3em 1fr auto; }
   .slip { grid-column: 3 / -1; text-align: start; }
 }
-
-/* Beside the machine, the ledger scrolls in whatever height is left. */
-@media (width >= 56rem) and (height >= 32rem) {
-  .ledger { flex: 1; display: flex; flex-direction: column; }
-  ol { flex: 1; min-height: 3.6rem; contain: size; overflow-y: auto; scrollbar-width: thin; }
-}

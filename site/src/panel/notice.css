@@ -12,8 +12,3 @@
 
 p { margin: 0; color: var(--brass-light); font-size: 0.95rem; line-height: 1.35; }
 button { flex: none; }
-
-@media (height < 24rem) and (width >= 35.5rem) {
-  .notice { margin-top: 0.25rem; padding-block: 0.25rem; }
-  p { font-size: 0.85rem; }
-}

@@ -57,8 +57,3 @@ strong { font-size: 2.6rem; line-height: 1.15; }
   inset: -0.2rem calc(50% - 1px);
   background: white;
 }
-
-@media (width < 56rem) or (height < 32rem) {
-  .score { padding: 0.35rem 0.6rem 0.5rem; }
-  strong { font-size: 1.9rem; }
-}

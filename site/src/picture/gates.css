@@ -19,10 +19,6 @@
   filter: drop-shadow(0 0 10px #b07cff);
 }
 
-@media (width < 34rem) or (height < 32rem) {
-  .mark { scale: 1.25; }
-}
-
 @keyframes bolt {
   from { fill: var(--brass-light); stroke-width: 16; }
 }

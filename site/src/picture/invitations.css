@@ -15,10 +15,6 @@
 .dimmed { opacity: 0.15; }
 .thread-end { fill: transparent; }
 
-@media (width < 34rem) or (height < 32rem) {
-  .seal { scale: 1.3; }
-}
-
 @keyframes flow {
   to { stroke-dashoffset: -20; }
 }
