@@ -11,11 +11,11 @@ import ./panel/toolbar { Toolbar }
 import ./panel/turn { Turn }
 import ./picture/layout
 import ./picture/picture { Picture }
-import ./state/aim
 import ./state/commands
 import ./state/hand
 import ./state/hints
 import ./state/looking_back
+import ./state/second_press
 import ./state/session
 import ./state/sound
 import ./state/thinking
@@ -30,8 +30,11 @@ claim never uses session.replace_from except [looking_back.play_instead]
 
 // A game goes back to an earlier turn by that same button, by Undo, or by "Play on from here".
 claim never uses session.go_back_to except [session.undo, looking_back.play_on]
-claim never uses looking_back.play_on except [LookingBack]
-claim never uses looking_back.play_instead except [LookingBack]
+
+// The two that play are always guarded against a second press.
+claim never uses looking_back.play_on except [second_press.guard]
+claim never uses looking_back.play_instead except [second_press.guard]
+claim never uses second_press.guard except [LookingBack, Toolbar]
 
 // Apart from those and a new game, only the two switches write to the browser's storage.
 claim never uses Storage.set except [session.save, hints.switch, sound.toggle]
@@ -52,7 +55,7 @@ view Page() {
     class="dark"
     style.--machine-width={layout.width}
     style.--machine-height={layout.height}
-    on.pointerdown={aim.note_press(event)}
+    on.pointerdown={second_press.note_press(event)}
     on.pointerup={sound.wake()}
     on.keyup={sound.wake()}
     on.keydown={

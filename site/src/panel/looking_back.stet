@@ -1,7 +1,7 @@
 // The desk while a person is looking back.
 import icons { Icon }
-import ../state/aim
 import ../state/looking_back
+import ../state/second_press
 import ../state/session
 import ../state/slips
 import ./desk { Desk }
@@ -28,9 +28,9 @@ fn warning() -> Text? {
 }
 
 pub view LookingBack() {
-  // No gate is dropped for a press that only repeats the choice of a ledger line.
-  claim before session.go_back_to(_) { aim.is_meant returned true }
-  claim before session.replace_from(_, _) { aim.is_meant returned true }
+  // A button that drops gates or ends the looking back needs the guard in state/second_press.stet.
+  claim never uses session.go_back_to except [second_press.guard]
+  claim never uses looking_back.end except [second_press.guard]
 
   <Desk
     clerk={looking_back.game.mover()}
@@ -49,18 +49,16 @@ pub view LookingBack() {
 
     // These stay below the row that takes the place of "Show me", since two of them drop gates.
     <div class="ways-out">
-      <button class="main" on.click={if aim.is_meant(event) { looking_back.end() }}>
+      <button class="main" on.click={second_press.guard(:return_to_game, event)}>
         "Return to the game"
       </button>
       if looking_back.can_play_on {
-        <button on.click={if aim.is_meant(event) { looking_back.play_on() }}>
-          "Play on from here"
-        </button>
+        <button on.click={second_press.guard(:play_on, event)}>"Play on from here"</button>
       }
 
       // An opponent only ever plays its own answer, so its better gate can be seen but not played.
       if looking_back.can_play_on and slips.better_gate is some(gate) {
-        <button on.click={if aim.is_meant(event) { looking_back.play_instead(gate) }}>
+        <button on.click={second_press.guard(:play_instead(gate), event)}>
           <span><span class="unbroken">"Play {gate.name()}"</span> " instead"</span>
         </button>
       }

@@ -2,11 +2,11 @@
 import ../picture/example { Example }
 import ../rules/effects { Effect }
 import ../rules/replies { prospect_of }
-import ../state/aim
 import ../state/delivery
 import ../state/hand
 import ../state/hints
 import ../state/looking_back
+import ../state/second_press
 import ../state/session
 import ../state/slips
 import ./wording { changes_text, keeps_text, signed }
@@ -95,7 +95,7 @@ view Line(gates: Int, children: view()) {
     aria-current={looking_back.is_on and looking_back.game.turn() == gates}
     on.click={
       looking_back.look_at(gates)
-      aim.note_choice(event)
+      second_press.note_choice(event)
 
       // On a phone, the ledger can be a screen away from the machine.
       Window.scroll_into_view("machine")

@@ -1,17 +1,21 @@
 import icons { Icon }
-import ../state/aim
 import ../state/commands
+import ../state/second_press
 import ../state/session
 import ../state/sound
 
+// These stay on show while looking back, so see state/second_press.stet before adding one.
 pub view Toolbar() {
+  // The buttons that play on are only on the looking-back desk.
+  claim before second_press.guard(button, _) { button is :undo }
+
   <nav aria-label="Game">
     <Tool icon={icons.mails} label="New game" on.click={commands.run(:open(:new_game))}/>
     <Tool
       icon={icons.undo_2}
       label="Undo"
       disabled={not session.can_undo}
-      on.click={if aim.is_meant(event) { commands.run(:undo) }}
+      on.click={second_press.guard(:undo, event)}
     />
     <Tool icon={icons.book_open} label="Rules" on.click={commands.run(:open(:help))}/>
     <Tool
