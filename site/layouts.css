@@ -24,7 +24,7 @@ main {
     "stage header" auto
     "stage score" auto
     "stage desk" auto
-    "stage notes" 1fr
+    "stage below" 1fr
     / minmax(0, max(34rem, 100dvh - 2.75rem)) 24rem;
   justify-content: center;
   gap: 0.8rem 2rem;
@@ -33,11 +33,12 @@ main {
 
 main > header { grid-area: header; }
 .stage { grid-area: stage; position: sticky; top: 1rem; align-self: start; }
+.below-desk { grid-area: below; display: flex; flex-direction: column; gap: 0.7rem; }
 
 /* Stacked */
 @media (width < 56rem) {
   main {
-    grid-template: "header" "score" "stage" "desk" "notes" / minmax(0, 40rem);
+    grid-template: "header" "score" "stage" "desk" "below" / minmax(0, 40rem);
     gap: 0.6rem;
     padding: 0.6rem 0.5rem;
   }
@@ -80,7 +81,7 @@ main > header { grid-area: header; }
         "stage header" auto
         "stage score" auto
         "stage desk" auto
-        "stage notes" 1fr
+        "stage below" 1fr
         / minmax(0, var(--stage-width)) minmax(19rem, 1fr);
       gap: 0.5rem 1rem;
       max-width: 56rem;

@@ -35,6 +35,20 @@ h2 { font-family: var(--font-heading); }
 dialog h2 { color: var(--brass-light); font-size: 1.6rem; }
 h1 em { font-size: 0.7em; font-weight: 400; }
 
+/* The upsets, the ledger and the primer have the same kind of heading. */
+.below-desk header {
+  display: flex;
+  align-items: center;
+  justify-content: space-between;
+  margin-bottom: 0.3rem;
+}
+
+.below-desk h2 { margin: 0; color: var(--brass-light); font-size: 1.15rem; }
+
+/* This protects a second press on "Show me", which makes the desk taller. If the browser scrolled
+   to keep the ledger still, the buttons that drop gates would slide up under the pointer. */
+.below-desk:has(.with-slips) { overflow-anchor: none; }
+
 @media (prefers-reduced-motion: reduce) {
   * { animation: none !important; transition: none !important; }
 }

@@ -3,12 +3,14 @@ import widgets/shortcuts
 import ./dialogs/help { Help }
 import ./dialogs/new_game { NewGame }
 import ./panel/ending { Ending }
+import ./panel/ledger { Ledger }
 import ./panel/looking_back as looking_back_desk { LookingBack }
-import ./panel/notes { Notes }
 import ./panel/notice { LostGameNotice }
+import ./panel/primer { Primer }
 import ./panel/scoreboard { Scoreboard }
 import ./panel/toolbar { Toolbar }
 import ./panel/turn { Turn }
+import ./panel/upsets { Upsets }
 import ./picture/layout
 import ./picture/picture { Picture }
 import ./state/commands
@@ -78,7 +80,10 @@ view Page() {
     } else {
       <Turn/>
     }
-    <Notes/>
+    <div class="below-desk">
+      if not session.game.is_over() { <Upsets/> }
+      if session.game.turn() > 0 { <Ledger/> } else { <Primer/> }
+    </div>
     match commands.open_dialog {
       some(:new_game) => <NewGame on.close={commands.close_dialog()}/>
       some(:help) => <Help on.close={commands.close_dialog()}/>
