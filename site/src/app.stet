@@ -33,7 +33,7 @@ claim never uses session.replace_from except [looking_back.play_instead]
 // A game goes back to an earlier turn by that same button, by Undo, or by "Play on from here".
 claim never uses session.go_back_to except [session.undo, looking_back.play_on]
 
-// The two that play are always guarded against a second press.
+// "Play on from here" and "Play … instead" are always guarded against a second press.
 claim never uses looking_back.play_on except [second_press.guard]
 claim never uses looking_back.play_instead except [second_press.guard]
 claim never uses second_press.guard except [LookingBack, Toolbar]
