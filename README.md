@@ -1,277 +1,258 @@
 # Chutes to the Ballroom
 
-A game for two clerks and one sorting machine. Eight numbered invitations wait above eight chutes:
-Rose has the odd ones, and Azure the even. The clerks take turns bolting gates between neighboring
-chutes, at any of six heights, and each gate sends the lower number the way its arrow points. After
-six gates each, the invitations tumble into slots worth from 0 to 13 points.
+This is a game for two clerks and one sorting machine, played in a web page. Eight numbered
+invitations wait above eight chutes. The clerks take turns adding gates that compare them, and each
+tries to steer their own invitations into the best slots below. You can play a friend on the same
+screen, or one of three opponents.
 
-A gate that wins points and changes what the gates below it compare is an *upset*. The page searches
-for these on your turn and stars the best three, unless you switch that off. Of upsets that fill the
-slots in the same way, it shows only one that changes the most comparisons.
+The page is written in Stet. To start it, run this in the project's folder, and open the address
+that it prints.
 
-    stet run --watch       # serves the page, and prints its address
-    stet prove             # proves the claims
-    stet test --scripts    # runs the tests, some of which need Chromium and Python
+    stet run --watch
 
-It's written in Stet, whose pages are experimental. It has only been tried in Chromium.
+## How to play
 
-## Playing
+The chutes are lettered A to H from the left, and the heights are numbered 1 to 6 from the top. A
+gate joins two neighboring chutes, and sends the lower of their two numbers the way its arrow
+points. So "1 B←C" is a gate at the top height, between B and C, that sends the lower number to B
+and the higher to C. A colored thread shows where each invitation would fall.
 
-- **Mouse:** point just left or right of a hole to try a gate that faces that way, and click to bolt
-  it on. If a scroll or the keys have left a gate in another hole, the first click only tries the
-  new one. Point at either end of a thread to follow it.
-- **Touch:** tap a hole to try a gate, tap again to flip it, and press "Bolt it on".
-- **Keys:** Tab to the machine. The arrows move a gate, Space flips it, Enter bolts it on and Escape
-  puts it down. The keys 1 to 8 follow that invitation's thread. Tab on to the ledger, and Enter
-  chooses a line. Ctrl+Z or Cmd+Z is one Undo, however long it's held. A held arrow repeats.
+### An example
 
-"New game" offers a friend on the same screen, or one of three opponents, who look one, two or four
-gates ahead. An opponent always answers the same position in the same way. Azure has the last gate,
-so every deal starts Rose a point ahead. Undo goes back to a person's last turn. The game is saved
-in the browser from the moment that it's dealt.
+Deals are random. To get this one, between friends, paste this line into the browser's console on
+the game's page. It replaces any game that you have there.
 
-There's no way back from Undo, a new game or "Play on from here", nor to the gates that a better
-gate replaces. There's no Redo, and a new game replaces the one in progress for good.
+    localStorage.sitting = '{"game":{"deal":[1,7,4,3,8,6,5,2],"machine":{"gates":[]}},"seating":{"person":"rose"}}'; location.reload()
 
-While the game has any gate, finished or not, "New game" says how many it would drop, as in "A new
-game drops 8 gates for good." Enter and Space then start no game until the person has chosen
+| Chute | A | B | C | D | E | F | G | H | Rose (odd) | Azure (even) |
+|-|-|-|-|-|-|-|-|-|-|-|
+| Its slot's points | 1 | 4 | 6 | 13 | 9 | 5 | 3 | 0 | | |
+| What arrives with no gates | 1 | 7 | 4 | 3 | 8 | 6 | 5 | 2 | 21 | 20 |
+| After Rose's 2 B←C | 1 | **4** | **7** | 3 | 8 | 6 | 5 | 2 | 23 | 18 |
+| After Azure's 1 C←D | 1 | **3** | 7 | **4** | 8 | 6 | 5 | 2 | 14 | 27 |
+
+1. For Rose, click just left of the hole between B and C at height 2. The 7 and the 4 meet at that
+   gate, and the 4 goes to B. Her 7 now reaches a slot worth 6 in place of 4, so she gains 2.
+2. For Azure, click just left of the hole between C and D at height 1. That gate sends the 3 to C,
+   and Azure's 4 to the slot worth 13. It's above Rose's gate, which now compares the 7 with the 3,
+   and glows violet to show that its pair has changed. Azure gains 9.
+
+### The controls
+
+- With a **mouse**, point just left or right of a hole to try a gate that faces that way, and click
+  to bolt it on. Point at either end of a thread to follow it.
+- With a **finger**, tap a hole to try a gate, tap again to flip it, and press "Bolt it on".
+- With the **keys**, Tab to the machine. The arrows move a gate and repeat when held, Space flips
+  it, Enter bolts it on and Escape puts it down. The keys 1 to 8 follow that invitation's thread.
+  Ctrl+Z or Cmd+Z is Undo, N opens "New game", and ? opens "Rules".
+
+The *desk* is the card that says what a tried gate would do. The *ledger* under it lists the gates
+so far, and you choose a line with a click, a tap, or Tab and Enter.
+
+## The rules
+
+### What must always hold
+
+The first four are from SPEC.md. The words in the others are explained below.
+
+1. Every invitation reaches exactly one slot.
+2. Every gate compares the two invitations that actually arrive there.
+3. Gates at the same height never share a chute.
+4. The opponent scores a placement by its effect on the whole machine.
+5. A best reply always fits, and no gate that fits would gain more.
+6. A slip is never negative, and its better gate really keeps that much more.
+7. The marker, a followed thread and an outline never change a route, a score, a star or the saved
+   game. An outline hides no number and takes no click.
+8. The marker and a tried gate are never on show together, and Enter bolts on only a gate that's on
+   show.
+9. Looking back shows the game exactly as it stood, and changes neither the game nor its save. Only
+   two of its buttons do. "Play on from here" leaves just the gates on show. "Play … instead" leaves
+   those, and adds just the gate that it names, which is the one that's outlined.
+10. A person never plays the better gate for an opponent's slip.
+11. No gate is dropped by a double press of "Show me", a second press on a ledger line's spot within
+    a second, or Enter again on opening "New game". However long the Undo keys are held, they take
+    back just what one click on Undo does.
+12. The page never replaces a save that it couldn't read with a deal of its own without saying so.
+13. A sound is heard when it happens or never.
+
+### The game
+
+**Turns.** Rose has the odd invitations and goes first, and Azure has the even ones. A clerk may
+bolt on any gate that fits. After six gates each, the invitations fall, and the clerk with more of
+the 41 points wins. Azure has the last gate, so every deal starts Rose a point ahead.
+
+**Opponents.** Pip, Mrs. Quill and Old Brass look one, two and four gates ahead. Each always answers
+the same position in the same way.
+
+**Undo and new games.** Undo goes back to a person's last turn. There's no Redo, so any gate that's
+dropped, by whatever button, is gone for good. While the game has any gate, finished or not, "New
+game" says how many it would drop. Enter and Space then start no game until the person has chosen
 something in the dialog or moved the focus there. With no gates, Enter deals at once. "Play again"
 never asks.
 
-**Replies.** A gate's *best reply* is the gate that would then fit and gain the other clerk most.
-Ties go to the highest on the machine, then the leftmost, then ←. A gate *keeps* its gain less its
-best reply's gain. The twelfth has no reply, and keeps its whole gain. While a gate is tried, the
-desk names its best reply, which is outlined on the machine in its clerk's color, or says that no
-reply wins a point. Each upset's line says what it keeps. The Upsets switch hides all of this.
+**Saving.** The game and its players are saved in the browser from the deal on, after every change.
+If the page opens on a save that it can't read, it deals again, shows a notice, and keeps the old
+text in the browser's storage as "sitting.unread". The notice stays until it's dismissed, or the
+person bolts on a gate or starts a new game there. A page that's already open when its save is
+damaged goes on and says nothing, even if the person then asks for a new deal.
 
-**Looking back.** Choose a line of the ledger, or "The deal" at its foot, and the machine, threads
-and scoreboard show the game as it stood after that gate. "Back" and "Forward", or Left and Right on
-the machine, step one gate and stop at the ends. Meanwhile no gate can be tried or bolted on, and
-there are no upsets, lamps or marker. Threads can still be followed.
+### Hints
 
-- "Return to the game" ends it, and so does Escape, wherever the focus is. So do Undo, a new game, a
-  reload, and another tab taking away a gate on show or changing the deal or the players.
-- A gate that was being tried is put down, and doesn't come back.
+**Upsets.** A gate's *gain* is the change in its clerk's points. An *upset* is a gate that gains
+points and changes what the gates below it compare. On a person's turn, the page lists and stars the
+best three. Of upsets that fill the slots in the same way, it shows only one that changes the most
+comparisons.
+
+**Replies.** A gate's *best reply* is the gate that would then gain the other clerk most. Ties go to
+the highest on the machine, then the leftmost, then ←. A gate *keeps* its gain less its best
+reply's, and the twelfth has no reply and keeps it all. While a gate is tried, the desk names its
+best reply, which is outlined in its clerk's color, or says that no reply wins a point. Each upset's
+line says what it keeps. The Upsets switch hides the upsets and the replies, and nothing else.
+
+**Slips.** A gate's *slip* is how much less it kept than its *better gate*, which is the best that
+fitted. Of gates that keep as much, the best is the one that gains most, and then ties go as for
+replies. Once the fall is over or skipped, each ledger line gives its slip, if that's above 0.
+"Watch again" puts the slips away with the result, until its fall is over. The *turning point* is
+the loser's largest slip, and the latest of equals. The result names it, and "Show me" looks back at
+the position before it.
+
+### Looking back
+
+Choose a line of the ledger, or "The deal" at its foot, and the machine and the scores show the game
+after that gate. "Back" and "Forward", or Left and Right on the machine, step one gate and stop at
+the ends.
+
+- No gate can be tried or bolted on meanwhile, and one that was being tried doesn't come back. There
+  are no upsets, and the holes don't light up as the opponent thinks. Threads can still be followed.
 - Choosing a line during the fall skips the fall.
 - A thinking opponent still plays, and the view stays put. If that gate, or another tab's, ends the
   game, the fall waits until the looking back ends.
-- Where a person is to move and later gates exist, "Play on from here" drops those gates for good.
-  It keeps the deal and the players, and is saved.
+- "Play on from here" is offered where a person is to move and later gates exist.
+- Just before a slip, the desk names both gates and what each keeps, and the better gate is outlined
+  in its clerk's color. A person's slip also gets a button such as "Play 1 F←G instead". Play goes
+  on from that gate as from any other, and Undo takes it back. After a twelfth gate the invitations
+  fall again, to a new result and new slips.
+- Both of those buttons keep the deal and the players, and end the looking back. So do Undo, a
+  reload, "Return to the game" and Escape, wherever the focus is. It also ends with a new game, or
+  if another tab takes away a gate on show or changes the deal or the players.
 - Choosing a line can scroll a button to where the line was. So for one second, a tap or click that
   begins within 24 pixels of that spot does nothing on "Play on from here", "Play … instead",
   "Return to the game" or Undo. Elsewhere, later or by the keys, each takes one press.
 
-**Slips.** A gate's *slip* is how much less it kept than the best gate that fitted. Of gates that
-keep as much, the best is the one that gains most, and then as for replies. Once the fall is over or
-skipped, each ledger line gives its slip, if above 0, whatever the Upsets switch says. Looking back
-at the position before that gate, the desk names both gates and what each keeps. "Watch again" puts
-the slips away with the result, until its fall is over. The *turning point* is the loser's largest
-slip, the latest of equals. The result names it, and "Show me" looks back at the position before it.
+### On the screen
 
-**The better gate.** While the desk names a slip's better gate, that gate is outlined in its clerk's
-color, whatever the Upsets switch says. Enter on the machine and a click on the outline do nothing.
+**Clicks.** If a scroll or the keys have left a tried gate in another hole than the mouse's, a click
+only tries the new one. With no gate being tried, a click bolts one on at once, in its own hole.
 
-- If the slip was a person's, the desk has a button such as "Play 1 F←G instead". One press drops
-  the slip and all later gates for good, bolts on the better gate and ends the looking back. It
-  keeps the deal and the players, and is saved.
-- Play goes on from there. After a twelfth gate the invitations fall again, with a new result and
-  new slips.
-- Undo takes that gate back like any other, and doesn't restore those that were dropped.
-- An opponent's slip has its better gate named and outlined, but no button.
+**The marker** shows a place that the arrows or a tap have chosen, where no gate can be tried.
+That's on a gate, beside one at the same height, or anywhere while the opponent is thinking. Space
+does nothing there. The marker goes on Escape, when the mouse moves over the holes, and when the
+game changes. There's none in a finished game, or while looking back.
 
-**The bar** under the scores has 41 parts, with Rose's from the left and Azure's from the right. In
-the fall it starts empty, and fills as the points land.
+**Following a thread** dims the others. Only the thread last asked for, by key or by mouse, is
+followed, and an earlier one doesn't come back. A key's thread stays with its invitation while gates
+are tried, bolted on and undone. The same key again lets it go, as do Escape and the machine losing
+the focus. The mouse's thread goes when the mouse leaves its end.
 
-**Sound.** A gate clanks as it's bolted on, and an invitation chimes as it lands. A sound is heard
-then or never, so a fall may be silent until the browser allows sound, as it does after a click.
+**The ledger** starts each line with its gate's number, from 1 in the order of play, and then names
+its clerk as the scoreboard does. "The deal" has no number.
+
+**The bar** under the scores has a part for each point, with Rose's from the left and Azure's from
+the right. In the fall it starts empty, and fills as the points land.
+
+**Sound.** A gate clanks as it's bolted on, with rising bells for the comparisons that it changes.
+An invitation chimes as it lands. A fall may be silent until the browser allows sound, as it does
+after a click.
 
 **Small screens.** Nothing overlaps on a screen 320 wide. On a sideways phone that's at least 568 by
 320, or at least 640 by 280, the whole machine, both scores and "Bolt it on" fit the first screen.
-On the lowest of those, the notice of a lost game takes the title's place. At 844 by 390, all the
+Under 384 high, the notice of a lost game takes the title's place there. At 844 by 390, all the
 desk's buttons fit while looking back, and so does its warning of how many gates will be dropped.
 
-**The marker.** Where the arrows or a tap have chosen a place and no gate can be tried there, a
-marker shows the place. That's on a gate, beside one at the same height, or anywhere while the
-opponent is thinking. Enter and Space do nothing there. It goes on Escape, when the mouse moves over
-the holes, and when the game changes. There's none in a finished game, or while looking back.
+## What's proved, what's tested and the known limits
 
-**Following a thread.** Only one thread is picked out at a time, the one last asked for by key or by
-mouse, and the rest are dimmed. A key's thread stays with its invitation while gates are tried,
-bolted on and undone. The same key again lets it go, as do Escape and the machine losing the focus.
-The mouse's thread goes when the mouse leaves its end, and an earlier one doesn't come back.
+    stet prove             # proves the claims
+    stet test --scripts    # runs the tests, some of which need Chromium and Python
 
-**The ledger** starts each line with its gate's number, from 1 in the order of play, and then names
-its clerk in words, as the scoreboard does. "The deal" has no number.
+### What's proved
 
-**A lost game.** If the page opens on a save that it can't read, it deals again and says so, and
-keeps the old text in the browser's storage as "sitting.unread". The notice stays until it's
-dismissed, or the person bolts on a gate or starts a new game there. A page that's already open when
-its save is damaged goes on with its game and says nothing, even if the person then asks for a new
-deal.
+- **The machine.** Rules 1 to 3 are proved, with the side that each gate sends the lower number to,
+  and that nothing else moves an invitation. The routes and the points come from that same run.
+- **The game.** Whose invitations are whose, the turns, the end and the turn that Undo picks are
+  proved. Any gate that fits is allowed, one always does, and the score is never level. The count
+  in the fall never passes a clerk's score, and ends equal to it.
+- **The opponent.** Rule 4 is proved: a rating is exactly the lead that the opponent can be sure of
+  at the end of its lookahead. It picks a best rating, and of those the best lead right now. Any
+  gate that the page plays for it is that answer, which depends on nothing but the position.
+- **Hints.** Rules 5 and 6 are proved, with their ties. So are a gate's gain, what it keeps, which
+  gates it changes, the search for upsets and its order, and the choice of the turning point.
+- **Bolting a gate on.** A person can bolt on only the gate that they're trying, if it fits, and
+  never on the opponent's turn, under the marker or while looking back. A click can't bolt one on in
+  another hole. During play, a place that the arrows or a tap choose gets a gate or the marker, and
+  never both. The marker changes no route or score, and goes when the mouse moves over a hole.
+- **Looking back.** Rules 9 and 10 are proved, except that the gate which is added is the better
+  gate that's named and outlined. So is when "Play on from here" is allowed, and that the arrows or
+  a tap can't try a gate meanwhile.
+- **Who changes the game.** Only a person's hand, the opponent and "Play … instead" add a gate. Only
+  that button, Undo and "Play on from here" go back to an earlier turn. Of the keys' commands, only
+  Enter's and Undo can save anything, and a tap on a hole or pointing at a thread can't.
+- **Repeated presses.** Neither button that plays drops a gate for a click that the page has judged
+  to repeat the choice of a line. Nor does a command that's run for a held key's repeat.
 
-These must always hold:
+The proofs don't rule out a crash or a hang, except in working out where the invitations land, and
+the opponent's answer unless the stack runs out. Those about what the page does rely on Stet's model
+of a page, which is experimental.
 
-- Neither the marker nor a picked-out thread changes a route, a score, a star or the saved game.
-- A marker and a tried gate are never on show together, and Enter bolts on only a gate that's on
-  show.
-- The page never replaces a save that it couldn't read with a new deal of its own without saying so.
-- A best reply always fits, and no gate that fits would gain more. Its outline hides no number,
-  takes no click, and changes no thread or score.
-- Looking back shows the game exactly as it stood, and never changes it or its save. Only two
-  buttons do. "Play on from here" leaves just the gates on show. "Play … instead" keeps every gate
-  on show, and bolts on just the gate that it names, which is the one that's outlined.
-- A person never plays the better gate for an opponent's slip.
-- The better gate's outline hides no number, and changes no thread, score or save.
-- A double press of "Show me" never drops a gate, and nor does a second press on a ledger line's
-  spot within a second, or Enter again on opening "New game".
-- One press of the Undo keys takes back just what one click on Undo does.
-- No sound is saved up and played later.
-- A slip is never negative, and the better gate that's named really keeps that much more.
+Three things are checked each time, as the page runs: that a save has a real deal and at most twelve
+gates that all fit, that a new deal has Rose a point ahead, and that a gate fits as it's bolted on.
 
-## What's proved
+### What's only tested
 
-The proofs cover the rules, and what the page's commands may do. Three things are only tested, for
-every rule below: what's drawn, what ends up in the save, and which command a key, a hole or a
-button runs. So nothing here rules out a press that lands on the wrong button.
+Every other rule is only tested, including rules 12 and 13 and most of rules 7 and 11. For the
+proved rules too, only tests cover what's drawn, what ends up in the save, and which command a key,
+a hole or a button runs. So no proof rules out a press that lands on the wrong button. Nor does one
+say that the page knows whose turn it is, that the opponent moves just once, that a shuffle ends, or
+that the turning point is picked from all of this game's slips.
 
-**The machine**
+The hints, the ratings, the marker, the followed thread and looking back in two tabs are compared
+with separate plain models, on random games and steps. The tests also try reloads, full storage,
+every route of the fall, second presses on eight screens, about ninety sizes of sideways phone, and
+the tones that the built page plays. No test judges how those sound, or the colors.
 
-- Every invitation reaches exactly one slot.
-- Every gate compares the two invitations that arrive at it, and sends the lower to its marked side.
-  An invitation that meets no gate at a height falls straight past it. The routes and the points are
-  worked out from that same run of the machine.
-- Gates at the same height never share a chute. Until the game ends, any other gate is allowed, and
-  there's always one that fits.
+### Known limits
 
-**The game**
+- The page has been tried only in Chromium, and never on a real phone or with a real screen reader.
+- A screen reader gets an upset's name, such as "Try 2 G→H", but not its gain or what it keeps.
+- High contrast (forced colors) hides the bar and each clerk's remaining gates. In its light theme,
+  "Sound" while it's on and the chosen ledger line are barely legible.
+- On a low sideways phone, such as 568 by 320 or 640 by 360, the looking-back warning is below the
+  first screen while the buttons that drop gates are on it. At 667 by 375, half of it is.
+- If the mouse rests on a hole while the opponent thinks, the next click bolts on a gate that was
+  never shown.
+- Clearing the browser's data for the site swaps an open game for a new one against Pip, and says
+  nothing. That deal isn't saved until a gate is played.
 
-- Rose has the odd invitations and goes first. The clerks take turns, the game ends after six gates
-  each, and the score is never level.
-- The points that are counted as the invitations land never pass a clerk's score, and equal it once
-  all have landed.
-- The gate that Undo picks to take back is the latest that a person played, and there's none only if
-  they haven't played. Going back to before it keeps the deal and the earlier gates.
-- The page plays a gate in just three ways: a person bolts on the one that they're trying, the
-  opponent answers, or "Play … instead" replaces one.
-- A person can bolt on only a gate that fits, and never while the opponent is to move.
-- While a gate is being tried, a click on the machine can't bolt on any other. With none being
-  tried, a click may bolt one on at once, but only in the hole that was clicked.
+## Where things are
 
-**The marker and the keys**
+- **site/src/app.stet** puts the page together, and claims who may change the saved game.
+- **site/src/rules/** has the game, with its claims and its own tests, and no vars or views.
+- **site/src/state/** has what the page remembers. session.stet has the saved game and a table of
+  every way to change it, hand.stet the tried gate, and delivery.stet the fall's clock. Read
+  second_press.stet before you add a button.
+- **site/src/picture/** draws the machine in SVG, and **panel/** and **dialogs/** the HTML around
+  it.
+- **site/layouts.css** lists the layouts, and has every rule for a screen's size.
+- **site/src/tests/** has a file of page tests for each subject, and their helpers in support/.
+  test/sound.py listens to the built page.
 
-- During play, a place that the arrows or a tap choose gets either a tried gate or the marker, and
-  never both. With the marker there, the routes and scores are those of the game as it stands.
-- Moving the mouse over a hole takes the marker away.
-- While there's a marker, a person can't bolt a gate on.
-- Of the keys' commands, only bolting a gate on and Undo can write to the browser's storage. A tap
-  on a hole can't, and nor can pointing at a thread's end.
-- A command that's run for a held key's repeat never takes a gate back. That the page passes on
-  which keys are repeats is only tested.
+Spec functions, the plain models and the tests' coordinates repeat the code on purpose. Keep them
+apart from what they check, so that one mistake can't change both.
 
-**Upsets**
+The page uses Stet's look, icons, dialog and shortcuts, and leaves out these parts:
 
-- A gate's gain is the change in its clerk's points, in a preview and in the ledger. The gates that
-  it's said to change are just those that get a different pair, and they're all below it.
-- The search lists only upsets, with the largest gain first. It leaves one out only for another
-  that's as good and fills the slots in the same way, and never lists two such.
-
-**Replies and slips**
-
-- Every gate but the twelfth has a best reply. It fits, no gate that fits would gain more, and ties
-  go to the highest, then the leftmost, then ←. A gate keeps its gain less that reply's.
-- Each gate's slip is measured against the best gate that fitted, with ties as under "Slips". It's
-  never negative, and the better gate fitted and really keeps that much more.
-- The turning point is the loser's largest slip above 0, and the latest of equals. There's none only
-  if the loser has none. That the page picks it from all of this game's slips is only tested.
-
-**Looking back**
-
-- Looking back at a gate gives the game as it stood: the same deal, and just the gates up to that
-  one.
-- Meanwhile a person can't bolt a gate on, and the arrows or a tap can't try one. That the mouse
-  can't try one is only tested.
-- Looking back, stepping and returning to the game can't write to the browser's storage.
-- "Play on from here" is allowed just where a later gate exists and a person is to move. It goes
-  back to just the gates on show.
-- "Play … instead" goes back to just the gates on show, and adds one in place of a person's gate,
-  never the opponent's. That it's the better gate, which is named and outlined, is only tested.
-- Neither button drops a gate for a press that the page has judged to repeat the choice of a line.
-  The judging is only tested.
-- Only those two and Undo take a game back to an earlier turn. When a new game replaces it is only
-  tested.
-
-**The opponent**
-
-- It scores a placement by where the whole machine then delivers: its rating is exactly the lead
-  that it can be sure of at the end of its lookahead, whatever the other clerk does.
-- Its answer is rated as well as any gate that fits. Of those, it has the best lead right now. So
-  it never throws away a lead that's sure at the end of its lookahead, but it may lose one later.
-- The three opponents look one, two and four gates ahead. Working out an answer always ends, and
-  can't panic unless the stack runs out.
-- Any gate that the page plays for the opponent is its answer to the position at the start of that
-  turn. That depends on nothing else, so Undo can't be used to fish for another.
-
-The proofs don't rule out a crash or a hang, except in working out the opponent's answer and where
-the invitations land. Those about the marker, looking back and what the page plays rely on Stet's
-model of a page, which is experimental.
-
-## What's checked as it runs
-
-- A saved game is checked as it's read, and set aside if it has a bad deal, a gate outside the
-  machine, two gates that share a chute at a height, or more than twelve gates.
-- A new deal is shuffled until Rose is a point ahead. That this ends is only tested.
-- Each gate is checked against the current game as it's bolted on.
-
-## What's only tested
-
-- That the page knows whose turn it is, that the opponent does move and moves just once, and that it
-  starts again if the game or the players change while it's thinking.
-- That the page saves the first deal and each gate that's played, and that Undo, a new game,
-  "Play on from here" and "Play … instead" save the right game and players. Reloading, two tabs at
-  once and full storage are tested too.
-- When looking back ends, and that the position on show stays one of the game's own. That's compared
-  with a plain model, over random steps in two tabs, and checked after each event of every test.
-- That the desk and the outline get the tried gate's reply, that the switch hides them, and that the
-  slips wait for the result.
-- When the better gate is outlined and offered, that its outline changes no thread, score or save,
-  and that a better twelfth gate starts the fall again.
-- That a double press of "Show me" drops no gate, on a desktop and on a phone either way up.
-- Which presses repeat the choice of a ledger line, and that they drop no gate. That's tried at
-  random spots, paces and scrolls, on eight screens.
-- That "New game" counts the gates, and that keys which choose nothing there never start a game.
-- That any key, held down, leaves the save that one press does, and that a held arrow repeats.
-- That a save that can't be read gets the notice, that nothing else does, and when the notice goes.
-- What's drawn: the threads, gates, holes, marker, outline, stars, lamps, labels, scores and bar,
-  which are read back from the page, and the ledger and the desk's sentences. Cutting the upsets to
-  three is only tested.
-- That the marker and the outline hide no number, that the desk, the upsets, the ledger and the
-  notice fit a screen 320 wide, and what fits a sideways phone, at about ninety sizes.
-- That a falling invitation keeps to its thread, which is tried on every possible route, and the
-  order in which they land.
-- What each slot is worth, and that Mrs. Quill usually beats Pip.
-- The mouse, touch and keys: which gate or thread they pick out, and that a gate does get bolted on.
-- When the marker and a picked-out thread go, and that the routes, scores and stars on the page stay
-  as they were. These are compared with a plain model, over random mixes of keys and mouse.
-
-The upsets, replies, slips and better gates are also compared with a separate model of the machine,
-and the ratings with a plain search. test/sound.py checks which tones the built page plays in
-Chromium and when, also while the browser refuses sound. No test judges how they sound, or the
-colors. The notice is marked as an alert, but hasn't been tried with a screen reader.
-
-## The code
-
-| In site/src | What it has |
-|-|-|
-| rules/ | The game, with its claims, and no vars or views |
-| state/ | The saved game, the gate in hand, the followed thread, looking back, stray presses, the slips, the opponent's turn, the ending's clock and the sound |
-| picture/ | The machine, in SVG |
-| panel/, dialogs/ | The HTML around it |
-
-It uses Stet's look, icons, dialog and shortcuts. It leaves out these parts:
-
-- extra/undo, since a game is already the list of its gates. Dropping the last ones works after a
-  reload too.
-- extra/data_table, since the upsets are three buttons and the ledger is a short list in the order
-  of play. Each line is one button, and there's nothing to sort, filter or tick.
-- Tooltips and toasts, which would cover the threads. One card beside the machine says it all, and
-  the notice of a lost game has its own place under the toolbar.
+- It doesn't use extra/undo, since a game is already the list of its gates, and dropping the last
+  ones works after a reload too.
+- It doesn't use extra/data_table, since the upsets and the ledger are short lists of buttons, with
+  nothing to sort, filter or tick.
+- It has no tooltips or toasts, which would cover the threads. The desk says it all, and the notice
+  of a lost game has its own place under the toolbar.
