@@ -243,7 +243,7 @@ the tones that the built page plays. No test judges how those sound, or the colo
   it.
 - **site/layouts.css** lists the layouts, and has every rule for a screen's size.
 - **site/src/tests/** has a file of page tests for each subject, and their helpers in support/.
-  test/sound.py listens to the built page.
+  app.tests plays the example above, and test/sound.py listens to the built page.
 
 Spec functions, the plain models and the tests' coordinates repeat the code on purpose. Keep them
 apart from what they check, so that one mistake can't change both.

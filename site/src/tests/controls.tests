@@ -181,9 +181,3 @@ test "however the mouse and the keys are mixed, the gate on show is the one that
     }
   }
 }
-
-test "nothing that's clicked or typed at random breaks the page" {
-  set_time_limit(120s)
-  tab = open_game(game_of(each(staircase, all_but_one)), seating: against(:apprentice))
-  tab.run_random_steps(60)
-}

@@ -1,7 +1,8 @@
-// The example in README.md, step by step.
+// The page as a whole. Each subject has its own file in tests/.
 import test_tabs { css }
-import ./support/driving { hole, open_on_save }
-import ./support/reading { arrivals, headline, scores }
+import ./rules/samples { all_but_one, game_of, staircase }
+import ./tests/support/driving { against, hole, open_game, open_on_save }
+import ./tests/support/reading { arrivals, headline, scores }
 
 with test_tabs
 
@@ -21,4 +22,10 @@ test "the README's example runs as shown" {
   expect arrivals(tab) == "13748652" and scores(tab) == ["14", "27"]
   expect tab.texts(compared) == ["3", "7"]
   expect tab.attribute(css(".housing.changed"), "data-housing") == "2 B←C"
+}
+
+test "nothing that's clicked or typed at random breaks the page" {
+  set_time_limit(120s)
+  tab = open_game(game_of(each(staircase, all_but_one)), seating: against(:apprentice))
+  tab.run_random_steps(60)
 }
